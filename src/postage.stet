@@ -1,0 +1,50 @@
+// Spreads one postage charge over a parcel's items.
+import ./money { Amount, Money, PositiveAmount }
+
+// The postage in the home currency, and the unit that its shares are counted in.
+pub data Postage { paid: Amount, unit: PositiveAmount } where paid.units % unit.units == 0
+
+// Shares are in the currency's smallest unit, unless the postage itself has more places than that.
+pub fn Postage.new(paid: Amount, currency_unit: PositiveAmount) -> Postage {
+  claim result.paid == paid
+  claim if paid.units % currency_unit.units == 0 { result.unit == currency_unit }
+
+  var unit = currency_unit.units
+  while paid.units % unit != 0 { unit = unit.ceil_div(10) }
+  Postage { paid, unit: Money.units(unit) }
+}
+
+// A share is a whole number of units, and less than one unit from its exact part of the postage.
+pub spec fn Postage.is_fair(self, share: Int, measure: Int, whole: Int) -> Bool {
+  share % @unit.units == 0 and (share * whole - @paid.units * measure).abs() < @unit.units * whole
+}
+
+// Returns a share for each measure, which is an item's value or weight. The units that are left
+// over go to the largest remainders, and to the earlier item in a tie.
+pub fn Postage.spread(self, measures: [Int]) -> List<Amount> {
+  require measures.all(measure => measure >= 0), measures.any(measure => measure > 0)
+  claim result.size == measures.size
+  claim result.sum(share => share.units) == @paid.units
+  claim every i in 0..measures.size { @is_fair(result[i].units, measures[i], measures.sum()) }
+
+  counts = Count(@paid.units / @unit.units).split_by_weights(measures)
+    else panic("some measure is positive")
+  var shares = List<Amount>()
+  for at, count in counts {
+    invariant shares.size == at
+    invariant shares.sum(share => share.units) == @unit.units * counts[..at].sum(each => each.units)
+    invariant every i in 0..at { @is_fair(shares[i].units, measures[i], measures.sum()) }
+
+    proof fair_in_units(self, count.units, measures[at], measures.sum())
+    shares.push(@unit * count.units)
+  }
+
+  shares
+}
+
+type Count = Decimal(0)
+
+proof fn fair_in_units(postage: Postage, count: Int, measure: Int, whole: Int) {
+  require (count * whole - postage.paid.units / postage.unit.units * measure).abs() < whole
+  claim postage.is_fair(postage.unit.units * count, measure, whole)
+}

@@ -5,6 +5,12 @@ pub type Money = Decimal(6)
 pub type Amount = Money where it >= 0, "can't be negative"
 pub type PositiveAmount = Money where it > 0, "must be above 0"
 
+pub type Percentage = Decimal(6)
+pub type Percent = Percentage where it >= 0, "can't be negative"
+
+// 100%, in a Percent's units.
+pub const whole = 100_000_000
+
 pub type Mode = down | up | half_up | half_down | half_even
 
 // A stage's rounding, such as down to a multiple of 0.05.

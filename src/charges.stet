@@ -1,0 +1,151 @@
+// The duty and taxes on one item.
+import ./money { Amount, Money, Percent, Rounding }
+import ./weight { Mass }
+
+// How the parts of a duty are put together. A part that the tariff leaves out is 0.
+pub type Combine = greater | sum
+
+pub data Duty { percent: Percent = 0, per_kg: Amount = 0, combine: Combine = :greater }
+
+// A figure that a tax is charged on. `tax` holds the position of an earlier one.
+pub type Base = goods | postage | customs_value | duty | tax(Size)
+
+pub data Tax { percent: Percent, on: List<Base>, rounding: Rounding }
+
+// The parts of the rules that are the same for every category.
+pub data Stages {
+  includes_postage: Bool,  // Whether the customs value includes the item's share.
+  customs_value: Rounding,
+  weight: Rounding,  // Its step is in kilograms.
+  duty: Rounding,
+}
+
+// The rates for one item, after any exemptions.
+pub data Schedule { stages: Stages, duty: Duty, taxes: List<Tax> }
+
+// One item's working, from the three figures that it starts with.
+pub data Charges {
+  goods: Amount,
+  postage: Amount,
+  weight: Mass,
+  customs_value: Amount,
+  charged_kg: Amount,
+  value_duty: Amount,
+  weight_duty: Amount,
+  duty: Amount,
+  taxes: List<Amount>,
+  total: Amount,
+}
+
+// True if each figure follows from the earlier ones, as the rules prescribe.
+pub spec fn Schedule.gives(self, charges: Charges) -> Bool {
+  @gives_duty(charges)
+    and charges.taxes.size == @taxes.size
+    and every i in 0..@taxes.size {
+      charges.taxes[i].units == @taxes[i].owed(charges, charges.taxes[..i])
+    }
+    and charges.total.units == charges.duty.units + charges.taxes.sum(tax => tax.units)
+}
+
+pub spec fn Schedule.gives_duty(self, charges: Charges) -> Bool {
+  postage = if @stages.includes_postage { charges.postage.units } else { 0 }
+  by_value = charges.value_duty.units
+  by_weight = charges.weight_duty.units
+  charges.customs_value.units == @stages.customs_value.of(charges.goods.units + postage, 1)
+    and charges.charged_kg.units == @stages.weight.of(charges.weight.units, 1)
+    and by_value == @stages.duty.of(charges.customs_value.units * @duty.percent.units, 100_000_000)
+    and by_weight == @stages.duty.of(charges.charged_kg.units * @duty.per_kg.units, 1_000_000)
+    and charges.duty.units
+      == if @duty.combine is :sum { by_value + by_weight } else { max(by_value, by_weight) }
+}
+
+pub spec fn Tax.owed(self, charges: Charges, earlier: [Amount]) -> Int {
+  @rounding.of(@on.sum(base => base.units_in(charges, earlier)) * @percent.units, 100_000_000)
+}
+
+pub spec fn Base.units_in(self, charges: Charges, earlier: [Amount]) -> Int {
+  match self {
+    :goods => charges.goods.units
+    :postage => charges.postage.units
+    :customs_value => charges.customs_value.units
+    :duty => charges.duty.units
+    :tax(at) => if at < earlier.size { earlier[at].units } else { 0 }
+  }
+}
+
+pub fn Schedule.charge(self, goods: Amount, postage: Amount, weight: Mass) -> Charges {
+  claim if succeeds {
+    result.goods == goods and result.postage == postage and result.weight == weight
+  }
+
+  claim if succeeds { @gives(result) }
+
+  before_taxes = @charge_duty(goods, postage, weight)
+  var taxes = List<Amount>()
+  for at, tax in @taxes {
+    invariant taxes.size == at
+    invariant every i in 0..at { taxes[i].units == @taxes[i].owed(before_taxes, taxes[..i]) }
+
+    taxes.push(tax.charge(before_taxes, taxes))
+  }
+
+  total = money.add(before_taxes.duty, money.total(taxes))
+  Charges { ..before_taxes, taxes, total }
+}
+
+fn Schedule.charge_duty(self, goods: Amount, postage: Amount, weight: Mass) -> Charges {
+  claim if succeeds {
+    result.goods == goods and result.postage == postage and result.weight == weight
+  }
+
+  claim if succeeds { @gives_duty(result) }
+
+  value = if @stages.includes_postage { money.add(goods, postage) } else { goods }
+  customs_value = @stages.customs_value.round(value)
+  charged_kg = @stages.weight.round(Money.units(weight.units))
+  value_duty = @stages.duty.scale(customs_value, @duty.percent.units, money.whole)
+  weight_duty = @stages.duty.scale(charged_kg, @duty.per_kg.units, Money(1).units)
+  duty = match @duty.combine {
+    :greater => max(value_duty, weight_duty)
+    :sum => money.add(value_duty, weight_duty)
+  }
+
+  Charges {
+    goods,
+    postage,
+    weight,
+    customs_value,
+    charged_kg,
+    value_duty,
+    weight_duty,
+    duty,
+    taxes: [],
+    total: duty,
+  }
+}
+
+fn Tax.charge(self, charges: Charges, earlier: [Amount]) -> Amount {
+  claim if succeeds { result.units == @owed(charges, earlier) }
+
+  @rounding.scale(@base(charges, earlier), @percent.units, money.whole)
+}
+
+// The amount that this tax is a percentage of.
+pub fn Tax.base(self, charges: Charges, earlier: [Amount]) -> Amount {
+  claim if succeeds {
+    result.units == @on.sum(base => base.units_in(charges, earlier))
+  }
+
+  var sum: Amount = 0
+  for base in @on {
+    sum = money.add(sum, match base {
+      :goods => charges.goods
+      :postage => charges.postage
+      :customs_value => charges.customs_value
+      :duty => charges.duty
+      :tax(at) => earlier[at]
+    })
+  }
+
+  sum
+}

@@ -17,6 +17,9 @@ pub type Mode = down | up | half_up | half_down | half_even
 pub data Rounding { to: PositiveAmount, mode: Mode }
 pub Rounding is Json
 
+// For a stage at which the rules prescribe no rounding. Every Amount is a multiple of this step.
+pub const unrounded = Rounding { to: 0.000001, mode: :down }
+
 pub data TooLarge {}
 
 TooLarge is Shown {

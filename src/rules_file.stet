@@ -1,0 +1,186 @@
+// Reads the rules file, and checks that its parts agree with each other.
+import json { Json }
+import ./charges { Base, Combine, Duty, Stages, Tax }
+import ./input { invalid }
+import ./money { Amount, Percent, PositiveAmount, Rounding }
+import ./names { Name, NameKey, key }
+import ./rules { Exemption, Levy, Places, Rules, SpreadBy, TaxRule }
+import ./valuation { Figures, Limit, Rate, Scope, Threshold }
+import ./weight { Tolerance }
+
+data RulesFile is Json {
+  currency: Name,
+  places: Places = 2,
+  exchange_rates: List<RateEntry> = [],
+  spread_postage_by: SpreadBy,
+  customs_value: Scope,
+  weight_tolerance_percent: Tolerance,
+  rounding: RoundingEntry,
+  tariff: List<TariffEntry>,
+  taxes: List<TaxEntry> = [],
+  exemptions: List<ExemptionEntry> = [],
+}
+
+data RateEntry { currency: Name, foreign: PositiveAmount, home: PositiveAmount }
+
+data RoundingEntry {
+  conversion: Rounding,
+  customs_value: Rounding = money.unrounded,
+  weight_kg: Rounding = money.unrounded,
+  duty: Rounding,
+  amount_due: Rounding = money.unrounded,
+}
+
+data TariffEntry { category: Name, percent: Percent?, per_kg: Amount?, combine: Combine? }
+
+data TaxEntry {
+  name: Name,
+  percent: Percent,
+  by_category: Map<Text, Percent> = Map(),
+  on: SomeNames,
+  rounding: Rounding,
+}
+
+data ExemptionEntry {
+  name: Name,
+  tested_on: Scope,
+  figures: Figures,
+  at_most: Amount?,
+  below: Amount?,
+  gifts_only: Bool = false,
+  waives: SomeNames,
+  except: List<Name> = [],
+}
+
+type SomeNames = List<Name> where not it.is_empty(), "can't be empty"
+
+pub fn read(source: [u8]) -> Rules {
+  file = input.decode<RulesFile>(source)
+  tariff = read_tariff(file.tariff)
+  taxes = read_taxes(file.taxes, tariff)
+  var exemptions = List<Exemption>()
+  for entry in file.exemptions { exemptions.push(entry.exemption(taxes, tariff)) }
+
+  Rules {
+    currency: file.currency,
+    places: file.places,
+    rates: file.rates(),
+    spread_postage_by: file.spread_postage_by,
+    weight_tolerance: file.weight_tolerance_percent,
+    stages: Stages {
+      includes_postage: file.customs_value is :goods_and_postage,
+      customs_value: file.rounding.customs_value,
+      weight: file.rounding.weight_kg,
+      duty: file.rounding.duty,
+    },
+    due_rounding: file.rounding.amount_due,
+    tariff,
+    taxes,
+    exemptions,
+  }
+}
+
+fn RulesFile.rates(self) -> Map<NameKey, Rate> {
+  var rates = Map.of_pairs([(key(@currency), valuation.home_rate)])
+  for entry in @exchange_rates {
+    if rates.has(key(entry.currency)) {
+      fail invalid("exchange_rates: \"{entry.currency}\" is listed twice, or is the home currency")
+    }
+
+    rates[key(entry.currency)] = Rate {
+      foreign: entry.foreign,
+      home: entry.home,
+      rounding: @rounding.conversion,
+    }
+  }
+
+  rates
+}
+
+fn read_tariff(entries: [TariffEntry]) -> Map<NameKey, Duty> {
+  var tariff = Map<NameKey, Duty>()
+  for entry in entries {
+    if tariff.has(key(entry.category)) {
+      fail invalid("tariff: \"{entry.category}\" is listed twice")
+    }
+
+    tariff[key(entry.category)] = match (entry.percent, entry.per_kg, entry.combine) {
+      (some(percent), none, none) => Duty { percent }
+      (none, some(per_kg), none) => Duty { per_kg }
+      (some(percent), some(per_kg), some(combine)) => Duty { percent, per_kg, combine }
+      else =>
+        fail invalid("tariff: \"{entry.category}\" needs percent, or per_kg, or both with combine")
+    }
+  }
+
+  tariff
+}
+
+fn read_taxes(entries: [TaxEntry], tariff: Map<NameKey, Duty>) -> List<TaxRule> {
+  var taxes = List<TaxRule>()
+  for entry in entries {
+    place = "tax \"{entry.name}\""
+    if find_base(entry.name, taxes) is not none { fail invalid("{place}: that name is taken") }
+
+    var on = List<Base>()
+    for name in entry.on {
+      base = find_base(name, taxes) else fail invalid(
+        "{place}: \"{name}\" isn't goods, postage, customs_value, duty or an earlier tax"
+      )
+
+      if on.has(base) { fail invalid("{place}: \"{name}\" is listed twice") }
+      on.push(base)
+    }
+
+    var by_category = Map<NameKey, Percent>()
+    for name, percent in entry.by_category {
+      category = known_category(name, tariff, place)
+      if by_category.has(category) { fail invalid("{place}: \"{name}\" is listed twice") }
+      by_category[category] = percent
+    }
+
+    standard = Tax { percent: entry.percent, on, rounding: entry.rounding }
+    taxes.push(TaxRule { name: entry.name, standard, by_category })
+  }
+
+  taxes
+}
+
+fn ExemptionEntry.exemption(self, taxes: [TaxRule], tariff: Map<NameKey, Duty>) -> Exemption {
+  place = "exemption \"{@name}\""
+  limit: Limit = match (@at_most, @below) {
+    (some(amount), none) => :at_most(amount)
+    (none, some(amount)) => :below(amount)
+    else => fail invalid("{place}: it needs just one of at_most and below")
+  }
+
+  var waives = List<Levy>(), except = List<NameKey>()
+  for name in @waives {
+    waives.push(match find_base(name, taxes) {
+      some(:duty) => :duty
+      some(:tax(at)) => :tax(at)
+      else => fail invalid("{place}: \"{name}\" isn't duty or a tax")
+    })
+  }
+
+  for name in @except { except.push(known_category(name, tariff, place)) }
+
+  threshold = Threshold { tested_on: @tested_on, figures: @figures, limit }
+  Exemption { name: @name, threshold, gifts_only: @gifts_only, waives, except }
+}
+
+fn find_base(name: Str, taxes: [TaxRule]) -> Base? {
+  wanted = key(name)
+  match Str(wanted) {
+    "goods" => :goods
+    "postage" => :postage
+    "customs_value" => :customs_value
+    "duty" => :duty
+    else => :tax(try taxes.find_where(tax => key(tax.name) == wanted))
+  }
+}
+
+fn known_category(name: Str, tariff: Map<NameKey, Duty>, place: Str) -> NameKey {
+  if not tariff.has(key(name)) { fail invalid("{place}: \"{name}\" isn't in the tariff") }
+  key(name)
+}

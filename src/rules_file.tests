@@ -1,0 +1,59 @@
+const example: [u8] = embed "../examples/rules.json"
+
+// What's wrong with the example once `from` has been replaced.
+fn complaint(from: Str, to: Str) -> Text {
+  _ = read(example.replace(from, to)) catch e { return e.message }
+  "nothing"
+}
+
+test "a category's rates, whatever its case" {
+  rules = read(example)
+  schedule = rules.schedule(key(" Tobacco"), []) else panic("it's in the tariff")
+  expect schedule.duty == Duty { percent: 10, per_kg: 56, combine: :sum }
+  expect schedule.taxes.map(tax => tax.percent) == [25, 20]
+  expect schedule.taxes[1].on == [:customs_value, :duty, :tax(0)]
+  expect rules.schedule(key("toys"), rules.exemptions) is none
+}
+
+test "an exemption waives what it names, except for the categories that it leaves out" {
+  rules = read(example)
+  clothing = rules.schedule(key("clothing"), rules.exemptions[..1]) else panic("it's in the tariff")
+  expect clothing.duty == Duty {} and clothing.taxes[1].percent == 20
+  gift = rules.schedule(key("clothing"), rules.exemptions) else panic("it's in the tariff")
+  expect gift.taxes[1].percent == 0
+  expect rules.schedule(key("tobacco"), rules.exemptions) == rules.schedule(key("tobacco"), [])
+}
+
+test "a field that's misspelled, missing or out of range is refused" {
+  expect complaint(`"per_kg": 2.19`, `"perkg": 2.19`)
+    == `"tariff[2]": line 19: perkg isn't allowed here. Did you mean per_kg?`
+  expect complaint(`"figures": "exact", `, "") == `"exemptions[0].figures": is needed`
+  expect complaint("1.0842", "0") == `"exchange_rates[0].foreign": must be above 0`
+  expect complaint("1.0842", "1.0842001")
+    == `"exchange_rates[0].foreign": must have at most 6 digits after the point`
+  expect complaint(`"percent": 12`, `"percent": -12`) == `"tariff[1].percent": can't be negative`
+  expect complaint(`_percent": 10`, `_percent": 100`)
+    == `"weight_tolerance_percent": must be below 100`
+}
+
+test "parts that disagree are refused" {
+  expect complaint("JPY", "usd") == `exchange_rates: "usd" is listed twice, or is the home currency`
+  expect complaint("JPY", "EUR") == `exchange_rates: "EUR" is listed twice, or is the home currency`
+  expect complaint("clothing", "Books") == `tariff: "Books" is listed twice`
+  expect complaint(`, "combine": "greater"`, "")
+    == `tariff: "footwear" needs percent, or per_kg, or both with combine`
+  expect complaint(`, "percent": 12`, "")
+    == `tariff: "clothing" needs percent, or per_kg, or both with combine`
+  expect complaint(`"name": "VAT"`, `"name": "excise"`) == `tax "excise": that name is taken`
+  expect complaint(`"name": "VAT"`, `"name": "Duty"`) == `tax "Duty": that name is taken`
+  expect complaint(`"duty"], "rounding"`, `"VAT"], "rounding"`)
+    == `tax "Excise": "VAT" isn't goods, postage, customs_value, duty or an earlier tax`
+  expect complaint(`"Excise"]`, `"duty"]`) == `tax "VAT": "duty" is listed twice`
+  expect complaint(`"books": 5`, `"book": 5`) == `tax "VAT": "book" isn't in the tariff`
+  expect complaint(`"books": 5`, `"books": 5, "BOOKS": 7`) == `tax "VAT": "BOOKS" is listed twice`
+  expect complaint(`"below": 45`, `"below": 45, "at_most": 45`)
+    == `exemption "Gift": it needs just one of at_most and below`
+  expect complaint(`["duty"]`, `["postage"]`)
+    == `exemption "Low value": "postage" isn't duty or a tax`
+  expect complaint(`["tobacco"]`, `["wine"]`) == `exemption "Low value": "wine" isn't in the tariff`
+}

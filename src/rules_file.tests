@@ -1,13 +1,13 @@
-const example: [u8] = embed "../examples/rules.json"
+import ./samples
 
 // What's wrong with the example once `from` has been replaced.
 fn complaint(from: Str, to: Str) -> Text {
-  _ = read(example.replace(from, to)) catch e { return e.message }
+  _ = read(samples.rules.replace(from, to)) catch e { return e.message }
   "nothing"
 }
 
 test "a category's rates, whatever its case" {
-  rules = read(example)
+  rules = read(samples.rules)
   schedule = rules.schedule(key(" Tobacco"), []) else panic("it's in the tariff")
   expect schedule.duty == Duty { percent: 10, per_kg: 56, combine: :sum }
   expect schedule.taxes.map(tax => tax.percent) == [25, 20]
@@ -16,7 +16,7 @@ test "a category's rates, whatever its case" {
 }
 
 test "an exemption waives what it names, except for the categories that it leaves out" {
-  rules = read(example)
+  rules = read(samples.rules)
   clothing = rules.schedule(key("clothing"), rules.exemptions[..1]) else panic("it's in the tariff")
   expect clothing.duty == Duty {} and clothing.taxes[1].percent == 20
   gift = rules.schedule(key("clothing"), rules.exemptions) else panic("it's in the tariff")

@@ -1,0 +1,37 @@
+import ./rules_file
+import ./samples
+
+fn example_with(from: Str, to: Str) -> Parcel {
+  read(samples.parcel.replace(from, to), rules_file.read(samples.rules))
+}
+
+fn complaint(from: Str, to: Str) -> Text {
+  _ = example_with(from, to) catch e { return e.message }
+  "nothing"
+}
+
+test "postage is in the goods' currency unless it names its own" {
+  expect example_with("USD", "jpy").postage_currency.rate.home == 0.6213
+  mixed = example_with(`"postage"`, `"postage_currency": "EUR", "postage"`)
+  expect mixed.postage_currency.rate == valuation.home_rate
+  expect mixed.currency.rate.foreign == 1.0842
+}
+
+test "a weighing replaces the stated weight" {
+  parcel = example_with(`"600 g"`, `"600 g", "weighed": "901 g"`)
+  expect parcel.items[0].weight == Weight.exact(0.901)
+  expect parcel.items[3].weight == Weight { least: 0.9, likely: 1, most: 1.1 }
+}
+
+test "a declaration that can't be assessed is refused" {
+  expect complaint("USD", "CHF") == `the rules have no exchange rate for "CHF"`
+  expect complaint("89.00", "-89") == `"items[0].value": can't be negative`
+  expect complaint("450 g", "450") == `item 3: weight must be like "1.2 kg" or "400 to 600 g"`
+  expect complaint(`"weight": "1.2`, `"weighed": "1.2`)
+    == `item 2: weighed must be like "1.234 kg" or "350 g"`
+  expect complaint(`, "weight": "1 kg"`, "") == "item 4: it needs weight or weighed"
+  expect read(
+    `{"currency": "EUR", "postage": 1, "items": []}`,
+    rules_file.read(samples.rules),
+  ) fails input.Invalid { message: "the parcel has no items" }
+}

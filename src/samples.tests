@@ -1,0 +1,3 @@
+// The example files, for the tests to start from.
+pub const rules: [u8] = embed "../examples/rules.json"
+pub const parcel: [u8] = embed "../examples/parcel.json"

@@ -1,0 +1,116 @@
+// Assesses a parcel under the officer's rules.
+import ./billing { Bill, Line, Lot, Sharing }
+import ./charges { Charges, Schedule }
+import ./money { Amount }
+import ./names { key }
+import ./parcel { Parcel }
+import ./postage { Postage }
+import ./rules { Exemption, Rules }
+
+// Each list has an entry for each item. Amounts are in the home currency.
+pub data Assessment {
+  goods: List<Amount>,
+  postage: Amount,
+  shares: List<Amount>,
+  granted: List<Exemption>,
+  schedules: List<Schedule?>,
+  outcome: Outcome,
+}
+
+// A parcel that's held has no bill, and only has the charges of the items that are in the tariff.
+pub type Outcome = held(List<Charges?>) | billed(Bill)
+
+pub fn assess(rules: Rules, parcel: Parcel) -> Assessment {
+  claim if succeeds {
+    result.postage.units == parcel.postage_currency.rate.converted(parcel.postage)
+  }
+
+  claim if succeeds { result.shares.size == parcel.items.size }
+  claim if succeeds {
+    result.shares.sum(share => share.units) == result.postage.units
+  }
+
+  claim if succeeds {
+    (result.outcome is :held(_))
+      == parcel.items.any(item => not rules.tariff.has(key(item.category)))
+  }
+
+  var goods = List<Amount>()
+  for item in parcel.items { goods.push(parcel.currency.rate.convert(item.value)) }
+
+  postage = Postage(parcel.postage_currency.rate.convert(parcel.postage), rules.smallest_unit())
+  sharing: Sharing = match rules.spread_postage_by {
+    :value => :fixed(spread_by_value(postage, parcel))
+    :weight => :by_weight(postage)
+  }
+
+  weights = parcel.items.map(item => item.weight.likely)
+  shares = sharing.shares(weights)
+  granted = granted_exemptions(rules, parcel)
+  schedules = parcel.items.map(item => rules.schedule(key(item.category), granted))
+
+  outcome: Outcome = if lines_of(parcel, goods, schedules) is some(lines) {
+    :billed(Lot { lines, sharing, due_rounding: rules.due_rounding }.bill(weights))
+  } else {
+    :held(known_charges(parcel, goods, shares, schedules))
+  }
+
+  Assessment { goods, postage: postage.paid, shares, granted, schedules, outcome }
+}
+
+// If nothing has a value, the items share equally.
+fn spread_by_value(postage: Postage, parcel: Parcel) -> List<Amount> {
+  has_value = parcel.items.any(item => item.value > 0)
+  postage.spread(parcel.items.map(item => if has_value { item.value.units } else { 1 }))
+}
+
+fn granted_exemptions(rules: Rules, parcel: Parcel) -> List<Exemption> {
+  claim if succeeds {
+    result == rules.exemptions.filter(
+      exemption => (parcel.is_gift or not exemption.gifts_only)
+        and exemption.threshold.holds_for(parcel.values())
+    )
+  }
+
+  values = parcel.values()
+  var granted = List<Exemption>()
+  for exemption in rules.exemptions {
+    if exemption.gifts_only and not parcel.is_gift { continue }
+    if exemption.threshold.is_met(values) { granted.push(exemption) }
+  }
+
+  granted
+}
+
+// Returns none if any item has no schedule.
+fn lines_of(parcel: Parcel, goods: [Amount], schedules: [Schedule?]) -> List<Line>? {
+  require goods.size == parcel.items.size, schedules.size == parcel.items.size
+  claim (result is none) == schedules.any(schedule => schedule is none)
+
+  var lines = List<Line>()
+  for at, schedule in schedules {
+    lines.push(Line { goods: goods[at], weight: parcel.items[at].weight, schedule: try schedule })
+  }
+
+  lines
+}
+
+fn known_charges(
+  parcel: Parcel,
+  goods: [Amount],
+  shares: [Amount],
+  schedules: [Schedule?],
+) -> List<Charges?> {
+  var charges = List<Charges?>()
+  for at, item in parcel.items {
+    charges.push(
+      if schedules[at] is some(schedule) {
+        schedule.charge(goods[at], shares[at], item.weight.likely)
+      } else {
+        none
+      }
+    )
+  }
+
+  charges
+}

@@ -1,0 +1,69 @@
+// What a parcel owes, given what its items weigh.
+import ./charges { Charges, Schedule }
+import ./money { Amount, Rounding }
+import ./postage { Postage }
+import ./weight { Mass, Weight }
+
+// Shares that go by value are fixed. Those that go by weight move whenever any weight does.
+pub type Sharing = fixed(List<Amount>) | by_weight(Postage)
+
+pub data Line { goods: Amount, weight: Weight, schedule: Schedule }
+
+// A parcel whose categories are all known. Only its weights are still open.
+pub data Lot { lines: List<Line>, sharing: Sharing, due_rounding: Rounding }
+  where lines.size > 0 and (sharing is not :fixed(shares) or shares.size == lines.size)
+
+pub data Bill { charges: List<Charges>, sum: Amount, due: Amount }
+
+pub fn Sharing.shares(self, weights: [Mass]) -> List<Amount> {
+  require weights.size > 0
+
+  match self {
+    :fixed(shares) => shares
+    :by_weight(postage) => postage.spread(weights.map(mass => mass.units))
+  }
+}
+
+pub fn Lot.likely_weights(self) -> List<Mass> { @lines.map(line => line.weight.likely) }
+
+pub fn Lot.bill(self, weights: [Mass]) -> Bill {
+  require weights.size == @lines.size
+  claim if succeeds { @gives(result, @sharing.shares(weights), weights) }
+
+  @bill_with(@sharing.shares(weights), weights)
+}
+
+// True if the bill has each line's charges for these shares and weights, and is their rounded sum.
+pub spec fn Lot.gives(self, bill: Bill, shares: [Amount], weights: [Mass]) -> Bool {
+  bill.charges.size == @lines.size
+    and shares.size == @lines.size
+    and weights.size == @lines.size
+    and every i in 0..@lines.size { @lines[i].gives(bill.charges[i], shares[i], weights[i]) }
+    and bill.sum.units == bill.charges.sum(each => each.total.units)
+    and bill.due.units == @due_rounding.of(bill.sum.units, 1)
+}
+
+pub spec fn Line.gives(self, charges: Charges, share: Amount, mass: Mass) -> Bool {
+  charges.goods == @goods
+    and charges.postage == share
+    and charges.weight == mass
+    and @schedule.gives(charges)
+}
+
+// The shares needn't add up here, so that this can also find bounds.
+pub fn Lot.bill_with(self, shares: [Amount], weights: [Mass]) -> Bill {
+  require shares.size == @lines.size, weights.size == @lines.size
+  claim if succeeds { @gives(result, shares, weights) }
+
+  var charges = List<Charges>(), sum: Amount = 0
+  for at, line in @lines {
+    invariant charges.size == at and sum.units == charges.sum(each => each.total.units)
+    invariant every i in 0..at { @lines[i].gives(charges[i], shares[i], weights[i]) }
+
+    owed = line.schedule.charge(line.goods, shares[at], weights[at])
+    sum = money.add(sum, owed.total)
+    charges.push(owed)
+  }
+
+  Bill { charges, sum, due: @due_rounding.round(sum) }
+}

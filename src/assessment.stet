@@ -20,6 +20,14 @@ pub data Assessment {
 // A parcel that's held has no bill, and only has the charges of the items that are in the tariff.
 pub type Outcome = held(List<Charges?>) | billed(Bill)
 
+// The charges of an item that has a schedule.
+pub fn Assessment.charges(self, at: Size) -> Charges {
+  match @outcome {
+    :held(charges) => charges[at] else panic("an item that's in the tariff has charges")
+    :billed(bill) => bill.charges[at]
+  }
+}
+
 pub fn assess(rules: Rules, parcel: Parcel) -> Assessment {
   claim if succeeds {
     result.postage.units == parcel.postage_currency.rate.converted(parcel.postage)

@@ -1,0 +1,88 @@
+// These tests run the real main on a simulated machine.
+import server/scenarios { CommandResult, run_command, write_file }
+import ./samples
+
+const worksheet: [u8] = embed "../examples/worksheet.txt"
+
+fn with_tool(scene: fn()) {
+  scenarios.run(main, autostart: false, () => {
+    write_file("rules", samples.rules)
+    write_file("parcel", samples.parcel)
+    scene()
+  })
+}
+
+// Runs the example with `from` replaced in its parcel.
+fn run_with(from: Str, to: Str) -> CommandResult {
+  run_command("rules -", input: samples.parcel.replace(from, to).utf8_lossy())
+}
+
+fn refusal(message: Str) -> CommandResult {
+  CommandResult { exit_code: 2, stderr: "parcel-duty: {message}\n" }
+}
+
+test "the example's worksheet" with scenarios {
+  with_tool(() => {
+    expect run_command("rules parcel") == CommandResult { stdout: worksheet.utf8_lossy() }
+  })
+}
+
+test "a held parcel has no amount due" with scenarios {
+  with_tool(() => {
+    held = run_with("footwear", "boots")
+    expect held.exit_code == 4
+    expect held.stdout.ends_with("  2. Work boots: \"boots\" isn't in the tariff\n")
+    expect not held.stdout.contains("Amount due") and not held.stdout.contains("Totals")
+  })
+}
+
+test "an exemption shows its value, and what it waives" with scenarios {
+  with_tool(() => {
+    // 162.63 USD is exactly 150 EUR.
+    exempt = run_with("89.00", "44.69").stdout
+    expect exempt.contains("granted, as the exact value of goods, 150.00, is at most 150.00\n")
+    expect exempt.count("exempt ") == 4
+    charged = run_with("89.00", "44.690001").stdout
+    expect charged.contains(
+      "not granted, as the exact value of goods, 150.000000..., is above 150.00\n"
+    )
+    expect charged.count("exempt ") == 0
+  })
+}
+
+test "a sender's words can't add a line" with scenarios {
+  with_tool(() => {
+    word = each("Cookbook", "CP123456785US", "books")
+    expect not run_with(word, `x\nAmount due: 0.00`).stdout.contains("\nAmount due: 0.00")
+  })
+}
+
+test "bad input is refused" with scenarios {
+  with_tool(() => {
+    expect run_command("rules x") == refusal(`"x": no such file or folder`)
+    expect run_with("USD", "CHF")
+      == refusal(`in the parcel: the rules have no exchange rate for "CHF"`)
+    expect run_with("89.00", "9000000000000")
+      == refusal("a figure comes to more than 9,223,372,036,854, which is too large")
+    write_file("rules", samples.rules.replace("1.0842", "0"))
+    expect run_command("rules parcel")
+      == refusal(`in the rules: "exchange_rates[0].foreign": must be above 0`)
+    expect run_command("rules").exit_code == 2
+  })
+}
+
+test "a damaged file is assessed or refused, and never crashes the program" (
+  in_rules: Bool,
+  position: u16,
+  new_byte: u8?,
+) with scenarios {
+  var damaged = copy if in_rules { samples.rules } else { samples.parcel }
+  at = Int(position) % damaged.size
+  if new_byte is some(byte) { damaged[at] = byte } else { _ = damaged.remove(at) }
+  with_tool(() => {
+    write_file(if in_rules { "rules" } else { "parcel" }, damaged)
+    outcome = run_command("rules parcel")
+    expect outcome.exit_code is 0 | 2 | 4
+    expect outcome.stdout.is_empty() == (outcome.exit_code == 2)
+  })
+}

@@ -1,0 +1,183 @@
+// Lays out an assessment as a worksheet.
+import printf
+import unicode
+import ./assessment { Assessment }
+import ./billing { Bill }
+import ./charges { Charges, Duty, Schedule }
+import ./figures { kilograms, percent }
+import ./money { Amount }
+import ./names { key }
+import ./parcel { Currency, Parcel }
+import ./rules { Exemption, Levy, Rules, is_waived }
+
+pub data Worksheet { rules: read Rules, parcel: read Parcel, assessment: read Assessment }
+
+// A row has a label, its working and an amount.
+data Section { title: Text, rows: List<List<Text>> }
+
+pub fn Worksheet.text(self) -> Text {
+  var sections = List<Section>()
+  for at in 0..@parcel.items.size { sections.push(@item(at)) }
+
+  ending = match @assessment.outcome {
+    :held(_) => @held_notice()
+    :billed(bill) => {
+      sections.push(@totals(bill))
+      "Amount due: {@amount(bill.due)} {safe(@rules.currency)}\n"
+    }
+  }
+
+  [@heading(), aligned(sections), ending].join("\n")
+}
+
+fn Worksheet.heading(self) -> Text {
+  values = @parcel.values()
+  var lines: List<Text> = [
+    if @parcel.reference is some(reference) { "Parcel {reference}" } else { "Parcel" },
+    "Goods: {@conversion(money.total(values.goods), @parcel.currency, money.total(@assessment.goods))}",
+    "Postage: {@conversion(@parcel.postage, @parcel.postage_currency, @assessment.postage)}, spread by {@rules.spread_postage_by.name}",
+  ]
+
+  for exemption in @rules.exemptions {
+    lines.push("Exemption \"{exemption.name}\": {@verdict(exemption)}")
+  }
+
+  lines.map(line => safe(line) + "\n").join("")
+}
+
+fn Worksheet.conversion(self, declared: Amount, currency: Currency, converted: Amount) -> Text {
+  home = "{@amount(converted)} {@rules.currency}"
+  if @is_home(currency) { return home }
+  rate = "{figures.foreign(currency.rate.foreign)} {currency.name} = {figures.foreign(currency.rate.home)} {@rules.currency}"
+  "{figures.foreign(declared)} {currency.name} is {home} ({rate})"
+}
+
+fn Worksheet.verdict(self, exemption: Exemption) -> Text {
+  if exemption.gifts_only and not @parcel.is_gift {
+    return "not granted, as the parcel isn't a gift"
+  }
+
+  threshold = exemption.threshold
+  is_granted = @assessment.granted.has(exemption)
+  comparison = match threshold.limit {
+    :at_most(limit) => (if is_granted { "at most " } else { "above " }) + @amount(limit)
+    :below(limit) => (if is_granted { "below " } else { "not below " }) + @amount(limit)
+  }
+
+  answer = if is_granted { "granted" } else { "not granted" }
+  scope = threshold.tested_on.name.replace("_", " ")
+  value = figures.fraction(threshold.value(@parcel.values()), @rules.places)
+  "{answer}, as the {threshold.figures.name} value of {scope}, {value}, is {comparison}"
+}
+
+fn Worksheet.item(self, at: Size) -> Section {
+  item = @parcel.items[at]
+  declared = if @is_home(@parcel.currency) {
+    ""
+  } else {
+    "{figures.foreign(item.value)} {@parcel.currency.name}"
+  }
+
+  var rows: List<List<Text>> = [
+    @row("Goods", declared, @assessment.goods[at]),
+    @row("Postage share", "", @assessment.shares[at]),
+  ]
+
+  if @assessment.schedules[at] is some(schedule) {
+    rows.append(@charge_rows(item.category, schedule, @assessment.charges(at)))
+  } else {
+    rows.push(["Duty and taxes", "unknown category", "held"])
+  }
+
+  about = if item.weight.is_rough() { "about " } else { "" }
+  Section {
+    title: "{at + 1}. {item.description} ({item.category}, {about}{kilograms(item.weight.likely)})",
+    rows,
+  }
+}
+
+fn Worksheet.charge_rows(
+  self,
+  category: Str,
+  schedule: Schedule,
+  charges: Charges,
+) -> List<List<Text>> {
+  var rows: List<List<Text>> = [@row("Customs value", "", charges.customs_value)]
+  duty = @unless_waived(:duty, category, @duty_working(schedule.duty, charges))
+  rows.push(@row("Duty", duty, charges.duty))
+  for at, tax in schedule.taxes {
+    working = "{percent(tax.percent)} of {@amount(tax.base(charges, charges.taxes[..at]))}"
+    rows.push(
+      @row(@rules.taxes[at].name, @unless_waived(:tax(at), category, working), charges.taxes[at])
+    )
+  }
+
+  rows.push(@row("Item's charges", "", charges.total))
+  rows
+}
+
+fn Worksheet.duty_working(self, duty: Duty, charges: Charges) -> Text {
+  by_value = "{percent(duty.percent)} of {@amount(charges.customs_value)}"
+  by_weight = "{kilograms(charges.charged_kg)} at {@amount(duty.per_kg)}"
+  if duty.per_kg == 0 { return by_value }
+  if duty.percent == 0 { return by_weight }
+  "{duty.combine.name} of {@amount(charges.value_duty)} ({by_value}) and {@amount(charges.weight_duty)} ({by_weight})"
+}
+
+fn Worksheet.unless_waived(self, levy: Levy, category: Str, working: Str) -> Text {
+  if is_waived(levy, key(category), @assessment.granted) { "exempt" } else { working }
+}
+
+fn Worksheet.totals(self, bill: Bill) -> Section {
+  var rows: List<List<Text>> = [@row("Duty", "", money.total(bill.charges.map(each => each.duty)))]
+  for at, tax in @rules.taxes {
+    rows.push(@row(tax.name, "", money.total(bill.charges.map(each => each.taxes[at]))))
+  }
+
+  rows.push(@row("All charges", "", bill.sum))
+  if bill.due != bill.sum {
+    rounding = @rules.due_rounding
+    rows.push(
+      @row("Rounded", "{rounding.mode.name.replace("_", " ")}, to {@amount(rounding.to)}", bill.due)
+    )
+  }
+
+  Section { title: "Totals", rows }
+}
+
+fn Worksheet.held_notice(self) -> Text {
+  var text = "HELD FOR REVIEW. No amount is assessed until every category is in the tariff.\n"
+  for at, item in @parcel.items {
+    if @assessment.schedules[at] is not none { continue }
+    text.add(safe("  {at + 1}. {item.description}: \"{item.category}\" isn't in the tariff") + "\n")
+  }
+
+  text
+}
+
+fn Worksheet.row(self, label: Str, working: Str, value: Amount) -> List<Text> {
+  [label, working, @amount(value)]
+}
+
+fn Worksheet.amount(self, value: Amount) -> Text { figures.amount(value, @rules.places) }
+
+fn Worksheet.is_home(self, currency: Currency) -> Bool {
+  key(currency.name) == key(@rules.currency)
+}
+
+// The sections share one table, so that their amounts line up.
+fn aligned(sections: [Section]) -> Text {
+  table = unicode.format_table(sections.flat_map(section => section.rows), [:left, :left, :right])
+  lines = table.lines()
+  var blocks = List<Text>(), done = 0
+  for section in sections {
+    rows = lines[done..done + section.rows.size].map(line => "  {line}\n")
+    blocks.push("{safe(section.title)}\n{rows.join("")}")
+    done += section.rows.size
+  }
+
+  blocks.join("\n")
+}
+
+// A sender's words mustn't add a line to the worksheet, or control the terminal.
+fn safe(text: Str) -> Text { printf.replace_control_chars(text) }

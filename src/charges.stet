@@ -2,6 +2,8 @@
 import ./money { Amount, Money, Percent, Rounding }
 import ./weight { Mass }
 
+part proofs/charges
+
 // How the parts of a duty are put together. A part that the tariff leaves out is 0.
 pub type Combine = greater | sum
 
@@ -148,4 +150,26 @@ pub fn Tax.base(self, charges: Charges, earlier: [Amount]) -> Amount {
   }
 
   sum
+}
+
+// False if the item's share of the postage can't reach its duty or any of its taxes.
+pub fn Schedule.charges_postage(self) -> Bool {
+  (@stages.includes_postage and @duty.percent > 0)
+    or @taxes.any(tax => tax.charges_postage(@stages.includes_postage))
+}
+
+fn Tax.charges_postage(self, is_in_customs_value: Bool) -> Bool {
+  @percent > 0 and (@on.has(:postage) or (is_in_customs_value and @on.has(:customs_value)))
+}
+
+// A heavier item, or one with more postage, never owes less.
+pub proof fn more_never_owes_less(schedule: Schedule, less: Charges, more: Charges) {
+  require schedule.gives(less), schedule.gives(more)
+  require less.goods == more.goods, less.weight <= more.weight
+  require less.postage <= more.postage or not schedule.charges_postage()
+  claim less.total <= more.total
+
+  duty_keeps_order(schedule, less, more)
+  taxes_keep_order(schedule, less, more, schedule.taxes.size)
+  sums_keep_order(less.taxes, more.taxes)
 }

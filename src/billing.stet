@@ -17,11 +17,26 @@ pub data Bill { charges: List<Charges>, sum: Amount, due: Amount }
 
 pub fn Sharing.shares(self, weights: [Mass]) -> List<Amount> {
   require weights.size > 0
+  claim @may_give(result, weights)
 
   match self {
     :fixed(shares) => shares
     :by_weight(postage) => postage.spread(weights.map(mass => mass.units))
   }
+}
+
+pub spec fn Sharing.may_give(self, shares: [Amount], weights: [Mass]) -> Bool {
+  match self {
+    :fixed(fixed) => shares == fixed
+    :by_weight(postage) => shares.size == weights.size and every i in 0..shares.size {
+      postage.is_fair(shares[i].units, weights[i].units, weights.sum(mass => mass.units))
+    }
+  }
+}
+
+// True if the scales could show these weights.
+pub spec fn Lot.allows(self, weights: [Mass]) -> Bool {
+  weights.size == @lines.size and every i in 0..weights.size { @lines[i].weight.allows(weights[i]) }
 }
 
 pub fn Lot.likely_weights(self) -> List<Mass> { @lines.map(line => line.weight.likely) }

@@ -48,3 +48,67 @@ proof fn fair_in_units(postage: Postage, count: Int, measure: Int, whole: Int) {
   require (count * whole - postage.paid.units / postage.unit.units * measure).abs() < whole
   claim postage.is_fair(postage.unit.units * count, measure, whole)
 }
+
+// The share of an item that weighs `own` among `others`, rounded down to a unit. No fair share is
+// lower, as long as the item is no lighter and the others are no heavier.
+pub fn Postage.least_share(self, own: Int, others: i128) -> Amount {
+  require own > 0, others >= 0
+  claim @is_floor(result.units, own, others)
+
+  @unit * Int(i128(@paid.units / @unit.units) * own / (own + others))
+}
+
+// The same, rounded up, for an item that's no heavier among others that are no lighter.
+pub fn Postage.greatest_share(self, own: Int, others: i128) -> Amount {
+  require own > 0, others >= 0
+  claim @is_ceiling(result.units, own, others)
+
+  whole = own + others
+  @unit * Int((i128(@paid.units / @unit.units) * own + whole - 1) / whole)
+}
+
+pub spec fn Postage.is_floor(self, share: Int, own: Int, others: Int) -> Bool {
+  share % @unit.units == 0 and share * (own + others) <= @paid.units * own
+}
+
+pub spec fn Postage.is_ceiling(self, share: Int, own: Int, others: Int) -> Bool {
+  share % @unit.units == 0 and share * (own + others) >= @paid.units * own
+}
+
+// If an item's part of the whole is no smaller, its fair share is at least the floor.
+pub proof fn floor_is_least(
+  postage: Postage,
+  floor: Int,
+  least: Int,
+  heaviest_others: Int,
+  share: Int,
+  own: Int,
+  others: Int,
+) {
+  require 0 < least <= own, 0 <= others <= heaviest_others
+  require postage.is_floor(floor, least, heaviest_others), postage.is_fair(share, own, own + others)
+  claim floor <= share
+
+  prove least * (own + others) <= own * (least + heaviest_others)
+  prove floor * (own + others) <= postage.paid.units * own
+  prove floor < share + postage.unit.units
+}
+
+pub proof fn ceiling_is_greatest(
+  postage: Postage,
+  ceiling: Int,
+  most: Int,
+  lightest_others: Int,
+  share: Int,
+  own: Int,
+  others: Int,
+) {
+  require 0 < own <= most, 0 <= lightest_others <= others
+  require postage.is_ceiling(ceiling, most, lightest_others),
+    postage.is_fair(share, own, own + others)
+  claim share <= ceiling
+
+  prove most * (own + others) >= own * (most + lightest_others)
+  prove ceiling * (own + others) >= postage.paid.units * own
+  prove share < ceiling + postage.unit.units
+}

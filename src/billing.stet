@@ -41,6 +41,10 @@ pub spec fn Lot.allows(self, weights: [Mass]) -> Bool {
 
 pub fn Lot.likely_weights(self) -> List<Mass> { @lines.map(line => line.weight.likely) }
 
+pub fn Lot.least_weights(self) -> List<Mass> { @lines.map(line => line.weight.least) }
+
+pub fn Lot.greatest_weights(self) -> List<Mass> { @lines.map(line => line.weight.most) }
+
 pub fn Lot.bill(self, weights: [Mass]) -> Bill {
   require weights.size == @lines.size
   claim if succeeds { @gives(result, @sharing.shares(weights), weights) }

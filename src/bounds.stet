@@ -21,9 +21,17 @@ pub fn Bounds.of(lot: Lot) -> Bounds {
   }
 
   Bounds {
-    low: lot.bill_with(low_shares, lot.lines.map(line => line.weight.least)),
-    high: lot.bill_with(high_shares, lot.lines.map(line => line.weight.most)),
+    low: lot.bill_with(low_shares, lot.least_weights()),
+    high: lot.bill_with(high_shares, lot.greatest_weights()),
   }
+}
+
+pub fn Bounds.charges_vary(self, at: Size) -> Bool {
+  @low.charges[at].total != @high.charges[at].total
+}
+
+pub fn Bounds.share_varies(self, at: Size) -> Bool {
+  @low.charges[at].postage != @high.charges[at].postage
 }
 
 // An item's share is least when it's at its lightest and the others are at their heaviest.

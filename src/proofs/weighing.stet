@@ -1,0 +1,66 @@
+part of weighing
+
+spec fn are_picked(lot: Lot, limits: Bounds, to_weigh: [Bool]) -> Bool {
+  low = limits.low.charges
+  high = limits.high.charges
+  to_weigh.size == lot.lines.size
+    and low.size == lot.lines.size
+    and high.size == lot.lines.size
+    and every i in 0..to_weigh.size {
+      to_weigh[i]
+        == (limits.low.due != limits.high.due
+          and lot.lines[i].weight.is_rough()
+          and (low[i].total != high[i].total or any_share_matters(lot, limits)))
+    }
+}
+
+spec fn any_share_matters(lot: Lot, limits: Bounds) -> Bool {
+  low = limits.low.charges
+  high = limits.high.charges
+  low.size == lot.lines.size and high.size == lot.lines.size and any i in 0..lot.lines.size {
+    low[i].total != high[i].total
+      and low[i].postage != high[i].postage
+      and lot.lines[i].schedule.charges_postage()
+  }
+}
+
+proof fn others_make_no_difference(
+  lot: Lot,
+  limits: Bounds,
+  to_weigh: [Bool],
+  bill: Bill,
+  shares: [Amount],
+  weights: [Mass],
+  other_bill: Bill,
+  other_shares: [Amount],
+  other_weights: [Mass],
+) {
+  require limits.are_for(lot), are_picked(lot, limits, to_weigh)
+  require lot.allows(weights),
+    lot.sharing.may_give(shares, weights),
+    lot.gives(bill, shares, weights)
+  require lot.allows(other_weights), lot.sharing.may_give(other_shares, other_weights)
+  require lot.gives(other_bill, other_shares, other_weights)
+  require agree_on(to_weigh, weights, other_weights)
+  require if weights == other_weights { shares == other_shares }
+  claim bill.due == other_bill.due
+
+  bounds.encloses_bill(limits, lot, bill, shares, weights)
+  bounds.encloses_bill(limits, lot, other_bill, other_shares, other_weights)
+  if limits.low.due != limits.high.due {
+    prove if any_share_matters(lot, limits) { weights == other_weights }
+    prove every i in 0..lot.lines.size { bill.charges[i].total == other_bill.charges[i].total } by {
+      if limits.low.charges[i].total != limits.high.charges[i].total {
+        charges.more_never_owes_less(lot.lines[i].schedule, bill.charges[i], other_bill.charges[i])
+        charges.more_never_owes_less(lot.lines[i].schedule, other_bill.charges[i], bill.charges[i])
+      }
+    }
+
+    same_totals(bill.charges, other_bill.charges)
+  }
+}
+
+proof fn same_totals(one: [Charges], other: [Charges]) {
+  require one.size == other.size, every i in 0..one.size { one[i].total == other[i].total }
+  claim one.sum(each => each.total.units) == other.sum(each => each.total.units)
+}

@@ -1,0 +1,128 @@
+// Picks out the items whose weighing could change the amount due.
+import ./billing { Bill, Lot }
+import ./bounds { Bounds }
+import ./charges { Charges }
+import ./money { Amount }
+import ./weight { Mass }
+
+part proofs/weighing
+
+// The amount due can't be outside `least` to `most`. `to_weigh` has an entry for each item.
+pub data Advice { least: Amount, most: Amount, to_weigh: List<Bool> }
+
+pub fn Advice.is_final(self) -> Bool { not @to_weigh.has(true) }
+
+pub fn advise(lot: Lot) -> Advice {
+  claim if succeeds { result.to_weigh.size == lot.lines.size }
+
+  // Whatever the scales show, the amount due is in the range.
+  claim if succeeds {
+    every weights: List<Mass> {
+      if lot.allows(weights) and lot.bill(weights) returns bill {
+        result.least <= bill.due <= result.most
+      }
+    }
+  }
+
+  // Once the items that are picked out have been weighed, the others make no difference.
+  claim if succeeds {
+    every one: List<Mass> {
+      every other: List<Mass> {
+        if lot.allows(one)
+            and lot.allows(other)
+            and agree_on(result.to_weigh, one, other)
+            and lot.bill(one) returns bill
+            and lot.bill(other) returns other_bill {
+          bill.due == other_bill.due
+        }
+      }
+    }
+  }
+
+  // Nobody is sent to weigh an item whose weight is known, or when the range is a single amount.
+  claim if succeeds {
+    every i in 0..lot.lines.size {
+      if result.to_weigh[i] {
+        lot.lines[i].weight.is_rough() and result.least != result.most
+      }
+    }
+  }
+
+  // With fixed shares, both ends of the range can really be due, and an item is only picked out if
+  // its own charges differ between them.
+  claim if succeeds and lot.sharing is :fixed(_) {
+    if lot.bill(lot.least_weights()) returns light
+        and lot.bill(lot.greatest_weights()) returns heavy {
+      result.least == light.due and result.most == heavy.due and every i in 0..lot.lines.size {
+        if result.to_weigh[i] { light.charges[i].total != heavy.charges[i].total }
+      }
+    }
+  }
+
+  // Bounds would leave a unit's doubt in each share by weight, though here the shares are known.
+  if not lot.lines.any(line => line.weight.is_rough()) {
+    due = lot.bill(lot.likely_weights()).due
+    return Advice { least: due, most: due, to_weigh: List.filled(lot.lines.size, false) }
+  }
+
+  limits = Bounds.of(lot)
+  to_weigh = pick_out(lot, limits)
+  prove every weights: List<Mass> {
+    if lot.allows(weights) and lot.bill(weights) returns bill {
+      limits.low.due <= bill.due <= limits.high.due
+    }
+  } by {
+    bounds.encloses_bill(limits, lot, lot.bill(weights), lot.sharing.shares(weights), weights)
+  }
+
+  prove every one: List<Mass> {
+    every other: List<Mass> {
+      if lot.allows(one)
+          and lot.allows(other)
+          and agree_on(to_weigh, one, other)
+          and lot.bill(one) returns bill
+          and lot.bill(other) returns other_bill {
+        bill.due == other_bill.due
+      }
+    }
+  } by {
+    others_make_no_difference(
+      lot,
+      limits,
+      to_weigh,
+      lot.bill(one),
+      lot.sharing.shares(one),
+      one,
+      lot.bill(other),
+      lot.sharing.shares(other),
+      other,
+    )
+  }
+
+  Advice { least: limits.low.due, most: limits.high.due, to_weigh }
+}
+
+pub spec fn agree_on(to_weigh: [Bool], one: [Mass], other: [Mass]) -> Bool {
+  one.size == to_weigh.size and other.size == to_weigh.size and every i in 0..to_weigh.size {
+    if to_weigh[i] { one[i] == other[i] }
+  }
+}
+
+// A rough weight matters if its own item's charges can vary. If any item's charges can vary with
+// its share of the postage, then every rough weight matters, since each moves all of the shares.
+fn pick_out(lot: Lot, limits: Bounds) -> List<Bool> {
+  require limits.low.charges.size == lot.lines.size, limits.high.charges.size == lot.lines.size
+  claim are_picked(lot, limits, result)
+
+  shares_matter = any at in 0..lot.lines.size {
+    limits.charges_vary(at) and limits.share_varies(at) and lot.lines[at].schedule.charges_postage()
+  }
+
+  due_varies = limits.low.due != limits.high.due
+  List.filled_by(
+    lot.lines.size,
+    at => due_varies
+      and lot.lines[at].weight.is_rough()
+      and (shares_matter or limits.charges_vary(at)),
+  )
+}

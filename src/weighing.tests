@@ -1,0 +1,45 @@
+import ./charges { Duty }
+import ./lots { line, post_free, posted_by_weight }
+import ./money { Rounding }
+
+const per_kg = Duty { per_kg: 2 }
+const by_value = Duty { percent: 10 }
+
+test "only an item whose duty goes by weight is picked out" {
+  expect advise(post_free([line(by_value, 1, 2), line(per_kg, 1, 2), line(per_kg, 3, 3)]))
+    == Advice { least: 18, most: 20, to_weigh: [false, true, false] }
+}
+
+test "the greater of both only needs weighing if the weight's duty could win" {
+  greater = Duty { percent: 10, per_kg: 2 }
+  expect advise(post_free([line(greater, 1, 5), line(greater, 1, 5.000001)])).to_weigh
+    == [false, true]
+}
+
+test "a range inside one step of weight doesn't matter" {
+  expect advise(post_free([line(per_kg, 0.41, 0.5)])).is_final()
+  expect not advise(post_free([line(per_kg, 0.4, 0.5)])).is_final()
+}
+
+test "the last rounding can hide one item's doubt, but not two together" {
+  whole_units = Rounding { to: 1, mode: :down }
+  expect advise(post_free([line(per_kg, 1, 1.3), line(per_kg, 1, 1)], whole_units)).is_final()
+  expect advise(post_free([line(per_kg, 1, 1.3), line(per_kg, 1, 1.3)], whole_units))
+    == Advice { least: 4, most: 5, to_weigh: [true, true] }
+}
+
+test "a free item matters if its weight moves postage onto a dutiable one" {
+  expect advise(posted_by_weight([line(Duty {}, 1, 2), line(by_value, 1, 1)], 10)).to_weigh
+    == [true, false]
+  expect advise(posted_by_weight([line(Duty {}, 1, 2), line(by_value, 1, 1)], 0)).is_final()
+}
+
+test "postage that nothing is charged on doesn't make other weights matter" {
+  expect advise(posted_by_weight([line(Duty {}, 1, 2), line(per_kg, 1, 2)], 10)).to_weigh
+    == [false, true]
+}
+
+test "once everything is weighed, the amount is final" {
+  expect advise(posted_by_weight([line(Duty { percent: 100 }, 1, 1), line(Duty {}, 2, 2)], 10))
+    == Advice { least: 103.33, most: 103.33, to_weigh: [false, false] }
+}

@@ -47,4 +47,8 @@ Totals
   All charges                                                              64.61
   Rounded         half up, to 0.05                                         64.60
 
-Amount due: 64.60 EUR
+Provisional amount: 64.60 EUR
+WEIGH THESE ITEMS. The amount due is at least 64.40, and at most 66.25.
+  Item           Could weigh       Due if lightest  Due if heaviest
+  2. Work boots  1.2 kg to 1.8 kg            64.40            66.25
+Each row has the other items at their stated weights.

@@ -6,6 +6,7 @@ import ./names { key }
 import ./parcel { Parcel }
 import ./postage { Postage }
 import ./rules { Exemption, Rules }
+import ./weighing { Advice, Trial }
 
 // Each list has an entry for each item. Amounts are in the home currency.
 pub data Assessment {
@@ -18,13 +19,13 @@ pub data Assessment {
 }
 
 // A parcel that's held has no bill, and only has the charges of the items that are in the tariff.
-pub type Outcome = held(List<Charges?>) | billed(Bill)
+pub type Outcome = held(List<Charges?>) | billed(Bill, Advice, List<Trial>)
 
 // The charges of an item that has a schedule.
 pub fn Assessment.charges(self, at: Size) -> Charges {
   match @outcome {
     :held(charges) => charges[at] else panic("an item that's in the tariff has charges")
-    :billed(bill) => bill.charges[at]
+    :billed(bill, _, _) => bill.charges[at]
   }
 }
 
@@ -58,7 +59,9 @@ pub fn assess(rules: Rules, parcel: Parcel) -> Assessment {
   schedules = parcel.items.map(item => rules.schedule(key(item.category), granted))
 
   outcome: Outcome = if lines_of(parcel, goods, schedules) is some(lines) {
-    :billed(Lot { lines, sharing, due_rounding: rules.due_rounding }.bill(weights))
+    lot = Lot { lines, sharing, due_rounding: rules.due_rounding }
+    advice = weighing.advise(lot)
+    :billed(lot.bill(weights), advice, weighing.trials(lot, advice))
   } else {
     :held(known_charges(parcel, goods, shares, schedules))
   }

@@ -10,7 +10,7 @@ import ./report { Worksheet }
 import ./rules_file
 
 // Prints the duty and taxes on a parcel. Exits with 0 if the amount is final, 2 if a file is
-// refused, and 4 if the parcel is held for review.
+// refused, 3 if items should be weighed, and 4 if the parcel is held for review.
 data Options {
   rules: cli.File,         // the tariff, exchange rates, taxes and exemptions, as JSON
   parcel: cli.FileOrDash,  // the declaration, as JSON, or - for standard input
@@ -20,7 +20,7 @@ Options is cli.Cli { rules as "RULES", parcel as "PARCEL" }
 
 fn exit_code(outcome: Outcome) -> u8 {
   match outcome {
-    :billed(_) => 0
+    :billed(_, advice, _) => if advice.is_final() { 0 } else { 3 }
     :held(_) => 4
   }
 }

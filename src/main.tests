@@ -23,7 +23,30 @@ fn refusal(message: Str) -> CommandResult {
 
 test "the example's worksheet" with scenarios {
   with_tool(() => {
-    expect run_command("rules parcel") == CommandResult { stdout: worksheet.utf8_lossy() }
+    expect run_command("rules parcel")
+      == CommandResult { exit_code: 3, stdout: worksheet.utf8_lossy() }
+  })
+}
+
+test "the amount is final once the boots have been weighed" with scenarios {
+  with_tool(() => {
+    weighed = run_with(`1.8 kg"`, `1.8 kg", "weighed": "1.72 kg"`)
+    expect weighed.exit_code == 0
+    expect weighed.stdout.ends_with(
+      "Amount due: 66.25 EUR\nNo weights within the stated ranges would change it.\n"
+    )
+  })
+}
+
+test "an item that may only matter along with others is marked" with scenarios {
+  with_tool(() => {
+    // The boots' duty can add 1.62, and the coffee's 1.31. It takes both to pass 67.50.
+    write_file("rules", samples.rules.replace(`"to": 0.05`, `"to": 5`))
+    together = run_with("450 g", "50 to 950 g")
+    expect together.exit_code == 3
+    expect together.stdout.contains("at least 65.00, and at most 70.00.\n")
+    expect together.stdout.count("65.00  *\n") == 2
+    expect together.stdout.ends_with("but a change can't be ruled out.\n")
   })
 }
 
@@ -32,7 +55,9 @@ test "a held parcel has no amount due" with scenarios {
     held = run_with("footwear", "boots")
     expect held.exit_code == 4
     expect held.stdout.ends_with("  2. Work boots: \"boots\" isn't in the tariff\n")
-    expect not held.stdout.contains("Amount due") and not held.stdout.contains("Totals")
+    expect not held.stdout.contains("Provisional")
+      and not held.stdout.contains("Amount due")
+      and not held.stdout.contains("Totals")
   })
 }
 
@@ -82,7 +107,7 @@ test "a damaged file is assessed or refused, and never crashes the program" (
   with_tool(() => {
     write_file(if in_rules { "rules" } else { "parcel" }, damaged)
     outcome = run_command("rules parcel")
-    expect outcome.exit_code is 0 | 2 | 4
+    expect outcome.exit_code is 0 | 2 | 3 | 4
     expect outcome.stdout.is_empty() == (outcome.exit_code == 2)
   })
 }

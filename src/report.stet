@@ -9,6 +9,7 @@ import ./money { Amount }
 import ./names { key }
 import ./parcel { Currency, Parcel }
 import ./rules { Exemption, Levy, Rules, is_waived }
+import ./weighing { Advice, Trial }
 
 pub data Worksheet { rules: read Rules, parcel: read Parcel, assessment: read Assessment }
 
@@ -21,9 +22,9 @@ pub fn Worksheet.text(self) -> Text {
 
   ending = match @assessment.outcome {
     :held(_) => @held_notice()
-    :billed(bill) => {
+    :billed(bill, advice, trials) => {
       sections.push(@totals(bill))
-      "Amount due: {@amount(bill.due)} {safe(@rules.currency)}\n"
+      if advice.is_final() { @final_notice(bill) } else { @weighing_notice(bill, advice, trials) }
     }
   }
 
@@ -143,6 +144,39 @@ fn Worksheet.totals(self, bill: Bill) -> Section {
   }
 
   Section { title: "Totals", rows }
+}
+
+fn Worksheet.final_notice(self, bill: Bill) -> Text {
+  due = "Amount due: {@amount(bill.due)} {safe(@rules.currency)}\n"
+  if not @parcel.items.any(item => item.weight.is_rough()) { return due }
+  due + "No weights within the stated ranges would change it.\n"
+}
+
+fn Worksheet.weighing_notice(self, bill: Bill, advice: Advice, trials: [Trial]) -> Text {
+  var rows: List<List<Text>> = [["Item", "Could weigh", "Due if lightest", "Due if heaviest"]]
+  var footnote = ""
+  for trial in trials {
+    item = @parcel.items[trial.at]
+    changes_alone = trial.if_lightest != bill.due or trial.if_heaviest != bill.due
+    if not changes_alone {
+      footnote = "* Neither end changes the amount alone, but a change can't be ruled out.\n"
+    }
+
+    rows.push([
+      "{trial.at + 1}. {item.description}",
+      "{kilograms(item.weight.least)} to {kilograms(item.weight.most)}",
+      @amount(trial.if_lightest),
+      @amount(trial.if_heaviest),
+      if changes_alone { "" } else { "*" },
+    ])
+  }
+
+  table = unicode.format_table(rows, [:left, :left, :right, :right])
+  "Provisional amount: {@amount(bill.due)} {safe(@rules.currency)}\n"
+    + "WEIGH THESE ITEMS. The amount due is at least {@amount(advice.least)}, and at most {@amount(advice.most)}.\n"
+    + table.lines().map(line => "  {line.trim_end()}\n").join("")
+    + "Each row has the other items at their stated weights.\n"
+    + footnote
 }
 
 fn Worksheet.held_notice(self) -> Text {

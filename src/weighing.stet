@@ -126,3 +126,25 @@ fn pick_out(lot: Lot, limits: Bounds) -> List<Bool> {
       and (shares_matter or limits.charges_vary(at)),
   )
 }
+
+// What would be due if one item were at either end of its range, with the others as stated.
+pub data Trial { at: Size, if_lightest: Amount, if_heaviest: Amount }
+
+// Returns a trial for each item that's picked out, with the widest difference first.
+pub fn trials(lot: Lot, advice: Advice) -> List<Trial> {
+  var found = List<Trial>()
+  for at, line in lot.lines {
+    if not advice.to_weigh[at] { continue }
+    if_lightest = due_with(lot, at, line.weight.least)
+    if_heaviest = due_with(lot, at, line.weight.most)
+    found.push(Trial { at, if_lightest, if_heaviest })
+  }
+
+  found.sorted_by(trial => -(trial.if_heaviest - trial.if_lightest).units.abs())
+}
+
+fn due_with(lot: Lot, at: Size, mass: Mass) -> Amount {
+  var weights = lot.likely_weights()
+  weights[at] = mass
+  lot.bill(weights).due
+}

@@ -43,3 +43,11 @@ test "once everything is weighed, the amount is final" {
   expect advise(posted_by_weight([line(Duty { percent: 100 }, 1, 1), line(Duty {}, 2, 2)], 10))
     == Advice { least: 103.33, most: 103.33, to_weigh: [false, false] }
 }
+
+test "the item that could change the most comes first" {
+  lot = post_free([line(per_kg, 1, 2), line(by_value, 1, 9), line(per_kg, 1, 5)])
+  expect trials(lot, advise(lot)) == [
+    Trial { at: 2, if_lightest: 15, if_heaviest: 23 },
+    Trial { at: 0, if_lightest: 18, if_heaviest: 20 },
+  ]
+}

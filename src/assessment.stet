@@ -44,6 +44,11 @@ pub fn assess(rules: Rules, parcel: Parcel) -> Assessment {
       == parcel.items.any(item => not rules.tariff.has(key(item.category)))
   }
 
+  claim if succeeds and result.outcome is :billed(bill, _, _) {
+    bill.charges.size == result.shares.size
+      and every i in 0..result.shares.size { bill.charges[i].postage == result.shares[i] }
+  }
+
   var goods = List<Amount>()
   for item in parcel.items { goods.push(parcel.currency.rate.convert(item.value)) }
 

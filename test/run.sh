@@ -1,0 +1,37 @@
+#!/bin/sh
+# Runs the built program, $PROGRAM, on a large parcel in which every weight matters.
+set -eu
+
+cat > rules.json <<'END'
+{
+  "currency": "EUR", "spread_postage_by": "weight", "customs_value": "goods_and_postage",
+  "weight_tolerance_percent": 10,
+  "rounding": {"conversion": {"to": 0.01, "mode": "half_up"}, "duty": {"to": 0.01, "mode": "down"}},
+  "tariff": [{"category": "tea", "percent": 10, "per_kg": 2, "combine": "sum"}]
+}
+END
+
+# Prints a parcel of $2 items, each of which has the fields in $1.
+parcel() {
+  item="{\"description\": \"Tea\", \"value\": 10, $1}"
+  echo '{"currency": "EUR", "postage": 1000.01, "items": ['
+  for _ in $(seq 2 "$2"); do echo "$item,"; done
+  echo "$item]}"
+}
+
+# Assesses standard input, and checks the exit code and one line of the worksheet.
+expect() {
+  code=0
+  "$PROGRAM" rules.json - > out 2>&1 || code=$?
+  [ "$code" = "$1" ] || { echo "expected exit code $1, but got $code"; exit 1; }
+  grep -qF -- "$2" out || { echo "expected '$2', but got: $(tail -n 3 out)"; exit 1; }
+}
+
+parcel '"category": "tea", "weight": "1 kg"' 1000 | expect 3 'Provisional amount: 3100.00 EUR'
+cents=$(awk '/Postage share/ { sub(/\./, "", $3); sum += $3 } END { print sum }' out)
+[ "$cents" = 100001 ] || { echo "the shares add up to $cents cents"; exit 1; }
+[ "$(grep -c '0.9 kg to 1.1 kg' out)" = 1000 ] || { echo "not every item was picked out"; exit 1; }
+
+parcel '"category": "tea", "weighed": "1 kg"' 1000 | expect 0 'Amount due: 3100.00 EUR'
+parcel '"category": "toys", "weight": "1 kg"' 1000 | expect 4 'HELD FOR REVIEW'
+echo '{' | expect 2 'in the parcel: must be JSON'

@@ -18,4 +18,20 @@
 4. Each figure is rounded once, at its own stage and as my rules say, and taxes are added in order.
 5. If I weigh the items that are picked out, weighing the others can't change the amount due.
 6. Whatever the scales show, within the stated ranges, the amount due stays in the range I was told.
-7. A mistake in my files, or a figure too large to hold, is refused. It never gives a wrong amount.
+7. A file that's malformed or contradicts itself is refused, and so is a figure too large to hold.
+
+## Other rules
+- Spare units of postage go to the largest remainders, and to the earlier item in a tie.
+- Shares are in the currency's smallest unit, or a finer one if the postage has more places.
+- If postage goes by value and no item has any, the items share it equally.
+- Postage by weight uses the weights before the `weight_kg` rounding, which is only for duty.
+- An amount that's already in the home currency isn't rounded at the conversion stage.
+- An item's value and weight are for its whole line. Every item needs a weight.
+- Duty and taxes are rounded for each item, and a duty's two parts are rounded before they're combined.
+- Every exemption that's met applies. A waived charge counts as 0 in the base of a later tax.
+- An item of an unknown or blank category still takes its share of postage, and counts toward
+  thresholds. A held parcel shows the other items' charges, with no totals or advice on weighing.
+- A currency with no exchange rate is an error in the input, and not a hold.
+- Categories, currencies and taxes match whatever their case and surrounding spaces.
+- A weighing is believed even if it's outside the stated range. Weights are whole milligrams.
+- The worksheet rounds nothing for display. An exact value with more than six places ends in "...".

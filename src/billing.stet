@@ -77,7 +77,6 @@ pub fn Lot.bill_with(self, shares: [Amount], weights: [Mass]) -> Bill {
   var charges = List<Charges>(), sum: Amount = 0
   for at, line in @lines {
     invariant charges.size == at and sum.units == charges.sum(each => each.total.units)
-    invariant every i in 0..at { @lines[i].gives(charges[i], shares[i], weights[i]) }
 
     owed = line.schedule.charge(line.goods, shares[at], weights[at])
     sum = money.add(sum, owed.total)

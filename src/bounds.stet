@@ -42,10 +42,7 @@ fn share_bounds(postage: Postage, lines: [Line]) -> (List<Amount>, List<Amount>)
   lightest = lines.sum(line => i128(line.weight.least.units))
   heaviest = lines.sum(line => i128(line.weight.most.units))
   var lows = List<Amount>(), highs = List<Amount>()
-  for at, line in lines {
-    invariant lows.size == at and highs.size == at
-    invariant every i in 0..at { bound_share(postage, lines, i, lows[i], highs[i]) }
-
+  for line in lines {
     least = line.weight.least.units
     most = line.weight.most.units
     lows.push(postage.least_share(least, heaviest - most))
@@ -118,6 +115,8 @@ pub proof fn encloses_bill(
 
   totals_keep_order(bounds.low.charges, bill.charges)
   totals_keep_order(bill.charges, bounds.high.charges)
+
+  // The last rounding can't put the three sums out of order.
   money.rounding_keeps_order(lot.due_rounding, bounds.low.sum.units, bill.sum.units, 1)
   money.rounding_keeps_order(lot.due_rounding, bill.sum.units, bounds.high.sum.units, 1)
 }

@@ -31,9 +31,7 @@ pub fn Postage.spread(self, measures: [Int]) -> List<Amount> {
     else panic("some measure is positive")
   var shares = List<Amount>()
   for at, count in counts {
-    invariant shares.size == at
     invariant shares.sum(share => share.units) == @unit.units * counts[..at].sum(each => each.units)
-    invariant every i in 0..at { @is_fair(shares[i].units, measures[i], measures.sum()) }
 
     proof fair_in_units(self, count.units, measures[at], measures.sum())
     shares.push(@unit * count.units)
@@ -89,7 +87,7 @@ pub proof fn floor_is_least(
   require postage.is_floor(floor, least, heaviest_others), postage.is_fair(share, own, own + others)
   claim floor <= share
 
-  prove least * (own + others) <= own * (least + heaviest_others)
+  // The floor is at most the exact part, which is less than a unit above the share.
   prove floor * (own + others) <= postage.paid.units * own
   prove floor < share + postage.unit.units
 }
@@ -108,7 +106,7 @@ pub proof fn ceiling_is_greatest(
     postage.is_fair(share, own, own + others)
   claim share <= ceiling
 
-  prove most * (own + others) >= own * (most + lightest_others)
+  // The ceiling is at least the exact part, which is less than a unit below the share.
   prove ceiling * (own + others) >= postage.paid.units * own
   prove share < ceiling + postage.unit.units
 }

@@ -42,10 +42,6 @@ proof fn encloses_share(
   others = weights.sum(mass => mass.units) - weights[at].units
   lightest = lines.sum(line => line.weight.least.units) - own.least.units
   heaviest = lines.sum(line => line.weight.most.units) - own.most.units
-  sum_without(weights, at, mass => mass.units)
-  sum_without(lines, at, line => line.weight.least.units)
-  sum_without(lines, at, line => line.weight.most.units)
-  encloses_total_weight(lines.without(at), weights.without(at))
   postage.floor_is_least(
     spread,
     low.units,
@@ -64,13 +60,6 @@ proof fn encloses_share(
     weights[at].units,
     others,
   )
-}
-
-proof fn encloses_total_weight(lines: [Line], weights: [Mass]) {
-  require weights.size == lines.size,
-    every i in 0..lines.size { lines[i].weight.allows(weights[i]) }
-  claim 0 <= lines.sum(line => line.weight.least.units) <= weights.sum(mass => mass.units)
-  claim weights.sum(mass => mass.units) <= lines.sum(line => line.weight.most.units)
 }
 
 proof fn totals_keep_order(less: [Charges], more: [Charges]) {

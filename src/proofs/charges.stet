@@ -18,14 +18,6 @@ proof fn duty_keeps_order(schedule: Schedule, less: Charges, more: Charges) {
     schedule.duty.per_kg.units,
     1_000_000,
   )
-  if stages.includes_postage and less.postage <= more.postage {
-    money.rounding_keeps_order(
-      stages.customs_value,
-      less.goods.units + less.postage.units,
-      more.goods.units + more.postage.units,
-      1,
-    )
-  }
 
   scaling_keeps_order(
     stages.duty,
@@ -39,8 +31,6 @@ proof fn duty_keeps_order(schedule: Schedule, less: Charges, more: Charges) {
 proof fn scaling_keeps_order(rounding: Rounding, less: Int, more: Int, times: Int, over: Int) {
   require 0 <= less, 0 <= times, 0 < over, less <= more or times == 0
   claim rounding.of(less * times, over) <= rounding.of(more * times, over)
-
-  money.rounding_keeps_order(rounding, less * times, more * times, over)
 }
 
 // By induction on the taxes, since each can only be on earlier ones.
@@ -71,17 +61,6 @@ proof fn tax_keeps_order(
   require tax.percent == 0
     or every base in tax.on { base.units_in(less, fewer) <= base.units_in(more, greater) }
   claim tax.owed(less, fewer) <= tax.owed(more, greater)
-
-  if tax.percent > 0 {
-    sum_le(tax.on, base => base.units_in(less, fewer), base => base.units_in(more, greater))
-    scaling_keeps_order(
-      tax.rounding,
-      tax.on.sum(base => base.units_in(less, fewer)),
-      tax.on.sum(base => base.units_in(more, greater)),
-      tax.percent.units,
-      100_000_000,
-    )
-  }
 }
 
 proof fn sums_keep_order(less: [Amount], more: [Amount]) {

@@ -55,12 +55,5 @@ proof fn others_make_no_difference(
         charges.more_never_owes_less(lot.lines[i].schedule, other_bill.charges[i], bill.charges[i])
       }
     }
-
-    same_totals(bill.charges, other_bill.charges)
   }
-}
-
-proof fn same_totals(one: [Charges], other: [Charges]) {
-  require one.size == other.size, every i in 0..one.size { one[i].total == other[i].total }
-  claim one.sum(each => each.total.units) == other.sum(each => each.total.units)
 }

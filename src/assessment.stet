@@ -49,6 +49,10 @@ pub fn assess(rules: Rules, parcel: Parcel) -> Assessment {
       and every i in 0..result.shares.size { bill.charges[i].postage == result.shares[i] }
   }
 
+  claim if succeeds {
+    result.granted == rules.exemptions.filter(each => qualifies(parcel, each))
+  }
+
   var goods = List<Amount>()
   for item in parcel.items { goods.push(parcel.currency.rate.convert(item.value)) }
 
@@ -80,12 +84,13 @@ fn spread_by_value(postage: Postage, parcel: Parcel) -> List<Amount> {
   postage.spread(parcel.items.map(item => if has_value { item.value.units } else { 1 }))
 }
 
+pub spec fn qualifies(parcel: Parcel, exemption: Exemption) -> Bool {
+  (parcel.is_gift or not exemption.gifts_only) and exemption.threshold.holds_for(parcel.values())
+}
+
 fn granted_exemptions(rules: Rules, parcel: Parcel) -> List<Exemption> {
   claim if succeeds {
-    result == rules.exemptions.filter(
-      exemption => (parcel.is_gift or not exemption.gifts_only)
-        and exemption.threshold.holds_for(parcel.values())
-    )
+    result == rules.exemptions.filter(each => qualifies(parcel, each))
   }
 
   values = parcel.values()

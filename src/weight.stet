@@ -36,7 +36,7 @@ pub fn read_stated(text: Str, tolerance: Tolerance) -> Weight? {
   (first, second) = text.cut_text(" to ")
   upper = second else return Weight.around(try read_mass(text), tolerance)
   most = try read_mass(upper)
-  least = try (read_mass(first) else read_mass(first + (try unit_of(upper)).name))
+  least = try (read_mass(first) else read_mass("{first} {(try unit_of(upper)).name}"))
   if least > most { return none }
   Weight { least, likely: least + (most - least).div(2, :up), most }
 }

@@ -13,7 +13,7 @@ test "a range stands for itself, and is assessed at its middle" {
 test "what isn't plainly a weight is refused" {
   texts = [
     "", "g", "500", "0 g", "-1 kg", "1,200 g", "1 lb", "5 mg", "0.0001 g", "600 to 400 g",
-    "0 to 1 kg", "1 kg to 2", "1 to 2 to 3 kg", " to 2 kg", "9000000000000 kg",
+    "0 to 1 kg", "1 kg to 2", "1 to 2 to 3 kg", " to 2 kg", "9000000000000 kg", "0.5 k to 700 g",
   ]
   for text in texts { expect read_stated(text, 10) is none }
 }

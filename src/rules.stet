@@ -40,11 +40,7 @@ pub fn Rules.smallest_unit(self) -> PositiveAmount { Money.units(Int(10).pow(6 -
 // parcel qualifies for.
 pub fn Rules.schedule(self, category: NameKey, granted: [Exemption]) -> Schedule? {
   claim (result is none) == not @tariff.has(category)
-  claim if result is some(schedule) {
-    schedule.stages == @stages
-      and schedule.duty
-        == if is_waived(:duty, category, granted) { Duty {} } else { @tariff[category] }
-  }
+  claim if result is some(schedule) { @prescribes(schedule, category, granted) }
 
   full_duty = try @tariff.get(category)
   duty = if is_waived(:duty, category, granted) { Duty {} } else { full_duty }
@@ -62,10 +58,45 @@ pub fn Rules.schedule(self, category: NameKey, granted: [Exemption]) -> Schedule
   Schedule { stages: @stages, duty, taxes }
 }
 
+// True if the schedule has the category's duty, and all of the taxes in the rules' order. A charge
+// that's waived has a rate of 0, and nothing else about it changes.
+pub spec fn Rules.prescribes(
+  self,
+  schedule: Schedule,
+  category: NameKey,
+  granted: [Exemption],
+) -> Bool {
+  @tariff.has(category)
+    and schedule.stages == @stages
+    and schedule.duty
+      == if any_waives(granted, :duty, category) { Duty {} } else { @tariff[category] }
+    and schedule.taxes.size == @taxes.size
+    and every i in 0..@taxes.size {
+      @taxes[i].prescribes(schedule.taxes[i], category, any_waives(granted, :tax(i), category))
+    }
+}
+
+pub spec fn TaxRule.prescribes(self, tax: Tax, category: NameKey, is_exempt: Bool) -> Bool {
+  full = if @by_category.has(category) { @by_category[category] } else { @standard.percent }
+  tax.on == @standard.on
+    and tax.rounding == @standard.rounding
+    and tax.percent.units == if is_exempt { 0 } else { full.units }
+}
+
+// True if one and the same exemption names the charge, and doesn't leave the category out.
+pub spec fn any_waives(granted: [Exemption], levy: Levy, category: NameKey) -> Bool {
+  any exemption in granted {
+    (any named in exemption.waives { named == levy })
+      and every excepted in exemption.except { excepted != category }
+  }
+}
+
 fn TaxRule.percent_for(self, category: NameKey) -> Percent {
   @by_category.get(category) else @standard.percent
 }
 
 pub fn is_waived(levy: Levy, category: NameKey, granted: [Exemption]) -> Bool {
+  claim result == any_waives(granted, levy, category)
+
   granted.any(exemption => exemption.waives.has(levy) and not exemption.except.has(category))
 }

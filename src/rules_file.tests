@@ -24,6 +24,13 @@ test "an exemption waives what it names, except for the categories that it leave
   expect rules.schedule(key("tobacco"), rules.exemptions) == rules.schedule(key("tobacco"), [])
 }
 
+test "one exemption's exception doesn't limit another, and a waived tax leaves the others" {
+  rules = read(samples.rules.replace(`["duty"], "except": ["tobacco"]`, `["Excise"]`))
+  tobacco = rules.schedule(key("tobacco"), rules.exemptions) else panic("it's in the tariff")
+  expect tobacco.duty == Duty { percent: 10, per_kg: 56, combine: :sum }
+  expect tobacco.taxes.map(tax => tax.percent) == [0, 20]
+}
+
 test "a field that's misspelled, missing or out of range is refused" {
   expect complaint(`"per_kg": 2.19`, `"perkg": 2.19`)
     == `"tariff[2]": line 19: perkg isn't allowed here. Did you mean per_kg?`

@@ -14,6 +14,11 @@ pub type Base = goods | postage | customs_value | duty | tax(Size)
 
 pub data Tax { percent: Percent, on: List<Base>, rounding: Rounding }
 
+// True if the tax can be worked out once this many others have been.
+pub fn Tax.can_follow(self, count: Int) -> Bool {
+  @on.all(base => base is not :tax(at) or at < count)
+}
+
 // The parts of the rules that are the same for every category.
 pub data Stages {
   includes_postage: Bool,  // Whether the customs value includes the item's share.
@@ -24,6 +29,7 @@ pub data Stages {
 
 // The rates for one item, after any exemptions.
 pub data Schedule { stages: Stages, duty: Duty, taxes: List<Tax> }
+  where every i, tax in taxes { tax.can_follow(i) }
 
 // One item's working, from the three figures that it starts with.
 pub data Charges {

@@ -19,7 +19,7 @@ pub data Rules {
   tariff: Map<NameKey, Duty>,
   taxes: List<TaxRule>,
   exemptions: List<Exemption>,
-}
+} where every i, tax in taxes { tax.standard.can_follow(i) }
 
 pub data TaxRule { name: Name, standard: Tax, by_category: Map<NameKey, Percent> }
 

@@ -117,13 +117,19 @@ fn read_tariff(entries: [TariffEntry]) -> Map<NameKey, Duty> {
 }
 
 fn read_taxes(entries: [TaxEntry], tariff: Map<NameKey, Duty>) -> List<TaxRule> {
+  claim if succeeds { are_read_in_order(result, entries) }
+
   var taxes = List<TaxRule>()
-  for entry in entries {
+  for at, entry in entries {
+    invariant are_read_in_order(taxes, entries[..at])
+
     place = "tax \"{entry.name}\""
     if find_base(entry.name, taxes) is not none { fail invalid("{place}: that name is taken") }
 
     var on = List<Base>()
     for name in entry.on {
+      invariant every base in on { base is not :tax(earlier) or earlier < at }
+
       base = find_base(name, taxes) else fail invalid(
         "{place}: \"{name}\" isn't goods, postage, customs_value, duty or an earlier tax"
       )
@@ -144,6 +150,16 @@ fn read_taxes(entries: [TaxEntry], tariff: Map<NameKey, Duty>) -> List<TaxRule> 
   }
 
   taxes
+}
+
+// True if the taxes keep the file's order, and none is on itself or a later one.
+spec fn are_read_in_order(taxes: [TaxRule], entries: [TaxEntry]) -> Bool {
+  taxes.size == entries.size and every i, tax in taxes {
+    tax.name == entries[i].name
+      and tax.standard.percent == entries[i].percent
+      and tax.standard.rounding == entries[i].rounding
+      and tax.standard.can_follow(i)
+  }
 }
 
 fn ExemptionEntry.exemption(self, taxes: [TaxRule], tariff: Map<NameKey, Duty>) -> Exemption {
@@ -170,6 +186,8 @@ fn ExemptionEntry.exemption(self, taxes: [TaxRule], tariff: Map<NameKey, Duty>) 
 }
 
 fn find_base(name: Str, taxes: [TaxRule]) -> Base? {
+  claim if result is some(:tax(at)) { at < taxes.size }
+
   wanted = key(name)
   match Str(wanted) {
     "goods" => :goods

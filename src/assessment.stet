@@ -85,7 +85,7 @@ fn spread_by_value(postage: Postage, parcel: Parcel) -> List<Amount> {
 }
 
 pub spec fn qualifies(parcel: Parcel, exemption: Exemption) -> Bool {
-  (parcel.is_gift or not exemption.gifts_only) and exemption.threshold.holds_for(parcel.values())
+  (parcel.is_gift or not exemption.gifts_only) and parcel.meets(exemption.threshold)
 }
 
 fn granted_exemptions(rules: Rules, parcel: Parcel) -> List<Exemption> {

@@ -50,6 +50,14 @@ test "an exemption for gifts needs a gift" {
   expect assessed(one_item("clothing", "39.99")).bill().due == 9
 }
 
+test "a threshold takes the postage at its own currency's rate" {
+  // 32.52 USD is 29.99 EUR. 2,414 JPY is 15.00 EUR, and 2,416 JPY is 15.01.
+  gift = one_item("clothing", "32.52", is_gift: true)
+    .replace(`"EUR"`, `"USD", "postage_currency": "JPY"`)
+  expect assessed(gift.replace(": 5,", ": 2414,")).granted.size == 2
+  expect assessed(gift.replace(": 5,", ": 2416,")).granted.size == 1
+}
+
 test "an unknown category holds the parcel, and still takes its share of the postage" {
   assessment = assessed(samples.parcel.replace("footwear", "boots"))
   :held(charges) = assessment.outcome else panic("the parcel is held")

@@ -4,7 +4,7 @@ import ./input { invalid }
 import ./money { Amount }
 import ./names { Name, key }
 import ./rules { Rules }
-import ./valuation { Rate, Values }
+import ./valuation { Rate, Threshold, Values }
 import ./weight { Tolerance, Weight }
 
 // The value and the weight are for the whole line, however many articles it has.
@@ -21,7 +21,35 @@ pub data Parcel {
   postage: Amount,
 } where items.size > 0
 
+// True if the declared values are within the threshold. This reads the parcel's own fields, and not
+// `values`, so that a slip there can't change the code and its claims together.
+pub spec fn Parcel.meets(self, threshold: Threshold) -> Bool {
+  goods_rate = @currency.rate
+  postage_rate = @postage_currency.rate
+  has_postage = threshold.tested_on is :goods_and_postage
+  match threshold.figures {
+    :converted => {
+      goods = @items.sum(item => goods_rate.converted(item.value))
+      threshold.limit.admits(
+        goods + if has_postage { postage_rate.converted(@postage) } else { 0 },
+        1,
+      )
+    }
+    :exact => {
+      goods =
+        @items.sum(item => item.value.units) * goods_rate.home.units * postage_rate.foreign.units
+      postage = @postage.units * postage_rate.home.units * goods_rate.foreign.units
+      threshold.limit.admits(
+        goods + if has_postage { postage } else { 0 },
+        goods_rate.foreign.units * postage_rate.foreign.units,
+      )
+    }
+  }
+}
+
 pub fn Parcel.values(self) -> Values {
+  claim every threshold: Threshold { threshold.holds_for(result) == @meets(threshold) }
+
   Values {
     goods: @items.map(item => item.value),
     goods_rate: @currency.rate,

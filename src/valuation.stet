@@ -60,9 +60,14 @@ pub spec fn Threshold.denominator(self, values: Values) -> Int {
 }
 
 pub spec fn Threshold.holds_for(self, values: Values) -> Bool {
-  match @limit {
-    :at_most(limit) => @numerator(values) <= limit.units * @denominator(values)
-    :below(limit) => @numerator(values) < limit.units * @denominator(values)
+  @limit.admits(@numerator(values), @denominator(values))
+}
+
+// True if this fraction of millionths is within the limit.
+pub spec fn Limit.admits(self, numerator: Int, denominator: Int) -> Bool {
+  match self {
+    :at_most(limit) => numerator <= limit.units * denominator
+    :below(limit) => numerator < limit.units * denominator
   }
 }
 

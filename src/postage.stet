@@ -1,5 +1,8 @@
 // Spreads one postage charge over a parcel's items.
+import ./apportion { comes_first }
 import ./money { Amount, Money, PositiveAmount }
+
+part proofs/postage
 
 // The postage in the home currency, and the unit that its shares are counted in.
 pub data Postage { paid: Amount, unit: PositiveAmount } where paid.units % unit.units == 0
@@ -19,32 +22,87 @@ pub spec fn Postage.is_fair(self, share: Int, measure: Int, whole: Int) -> Bool 
   share % @unit.units == 0 and (share * whole - @paid.units * measure).abs() < @unit.units * whole
 }
 
-// Returns a share for each measure, which is an item's value or weight. The units that are left
-// over go to the largest remainders, and to the earlier item in a tie.
+// True if the shares add up, each is fair, and the units that are left over went to the largest
+// remainders, and to the earlier item in a tie.
+pub spec fn Postage.is_spread(self, shares: [Amount], measures: [Int]) -> Bool {
+  shares.size == measures.size
+    and shares.sum(share => share.units) == @paid.units
+    and every i in 0..shares.size { @is_fair(shares[i].units, measures[i], measures.sum()) }
+    and every i in 0..shares.size {
+      every j in 0..shares.size {
+        if @has_spare(shares[i].units, measures[i], measures.sum())
+            and not @has_spare(shares[j].units, measures[j], measures.sum()) {
+          comes_first(
+            @remainder(measures[i], measures.sum()),
+            i,
+            @remainder(measures[j], measures.sum()),
+            j,
+          )
+        }
+      }
+    }
+}
+
+// True if the share is above its exact part of the postage.
+pub spec fn Postage.has_spare(self, share: Int, measure: Int, whole: Int) -> Bool {
+  share * whole > @paid.units * measure
+}
+
+// The fraction of a unit that an exact part loses when it's rounded down, times `whole`.
+pub spec fn Postage.remainder(self, measure: Int, whole: Int) -> Int {
+  if whole <= 0 { 0 } else { @paid.units / @unit.units * measure % whole }
+}
+
+// Returns a share for each measure, which is an item's value or weight.
 pub fn Postage.spread(self, measures: [Int]) -> List<Amount> {
   require measures.all(measure => measure >= 0), measures.any(measure => measure > 0)
-  claim result.size == measures.size
-  claim result.sum(share => share.units) == @paid.units
-  claim every i in 0..measures.size { @is_fair(result[i].units, measures[i], measures.sum()) }
+  claim @is_spread(result, measures)
 
-  counts = Count(@paid.units / @unit.units).split_by_weights(measures)
-    else panic("some measure is positive")
+  counts = apportion.split(@paid.units / @unit.units, measures)
   var shares = List<Amount>()
   for at, count in counts {
-    invariant shares.sum(share => share.units) == @unit.units * counts[..at].sum(each => each.units)
+    invariant shares.size == at
+    invariant shares.sum(share => share.units) == @unit.units * counts[..at].sum()
+    invariant every i in 0..at {
+      @is_fair(shares[i].units, measures[i], measures.sum())
+        and @has_spare(shares[i].units, measures[i], measures.sum())
+          == (counts[i] * measures.sum() > @paid.units / @unit.units * measures[i])
+    }
 
-    proof fair_in_units(self, count.units, measures[at], measures.sum())
-    shares.push(@unit * count.units)
+    proof fair_in_units(self, count, measures[at], measures.sum())
+    shares.push(@unit * count)
   }
 
   shares
 }
 
-type Count = Decimal(0)
+// Nobody pays more postage than an item that's larger, or than an equal one that's listed earlier.
+// An item with no value or weight pays none.
+pub proof fn shares_keep_order(
+  postage: Postage,
+  shares: [Amount],
+  measures: [Int],
+  i: Int,
+  j: Int,
+) {
+  require postage.is_spread(shares, measures), measures.sum() > 0
+  require 0 <= i < shares.size, 0 <= j < shares.size, measures[j] >= 0
+  claim if measures[j] < measures[i] or (measures[j] == measures[i] and i < j) {
+    shares[j] <= shares[i]
+  }
 
-proof fn fair_in_units(postage: Postage, count: Int, measure: Int, whole: Int) {
-  require (count * whole - postage.paid.units / postage.unit.units * measure).abs() < whole
-  claim postage.is_fair(postage.unit.units * count, measure, whole)
+  claim if measures[j] == 0 { shares[j] == 0 }
+
+  if measures[j] <= measures[i] and shares[j] > shares[i] {
+    smaller_is_ahead(
+      postage,
+      shares[j].units,
+      measures[j],
+      shares[i].units,
+      measures[i],
+      measures.sum(),
+    )
+  }
 }
 
 // The share of an item that weighs `own` among `others`, rounded down to a unit. No fair share is

@@ -28,9 +28,7 @@ pub fn Sharing.shares(self, weights: [Mass]) -> List<Amount> {
 pub spec fn Sharing.may_give(self, shares: [Amount], weights: [Mass]) -> Bool {
   match self {
     :fixed(fixed) => shares == fixed
-    :by_weight(postage) => shares.size == weights.size and every i in 0..shares.size {
-      postage.is_fair(shares[i].units, weights[i].units, weights.sum(mass => mass.units))
-    }
+    :by_weight(postage) => postage.is_spread(shares, weights.map(mass => mass.units))
   }
 }
 

@@ -11,10 +11,31 @@ pub data Postage { paid: Amount, unit: PositiveAmount } where paid.units % unit.
 pub fn Postage.new(paid: Amount, currency_unit: PositiveAmount) -> Postage {
   claim result.paid == paid
   claim if paid.units % currency_unit.units == 0 { result.unit == currency_unit }
+  claim if is_decimal_place(currency_unit.units) { result.has_unit_for(currency_unit.units) }
 
   var unit = currency_unit.units
-  while paid.units % unit != 0 { unit = unit.ceil_div(10) }
+  while paid.units % unit != 0 {
+    invariant if is_decimal_place(currency_unit.units) {
+      is_decimal_place(unit)
+        and unit <= currency_unit.units
+        and (unit == currency_unit.units or paid.units % (10 * unit) != 0)
+    }
+
+    unit = unit.ceil_div(10)
+  }
+
   Postage { paid, unit: Money.units(unit) }
+}
+
+// True if the unit is the currency's, or else the postage's last decimal place.
+pub spec fn Postage.has_unit_for(self, currency_unit: Int) -> Bool {
+  is_decimal_place(@unit.units)
+    and (@unit.units == currency_unit
+      or (@unit.units < currency_unit and @paid.units % (10 * @unit.units) != 0))
+}
+
+pub spec fn is_decimal_place(millionths: Int) -> Bool {
+  millionths is 1 | 10 | 100 | 1000 | 10_000 | 100_000 | 1_000_000
 }
 
 // A share is a whole number of units, and less than one unit from its exact part of the postage.
@@ -103,6 +124,15 @@ pub proof fn shares_keep_order(
       measures.sum(),
     )
   }
+}
+
+// The rule leaves no choice about any share.
+pub proof fn spread_is_unique(postage: Postage, one: [Amount], other: [Amount], measures: [Int]) {
+  require postage.is_spread(one, measures), postage.is_spread(other, measures)
+  claim one == other
+
+  none_is_ahead(postage, one, other, measures)
+  none_is_ahead(postage, other, one, measures)
 }
 
 // The share of an item that weighs `own` among `others`, rounded down to a unit. No fair share is

@@ -34,7 +34,15 @@ pub data Exemption {
   except: List<NameKey>,
 }
 
-pub fn Rules.smallest_unit(self) -> PositiveAmount { Money.units(Int(10).pow(6 - @places)) }
+pub fn Rules.smallest_unit(self) -> PositiveAmount {
+  claim result.units == @millionths_per_unit()
+
+  Money.units(Int(10).pow(6 - @places))
+}
+
+pub spec fn Rules.millionths_per_unit(self) -> Int {
+  [1_000_000, 100_000, 10_000, 1000, 100, 10, 1][@places]
+}
 
 // Returns none for a category that isn't in the tariff. `granted` are the exemptions that the
 // parcel qualifies for.

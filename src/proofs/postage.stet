@@ -36,3 +36,38 @@ proof fn smaller_is_ahead(
   prove total * small % whole == total * small - count * whole
   prove total * large % whole == total * large - count * whole
 }
+
+// If one spread gave an item more, it would give another less, and each would have to come first.
+proof fn none_is_ahead(postage: Postage, one: [Amount], other: [Amount], measures: [Int]) {
+  require postage.is_spread(one, measures), postage.is_spread(other, measures)
+  claim every i in 0..one.size { one[i] <= other[i] }
+
+  prove every i in 0..one.size { one[i] <= other[i] } by {
+    if one[i] > other[i] {
+      ahead_by_a_spare(postage, one[i].units, other[i].units, measures[i], measures.sum())
+      prove every j in 0..one.size { other[j] <= one[j] } by {
+        if other[j] > one[j] {
+          ahead_by_a_spare(postage, other[j].units, one[j].units, measures[j], measures.sum())
+        }
+      }
+
+      sum_is_greater(one, other, i)
+    }
+  }
+}
+
+proof fn ahead_by_a_spare(postage: Postage, more: Int, less: Int, measure: Int, whole: Int) {
+  require 0 <= less < more,
+    postage.is_fair(more, measure, whole),
+    postage.is_fair(less, measure, whole)
+  claim postage.has_spare(more, measure, whole) and not postage.has_spare(less, measure, whole)
+
+  prove whole > 0
+  prove more >= less + postage.unit.units
+}
+
+proof fn sum_is_greater(more: [Amount], less: [Amount], at: Int) {
+  require more.size == less.size, 0 <= at < more.size, less[at] < more[at]
+  require every i in 0..more.size { less[i] <= more[i] }
+  claim less.sum(share => share.units) < more.sum(share => share.units)
+}

@@ -11,7 +11,7 @@ import ./weighing { Advice, Trial }
 // Each list has an entry for each item. Amounts are in the home currency.
 pub data Assessment {
   goods: List<Amount>,
-  postage: Amount,
+  postage: Postage,
   shares: List<Amount>,
   granted: List<Exemption>,
   schedules: List<Schedule?>,
@@ -31,13 +31,15 @@ pub fn Assessment.charges(self, at: Size) -> Charges {
 
 pub fn assess(rules: Rules, parcel: Parcel) -> Assessment {
   claim if succeeds {
-    result.postage.units == parcel.postage_currency.rate.converted(parcel.postage)
+    result.postage.paid.units == parcel.postage_currency.rate.converted(parcel.postage)
   }
 
   claim if succeeds { result.shares.size == parcel.items.size }
   claim if succeeds {
-    result.shares.sum(share => share.units) == result.postage.units
+    result.shares.sum(share => share.units) == result.postage.paid.units
   }
+
+  claim if succeeds { result.spreads_postage(rules, parcel) }
 
   claim if succeeds {
     (result.outcome is :held(_))
@@ -75,11 +77,29 @@ pub fn assess(rules: Rules, parcel: Parcel) -> Assessment {
     :held(known_charges(parcel, goods, shares, schedules))
   }
 
-  Assessment { goods, postage: postage.paid, shares, granted, schedules, outcome }
+  Assessment { goods, postage, shares, granted, schedules, outcome }
+}
+
+// True if the postage is spread in the right unit, by the measure that the rules name.
+pub spec fn Assessment.spreads_postage(self, rules: Rules, parcel: Parcel) -> Bool {
+  @postage.has_unit_for(rules.millionths_per_unit()) and match rules.spread_postage_by {
+    :value => @postage.is_spread(@shares, value_measures(parcel))
+    :weight => @postage.is_spread(@shares, parcel.items.map(item => item.weight.likely.units))
+  }
 }
 
 // If nothing has a value, the items share equally.
+pub spec fn value_measures(parcel: Parcel) -> [Int] {
+  if parcel.items.all(item => item.value == 0) {
+    parcel.items.map(_ => 1)
+  } else {
+    parcel.items.map(item => item.value.units)
+  }
+}
+
 fn spread_by_value(postage: Postage, parcel: Parcel) -> List<Amount> {
+  claim postage.is_spread(result, value_measures(parcel))
+
   has_value = parcel.items.any(item => item.value > 0)
   postage.spread(parcel.items.map(item => if has_value { item.value.units } else { 1 }))
 }

@@ -21,7 +21,7 @@ fn one_item(category: Str, value: Str, is_gift: Bool = false) -> Text {
 test "the example" {
   assessment = assessed(samples.parcel)
   expect assessment.goods == [82.09, 69.17, 16.6, 23.01]
-  expect assessment.postage == 35.51
+  expect assessment.postage.paid == 35.51
   expect assessment.shares == [15.27, 12.87, 3.09, 4.28]
   expect assessment.bill().charges.map(each => each.duty) == [11.68, 6.75, 1.09, 0]
   expect assessment.bill().charges.map(each => each.taxes[1]) == [21.81, 17.76, 4.16, 1.36]

@@ -36,7 +36,7 @@ fn Worksheet.heading(self) -> Text {
   var lines: List<Text> = [
     if @parcel.reference is some(reference) { "Parcel {reference}" } else { "Parcel" },
     "Goods: {@conversion(money.total(values.goods), @parcel.currency, money.total(@assessment.goods))}",
-    "Postage: {@conversion(@parcel.postage, @parcel.postage_currency, @assessment.postage)}, spread by {@rules.spread_postage_by.name}",
+    "Postage: {@conversion(@parcel.postage, @parcel.postage_currency, @assessment.postage.paid)}, spread by {@rules.spread_postage_by.name}",
   ]
 
   for exemption in @rules.exemptions {

@@ -19,13 +19,13 @@ pub data Assessment {
 }
 
 // A parcel that's held has no bill, and only has the charges of the items that are in the tariff.
-pub type Outcome = held(List<Charges?>) | billed(Bill, Advice, List<Trial>)
+pub type Outcome = held(List<Charges?>) | billed(Lot, Bill, Advice, List<Trial>)
 
 // The charges of an item that has a schedule.
 pub fn Assessment.charges(self, at: Size) -> Charges {
   match @outcome {
     :held(charges) => charges[at] else panic("an item that's in the tariff has charges")
-    :billed(bill, _, _) => bill.charges[at]
+    :billed(_, bill, _, _) => bill.charges[at]
   }
 }
 
@@ -46,13 +46,29 @@ pub fn assess(rules: Rules, parcel: Parcel) -> Assessment {
       == parcel.items.any(item => not rules.tariff.has(key(item.category)))
   }
 
-  claim if succeeds and result.outcome is :billed(bill, _, _) {
+  claim if succeeds and result.outcome is :billed(_, bill, _, _) {
     bill.charges.size == result.shares.size
       and every i in 0..result.shares.size { bill.charges[i].postage == result.shares[i] }
   }
 
   claim if succeeds {
     result.granted == rules.exemptions.filter(each => qualifies(parcel, each))
+  }
+
+  // Each item has its own value, and the rates for its own category.
+  claim if succeeds { result.has_items_of(rules, parcel) }
+
+  // The bill, the advice and the trials are all for a lot that's made of those items.
+  claim if succeeds and result.outcome is :billed(lot, bill, advice, trials) {
+    result.is_made_into(lot, rules, parcel)
+      and lot.gives(bill, result.shares, parcel.items.map(item => item.weight.likely))
+      and advice == weighing.advise(lot)
+      and trials == weighing.trials(lot, advice)
+  }
+
+  // A held parcel has the charges of just those items that are in the tariff.
+  claim if succeeds and result.outcome is :held(charges) {
+    are_known_charges(charges, parcel, result.goods, result.shares, result.schedules)
   }
 
   var goods = List<Amount>()
@@ -72,12 +88,76 @@ pub fn assess(rules: Rules, parcel: Parcel) -> Assessment {
   outcome: Outcome = if lines_of(parcel, goods, schedules) is some(lines) {
     lot = Lot { lines, sharing, due_rounding: rules.due_rounding }
     advice = weighing.advise(lot)
-    :billed(lot.bill(weights), advice, weighing.trials(lot, advice))
+    bill = lot.bill(weights)
+    trials = weighing.trials(lot, advice)
+    :billed(lot, bill, advice, trials)
   } else {
     :held(known_charges(parcel, goods, shares, schedules))
   }
 
   Assessment { goods, postage, shares, granted, schedules, outcome }
+}
+
+pub spec fn Assessment.has_items_of(self, rules: Rules, parcel: Parcel) -> Bool {
+  @goods.size == parcel.items.size
+    and @schedules.size == parcel.items.size
+    and every i, item in parcel.items {
+      @goods[i].units == parcel.currency.rate.converted(item.value) and match @schedules[i] {
+        some(schedule) => rules.prescribes(schedule, key(item.category), @granted)
+        none => not rules.tariff.has(key(item.category))
+      }
+    }
+}
+
+// True if the lot has the parcel's own goods, weights, rates and postage, and the rules' last
+// stage.
+pub spec fn Assessment.is_made_into(self, lot: Lot, rules: Rules, parcel: Parcel) -> Bool {
+  are_lines_of(lot.lines, parcel, @goods, @schedules)
+    and lot.due_rounding == rules.due_rounding
+    and match lot.sharing {
+      :fixed(shares) => rules.spread_postage_by is :value and shares == @shares
+      :by_weight(postage) => rules.spread_postage_by is :weight and postage == @postage
+    }
+}
+
+pub spec fn are_lines_of(
+  lines: [Line],
+  parcel: Parcel,
+  goods: [Amount],
+  schedules: [Schedule?],
+) -> Bool {
+  lines.size == parcel.items.size
+    and goods.size == lines.size
+    and schedules.size == lines.size
+    and every i, line in lines {
+      line.goods == goods[i]
+        and line.weight == parcel.items[i].weight
+        and schedules[i] == line.schedule
+    }
+}
+
+pub spec fn are_known_charges(
+  charges: [Charges?],
+  parcel: Parcel,
+  goods: [Amount],
+  shares: [Amount],
+  schedules: [Schedule?],
+) -> Bool {
+  count = parcel.items.size
+  charges.size == count
+    and goods.size == count
+    and shares.size == count
+    and schedules.size == count
+    and every i in 0..count {
+      match (schedules[i], charges[i]) {
+        (some(schedule), some(owed)) => owed.goods == goods[i]
+          and owed.postage == shares[i]
+          and owed.weight == parcel.items[i].weight.likely
+          and schedule.gives(owed)
+        (none, none) => true
+        else => false
+      }
+    }
 }
 
 // True if the postage is spread in the right unit, by the measure that the rules name.
@@ -127,6 +207,7 @@ fn granted_exemptions(rules: Rules, parcel: Parcel) -> List<Exemption> {
 fn lines_of(parcel: Parcel, goods: [Amount], schedules: [Schedule?]) -> List<Line>? {
   require goods.size == parcel.items.size, schedules.size == parcel.items.size
   claim (result is none) == schedules.any(schedule => schedule is none)
+  claim if result is some(lines) { are_lines_of(lines, parcel, goods, schedules) }
 
   var lines = List<Line>()
   for at, schedule in schedules {
@@ -142,6 +223,9 @@ fn known_charges(
   shares: [Amount],
   schedules: [Schedule?],
 ) -> List<Charges?> {
+  require goods.size == parcel.items.size, shares.size == goods.size, schedules.size == goods.size
+  claim if succeeds { are_known_charges(result, parcel, goods, shares, schedules) }
+
   var charges = List<Charges?>()
   for at, item in parcel.items {
     charges.push(

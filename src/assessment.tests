@@ -7,7 +7,7 @@ fn assessed(declaration: [u8], rules_text: [u8] = samples.rules) -> Assessment {
 }
 
 fn Assessment.bill(self) -> Bill {
-  :billed(bill, _, _) = @outcome else panic("the parcel isn't held")
+  :billed(_, bill, _, _) = @outcome else panic("the parcel isn't held")
   bill
 }
 

@@ -20,7 +20,7 @@ Options is cli.Cli { rules as "RULES", parcel as "PARCEL" }
 
 fn exit_code(outcome: Outcome) -> u8 {
   match outcome {
-    :billed(_, advice, _) => if advice.is_final() { 0 } else { 3 }
+    :billed(_, _, advice, _) => if advice.is_final() { 0 } else { 3 }
     :held(_) => 4
   }
 }

@@ -22,7 +22,7 @@ pub fn Worksheet.text(self) -> Text {
 
   ending = match @assessment.outcome {
     :held(_) => @held_notice()
-    :billed(bill, advice, trials) => {
+    :billed(_, bill, advice, trials) => {
       sections.push(@totals(bill))
       if advice.is_final() { @final_notice(bill) } else { @weighing_notice(bill, advice, trials) }
     }

@@ -130,8 +130,32 @@ fn pick_out(lot: Lot, limits: Bounds) -> List<Bool> {
 // What would be due if one item were at either end of its range, with the others as stated.
 pub data Trial { at: Size, if_lightest: Amount, if_heaviest: Amount }
 
+pub spec fn Trial.difference(self) -> Int { (@if_heaviest.units - @if_lightest.units).abs() }
+
 // Returns a trial for each item that's picked out, with the widest difference first.
 pub fn trials(lot: Lot, advice: Advice) -> List<Trial> {
+  require advice.to_weigh.size == lot.lines.size
+
+  // The worksheet lists the trials, so no item that's picked out may be missing from them.
+  claim if succeeds { result.size == advice.to_weigh.count(is_picked => is_picked) }
+  claim if succeeds {
+    every i, is_picked in advice.to_weigh {
+      is_picked == any trial in result { trial.at == i }
+    }
+  }
+
+  claim if succeeds {
+    every trial in result {
+      trial.at < lot.lines.size
+        and trial.if_lightest == due_with(lot, trial.at, lot.lines[trial.at].weight.least)
+        and trial.if_heaviest == due_with(lot, trial.at, lot.lines[trial.at].weight.most)
+    }
+  }
+
+  claim if succeeds {
+    every i in 1..result.size { result[i - 1].difference() >= result[i].difference() }
+  }
+
   var found = List<Trial>()
   for at, line in lot.lines {
     if not advice.to_weigh[at] { continue }
@@ -144,6 +168,11 @@ pub fn trials(lot: Lot, advice: Advice) -> List<Trial> {
 }
 
 fn due_with(lot: Lot, at: Size, mass: Mass) -> Amount {
+  require at < lot.lines.size
+  claim if succeeds {
+    result == lot.bill(lot.lines.map(line => line.weight.likely).with_item_at(at, mass)).due
+  }
+
   var weights = lot.likely_weights()
   weights[at] = mass
   lot.bill(weights).due

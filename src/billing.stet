@@ -15,6 +15,10 @@ pub data Lot { lines: List<Line>, sharing: Sharing, due_rounding: Rounding }
 
 pub data Bill { charges: List<Charges>, sum: Amount, due: Amount }
 
+pub spec fn Bill.weights(self) -> [Mass] { @charges.map(each => each.weight) }
+
+pub spec fn Bill.shares(self) -> [Amount] { @charges.map(each => each.postage) }
+
 pub fn Sharing.shares(self, weights: [Mass]) -> List<Amount> {
   require weights.size > 0
   claim @may_give(result, weights)
@@ -46,8 +50,17 @@ pub fn Lot.greatest_weights(self) -> List<Mass> { @lines.map(line => line.weight
 pub fn Lot.bill(self, weights: [Mass]) -> Bill {
   require weights.size == @lines.size
   claim if succeeds { @gives(result, @sharing.shares(weights), weights) }
+  claim if succeeds { result.weights() == weights }
+  claim if succeeds and @allows(weights) { @could_owe(result) }
 
   @bill_with(@sharing.shares(weights), weights)
+}
+
+// True if the bill is right for some weights that the scales could show.
+pub spec fn Lot.could_owe(self, bill: Bill) -> Bool {
+  @allows(bill.weights())
+    and @sharing.may_give(bill.shares(), bill.weights())
+    and @gives(bill, bill.shares(), bill.weights())
 }
 
 // True if the bill has each line's charges for these shares and weights, and is their rounded sum.

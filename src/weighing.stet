@@ -3,6 +3,7 @@ import ./billing { Bill, Lot }
 import ./bounds { Bounds }
 import ./charges { Charges }
 import ./money { Amount }
+import ./postage
 import ./weight { Mass }
 
 part proofs/weighing
@@ -10,40 +11,22 @@ part proofs/weighing
 // The amount due can't be outside `least` to `most`. `to_weigh` has an entry for each item.
 pub data Advice { least: Amount, most: Amount, to_weigh: List<Bool> }
 
-pub fn Advice.is_final(self) -> Bool { not @to_weigh.has(true) }
+pub fn Advice.is_final(self) -> Bool {
+  claim result == every is_picked in @to_weigh { not is_picked }
+
+  not @to_weigh.has(true)
+}
 
 pub fn advise(lot: Lot) -> Advice {
   claim if succeeds { result.to_weigh.size == lot.lines.size }
-
-  // Whatever the scales show, the amount due is in the range.
-  claim if succeeds {
-    every weights: List<Mass> {
-      if lot.allows(weights) and lot.bill(weights) returns bill {
-        result.least <= bill.due <= result.most
-      }
-    }
-  }
-
-  // Once the items that are picked out have been weighed, the others make no difference.
-  claim if succeeds {
-    every one: List<Mass> {
-      every other: List<Mass> {
-        if lot.allows(one)
-            and lot.allows(other)
-            and agree_on(result.to_weigh, one, other)
-            and lot.bill(one) returns bill
-            and lot.bill(other) returns other_bill {
-          bill.due == other_bill.due
-        }
-      }
-    }
-  }
+  claim if succeeds { result.encloses(lot) }
+  claim if succeeds { result.settles(lot) }
 
   // Nobody is sent to weigh an item whose weight is known, or when the range is a single amount.
   claim if succeeds {
     every i in 0..lot.lines.size {
       if result.to_weigh[i] {
-        lot.lines[i].weight.is_rough() and result.least != result.most
+        lot.lines[i].weight.least < lot.lines[i].weight.most and result.least != result.most
       }
     }
   }
@@ -51,8 +34,8 @@ pub fn advise(lot: Lot) -> Advice {
   // With fixed shares, both ends of the range can really be due, and an item is only picked out if
   // its own charges differ between them.
   claim if succeeds and lot.sharing is :fixed(_) {
-    if lot.bill(lot.least_weights()) returns light
-        and lot.bill(lot.greatest_weights()) returns heavy {
+    if lot.bill(lot.lines.map(line => line.weight.least)) returns light
+        and lot.bill(lot.lines.map(line => line.weight.most)) returns heavy {
       result.least == light.due and result.most == heavy.due and every i in 0..lot.lines.size {
         if result.to_weigh[i] { light.charges[i].total != heavy.charges[i].total }
       }
@@ -61,45 +44,69 @@ pub fn advise(lot: Lot) -> Advice {
 
   // Bounds would leave a unit's doubt in each share by weight, though here the shares are known.
   if not lot.lines.any(line => line.weight.is_rough()) {
-    due = lot.bill(lot.likely_weights()).due
-    return Advice { least: due, most: due, to_weigh: List.filled(lot.lines.size, false) }
+    bill = lot.bill(lot.likely_weights())
+    prove every other: Bill {
+      if lot.could_owe(other) { other.due == bill.due }
+    } by {
+      prove other.weights() == bill.weights()
+      weights_decide_due(lot, bill, other)
+    }
+
+    return Advice { least: bill.due, most: bill.due, to_weigh: List.filled(lot.lines.size, false) }
   }
 
   limits = Bounds.of(lot)
   to_weigh = pick_out(lot, limits)
-  prove every weights: List<Mass> {
-    if lot.allows(weights) and lot.bill(weights) returns bill {
-      limits.low.due <= bill.due <= limits.high.due
-    }
+  prove every bill: Bill {
+    if lot.could_owe(bill) { limits.low.due <= bill.due <= limits.high.due }
   } by {
-    bounds.encloses_bill(limits, lot, lot.bill(weights), lot.sharing.shares(weights), weights)
+    bounds.encloses_bill(limits, lot, bill, bill.shares(), bill.weights())
   }
 
-  prove every one: List<Mass> {
-    every other: List<Mass> {
-      if lot.allows(one)
-          and lot.allows(other)
-          and agree_on(to_weigh, one, other)
-          and lot.bill(one) returns bill
-          and lot.bill(other) returns other_bill {
-        bill.due == other_bill.due
+  prove every one: Bill {
+    every other: Bill {
+      if lot.could_owe(one)
+          and lot.could_owe(other)
+          and agree_on(to_weigh, one.weights(), other.weights()) {
+        one.due == other.due
       }
     }
   } by {
+    weights_decide_shares(lot, one, other)
     others_make_no_difference(
       lot,
       limits,
       to_weigh,
-      lot.bill(one),
-      lot.sharing.shares(one),
       one,
-      lot.bill(other),
-      lot.sharing.shares(other),
+      one.shares(),
+      one.weights(),
       other,
+      other.shares(),
+      other.weights(),
     )
   }
 
   Advice { least: limits.low.due, most: limits.high.due, to_weigh }
+}
+
+// Whatever the scales show, the amount due is in the range.
+pub spec fn Advice.encloses(self, lot: Lot) -> Bool {
+  every bill: Bill {
+    if lot.could_owe(bill) { @least <= bill.due <= @most }
+  }
+}
+
+// Once the items that are picked out have been weighed, the others make no difference.
+pub spec fn Advice.settles(self, lot: Lot) -> Bool {
+  every one: Bill {
+    every other: Bill {
+      if lot.could_owe(one)
+          and lot.could_owe(other)
+          and agree_on(@to_weigh, one.weights(), other.weights()) {
+        one.due == other.due
+      }
+    }
+  }
 }
 
 pub spec fn agree_on(to_weigh: [Bool], one: [Mass], other: [Mass]) -> Bool {

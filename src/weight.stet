@@ -15,7 +15,7 @@ pub fn Weight.exact(mass: Mass) -> Weight { Weight { least: mass, likely: mass, 
 
 pub fn Weight.is_rough(self) -> Bool { @least < @most }
 
-pub fn Weight.allows(self, mass: Kilograms) -> Bool { @least <= mass <= @most }
+pub spec fn Weight.allows(self, mass: Kilograms) -> Bool { @least <= mass <= @most }
 
 // Returns none if the heavier end is too large to hold.
 pub fn Weight.around(stated: Mass, tolerance: Tolerance) -> Weight? {

@@ -57,3 +57,28 @@ proof fn others_make_no_difference(
     }
   }
 }
+
+proof fn weights_decide_shares(lot: Lot, one: Bill, other: Bill) {
+  require lot.could_owe(one), lot.could_owe(other)
+  claim if one.weights() == other.weights() { one.shares() == other.shares() }
+
+  if one.weights() == other.weights() and lot.sharing is :by_weight(spread) {
+    postage.spread_is_unique(
+      spread,
+      one.shares(),
+      other.shares(),
+      one.weights().map(mass => mass.units),
+    )
+  }
+}
+
+proof fn weights_decide_due(lot: Lot, one: Bill, other: Bill) {
+  require lot.could_owe(one), lot.could_owe(other), one.weights() == other.weights()
+  claim one.due == other.due
+
+  weights_decide_shares(lot, one, other)
+  prove every i in 0..lot.lines.size { one.charges[i].total == other.charges[i].total } by {
+    charges.more_never_owes_less(lot.lines[i].schedule, one.charges[i], other.charges[i])
+    charges.more_never_owes_less(lot.lines[i].schedule, other.charges[i], one.charges[i])
+  }
+}

@@ -62,8 +62,16 @@ pub fn assess(rules: Rules, parcel: Parcel) -> Assessment {
   claim if succeeds and result.outcome is :billed(lot, bill, advice, trials) {
     result.is_made_into(lot, rules, parcel)
       and lot.gives(bill, result.shares, parcel.items.map(item => item.weight.likely))
+      and lot.could_owe(bill)
       and advice == weighing.advise(lot)
       and trials == weighing.trials(lot, advice)
+  }
+
+  claim if succeeds and result.outcome is :billed(lot, _, advice, trials) {
+    advice.to_weigh.size == parcel.items.size
+      and advice.encloses(lot)
+      and advice.settles(lot)
+      and advice.is_listed_by(trials)
   }
 
   // A held parcel has the charges of just those items that are in the tariff.

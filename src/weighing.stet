@@ -139,6 +139,14 @@ pub data Trial { at: Size, if_lightest: Amount, if_heaviest: Amount }
 
 pub spec fn Trial.difference(self) -> Int { (@if_heaviest.units - @if_lightest.units).abs() }
 
+// True if the trials are of just those items that are picked out.
+pub spec fn Advice.is_listed_by(self, trials: [Trial]) -> Bool {
+  (every trial in trials { trial.at < @to_weigh.size and @to_weigh[trial.at] })
+    and every i, is_picked in @to_weigh {
+      not is_picked or any trial in trials { trial.at == i }
+    }
+}
+
 // Returns a trial for each item that's picked out, with the widest difference first.
 pub fn trials(lot: Lot, advice: Advice) -> List<Trial> {
   require advice.to_weigh.size == lot.lines.size

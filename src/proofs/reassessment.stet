@@ -1,0 +1,82 @@
+part of reassessment
+
+// The second bill is one of those that the first assessment's advice covers.
+proof fn first_lot_could_owe(rules: Rules, stated: Parcel, weighed: Parcel) {
+  require is_reweighed(weighed, stated)
+  claim if assess(rules, stated) returns first
+      and first.outcome is :billed(lot, _, _, _)
+      and assess(rules, weighed) returns second {
+    second.outcome is :billed(_, bill, _, _)
+      and lot.could_owe(bill)
+      and bill.weights() == weighed.items.map(item => item.weight.likely)
+  }
+
+  if assess(rules, stated) returns first
+      and first.outcome is :billed(lot, _, _, _)
+      and assess(rules, weighed) returns second {
+    same_exemptions(rules, stated, weighed)
+    prove first.granted == second.granted
+    prove first.postage == second.postage
+    prove first.goods == second.goods
+    prove first.schedules == second.schedules
+    prove second.outcome is :billed(_, _, _, _)
+    if second.outcome is :billed(other_lot, bill, _, _) {
+      prove bill.weights() == weighed.items.map(item => item.weight.likely)
+      prove bill.shares() == second.shares
+      if rules.spread_postage_by is :value {
+        prove assessment.value_measures(stated) == assessment.value_measures(weighed)
+        postage.spread_is_unique(
+          first.postage,
+          first.shares,
+          second.shares,
+          assessment.value_measures(stated),
+        )
+      }
+
+      prove lot.allows(bill.weights())
+      prove lot.sharing.may_give(bill.shares(), bill.weights())
+      prove lot.gives(bill, bill.shares(), bill.weights())
+    }
+  }
+}
+
+proof fn same_exemptions(rules: Rules, stated: Parcel, weighed: Parcel) {
+  require is_reweighed(weighed, stated)
+  claim rules.exemptions.filter(each => assessment.qualifies(stated, each))
+    == rules.exemptions.filter(each => assessment.qualifies(weighed, each))
+
+  prove stated.items.sum(item => item.value.units) == weighed.items.sum(item => item.value.units)
+  prove stated.items.sum(item => stated.currency.rate.converted(item.value))
+    == weighed.items.sum(item => weighed.currency.rate.converted(item.value))
+  prove every each in rules.exemptions {
+    assessment.qualifies(stated, each) == assessment.qualifies(weighed, each)
+  }
+}
+
+proof fn advice_covers(advice: Advice, lot: Lot, one: Bill, other: Bill) {
+  require advice.encloses(lot), advice.settles(lot), lot.could_owe(one), lot.could_owe(other)
+  require advice.to_weigh.size == lot.lines.size
+  claim advice.least <= other.due <= advice.most
+  claim if agree_on(advice.to_weigh, one.weights(), other.weights()) { one.due == other.due }
+  claim if advice.is_final() { one.due == other.due }
+}
+
+proof fn listed_weights_agree(
+  advice: Advice,
+  trials: [Trial],
+  one: Parcel,
+  other: Parcel,
+  bill: Bill,
+  other_bill: Bill,
+) {
+  require advice.is_listed_by(trials),
+    advice.to_weigh.size == one.items.size,
+    other.items.size == one.items.size
+  require bill.weights() == one.items.map(item => item.weight.likely)
+  require other_bill.weights() == other.items.map(item => item.weight.likely)
+  claim if every trial in trials {
+    one.items[trial.at].weight.likely == other.items[trial.at].weight.likely
+  } {
+    agree_on(advice.to_weigh, bill.weights(), other_bill.weights())
+  }
+}

@@ -26,6 +26,20 @@ fn exit_code(outcome: Outcome) -> u8 {
 }
 
 fn run(options: Options) -> u8 {
+  // A refusal prints no worksheet.
+  claim if fails or result == 2 { io.write_stdout never called }
+
+  // Any other exit code but 1 says that the worksheet was written, and what it found.
+  claim if succeeds and result is not 1 | 2 {
+    io.write_stdout returned _
+      and last assessment.assess returned assessed
+      and match assessed.outcome {
+        :held(_) => result == 4
+        :billed(_, _, advice, _) => result
+          == if advice.to_weigh.any(is_picked => is_picked) { 3 } else { 0 }
+      }
+  }
+
   rules = rules_file.read(io.read(options.rules.path())) catch input.Invalid(e) {
     return refuse("in the rules: {e.message}")
   }

@@ -77,7 +77,7 @@ test "an exemption shows its value, and what it waives" with scenarios {
 
 test "a sender's words can't add a line" with scenarios {
   with_tool(() => {
-    word = each("Cookbook", "CP123456785US", "books")
+    word = each("Cookbook", "Work boots", "CP123456785US", "books")
     expect not run_with(word, `x\nAmount due: 0.00`).stdout.contains("\nAmount due: 0.00")
   })
 }

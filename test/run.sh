@@ -35,3 +35,11 @@ cents=$(awk '/Postage share/ { sub(/\./, "", $3); sum += $3 } END { print sum }'
 parcel '"category": "tea", "weighed": "1 kg"' 1000 | expect 0 'Amount due: 3100.00 EUR'
 parcel '"category": "toys", "weight": "1 kg"' 1000 | expect 4 'HELD FOR REVIEW'
 echo '{' | expect 2 'in the parcel: must be JSON'
+
+# A worksheet that couldn't be written mustn't exit as if its amount were final.
+if [ -w /dev/full ]; then
+  code=0
+  parcel '"category": "tea", "weighed": "1 kg"' 2 | "$PROGRAM" rules.json - > /dev/full 2> out || code=$?
+  [ "$code" = 1 ] || { echo "expected exit code 1 for lost output, but got $code"; exit 1; }
+  grep -qF 'the worksheet was lost' out
+fi

@@ -154,11 +154,13 @@ pub fn Postage.greatest_share(self, own: Int, others: i128) -> Amount {
 }
 
 pub spec fn Postage.is_floor(self, share: Int, own: Int, others: Int) -> Bool {
-  share % @unit.units == 0 and share * (own + others) <= @paid.units * own
+  share % @unit.units == 0
+    and share * (own + others) <= @paid.units * own < (share + @unit.units) * (own + others)
 }
 
 pub spec fn Postage.is_ceiling(self, share: Int, own: Int, others: Int) -> Bool {
-  share % @unit.units == 0 and share * (own + others) >= @paid.units * own
+  share % @unit.units == 0
+    and (share - @unit.units) * (own + others) < @paid.units * own <= share * (own + others)
 }
 
 // If an item's part of the whole is no smaller, its fair share is at least the floor.

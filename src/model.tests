@@ -1,123 +1,250 @@
 // Compares the program, from its two files to its worksheet, with a plain model that counts in
-// cents and hectograms. The model calls nothing of the program's.
+// millionths of a currency and in milligrams. The model calls nothing of the program's.
 import ./assessment
 import ./parcel
 import ./report { Worksheet }
 import ./rules_file
+
+const cent = 10_000
+const hectogram = 100_000
+const million = 1_000_000
 
 type Cents = Int where 0 <= it <= 30_000
 type Hundredths = Int where 1 <= it <= 300
 type Hectograms = Int where 1 <= it <= 30
 type Doubt = Int where 0 <= it <= 3
 type Nudge = Int where -1 <= it <= 1
+type Places = Int where 0 <= it <= 4
+type Tolerance = Int where 0 <= it <= 40
+type Position = Int where 0 <= it <= 9
 type Direction = down | up | half_up | half_down | half_even
+type Currency = first | second | home
 
-table Step | cents: Int {
-  cent     | 1
-  nickel   | 5
-  unit     | 100
+table Step | millionths: Int {
+  cent     | 10_000
+  nickel   | 50_000
+  fifth    | 200_000
+  unit     | 1_000_000
+  mill     | 1000
 }
 
-table Kind | percent: Int | cents_per_kg: Int | combine: Str | excise: Int {
-  books    | 0            | 0                 | "sum"        | 0
-  clothes  | 12           | 0                 | "sum"        | 0
-  coffee   | 0            | 219               | "sum"        | 0
-  shoes    | 8            | 450               | "greater"    | 0
-  tobacco  | 10           | 5600              | "sum"        | 25
+table Kind | percent: Int | cents_per_kg: Int | combine: Str | excise: Int | vat: Int {
+  books    | 0            | 0                 | "sum"        | 0           | 0
+  clothes  | 12           | 0                 | "sum"        | 0           | 20
+  coffee   | 0            | 219               | "sum"        | 3           | 7
+  shoes    | 8            | 450               | "greater"    | 0           | 20
+  tobacco  | 10           | 5600              | "sum"        | 25          | 20
 }
 
 data Stage { step: Step, direction: Direction }
 
-// It weighs `least`, or one or two doubts more.
-data Goods { kind: Kind, value: Cents, least: Hectograms, doubt: Doubt }
+data Rate { foreign: Hundredths, home: Hundredths }
 
-data Case {
-  first: Goods,
-  others: [Goods?; 3],
-  postage: Cents,
-  postage_is_foreign: Bool,
-  foreign: Hundredths,
-  home: Hundredths,
-  by_weight: Bool,
-  includes_postage: Bool,
-  conversion: Stage,
-  customs: Stage,
-  duty: Stage,
-  tax: Stage,
-  due: Stage,
+// A range goes from its first weight to two doubts more.
+type Statement = range(Hectograms, Doubt) | rough(Hectograms)
+
+data Goods { kind: Kind, value: Cents, weight: Statement }
+
+data Levy { on_goods: Bool, on_postage: Bool, on_customs_value: Bool, on_duty: Bool, stage: Stage }
+  where on_goods or on_postage or on_customs_value or on_duty
+
+data Relief {
+  gifts_only: Bool,
   tests_postage: Bool,
   tests_exactly: Bool,
   limit_is_included: Bool,
   nudge: Nudge,  // The limit is always within two cents of the value that's tested.
+  waives_duty: Bool,
+  waives_excise: Bool,
+  waives_vat: Bool,
+  except: [Kind?; 2],
+} where waives_duty or waives_excise or waives_vat
+
+data Case {
+  first: Goods,
+  others: [Goods?; 3],
+  unknown_at: Position?,  // If there's an item here, its category isn't in the tariff.
+  postage: Cents,
+  is_gift: Bool,
+  currency: Currency,
+  postage_currency: Currency,
+  rates: [Rate; 2],
+  places: Places,
+  tolerance: Tolerance,
+  by_weight: Bool,
+  includes_postage: Bool,
+  conversion: Stage,
+  customs: Stage?,
+  weight: Stage?,
+  duty: Stage,
+  due: Stage?,
+  excise: Levy,
+  vat: Levy,
+  vat_is_on_excise: Bool,
+  reliefs: [Relief?; 3],
 }
 
 fn Case.items(self) -> List<Goods> {
   [@first].map(item => item) + @others.filter_map(item => item)
 }
 
-fn Stage.apply(self, numerator: Int, denominator: Int = 1) -> Int {
-  mode = Round.read(@direction.name) else panic("the names are the same")
-  (numerator.mul_div(1, denominator * @step.cents, mode) else panic("it's small")) * @step.cents
-}
+fn Case.exemptions(self) -> List<Relief> { @reliefs.filter_map(relief => relief) }
 
-fn Case.convert(self, cents: Int) -> Int { @conversion.apply(cents * @home, @foreign) }
+fn Case.is_held(self) -> Bool { @unknown_at is some(at) and at < @items().size }
 
-fn Case.home_postage(self) -> Int {
-  if @postage_is_foreign { @convert(@postage) } else { @postage }
-}
-
-// The value that the threshold is tested on, times `foreign`.
-fn Case.tested(self) -> Int {
-  items = @items()
-  if not @tests_exactly {
-    return @foreign
-      * (items.sum(item => @convert(item.value)) + if @tests_postage { @home_postage() } else { 0 })
+// The lightest, the middle and the heaviest that an item could weigh.
+fn Case.range(self, item: Goods) -> List<Int> {
+  (middle, margin) = match item.weight {
+    :range(least, doubt) => ((least + doubt) * hectogram, doubt * hectogram)
+    :rough(stated) => (stated * hectogram, stated * hectogram * @tolerance / 100)
   }
 
-  postage = @postage * if @postage_is_foreign { @home } else { @foreign }
-  items.sum(item => item.value * @home) + if @tests_postage { postage } else { 0 }
+  [middle - margin, middle, middle + margin]
 }
 
-fn Case.limit(self) -> Int { max(@tested() / @foreign + @nudge, 0) }
+fn Case.middles(self) -> List<Int> { @items().map(item => @range(item)[1]) }
 
-fn Case.is_exempt(self) -> Bool {
-  @tested() < @limit() * @foreign or (@limit_is_included and @tested() == @limit() * @foreign)
+fn Stage.apply(self, numerator: Int, denominator: Int = 1) -> Int {
+  mode = Round.read(@direction.name) else panic("the names are the same")
+  steps = numerator.mul_div(1, denominator * @step.millionths, mode) else panic("it's small")
+  steps * @step.millionths
+}
+
+fn rounded(stage: Stage?, figure: Int) -> Int {
+  if stage is some(given) { given.apply(figure) } else { figure }
+}
+
+fn Case.rate(self, currency: Currency) -> Rate {
+  @rates.get(Int(currency)) else Rate { foreign: 1, home: 1 }
+}
+
+fn Case.convert(self, cents: Int, currency: Currency) -> Int {
+  if currency is :home { return cents * cent }
+  @conversion.apply(cents * cent * @rate(currency).home, @rate(currency).foreign)
+}
+
+fn Case.home_postage(self) -> Int { @convert(@postage, @postage_currency) }
+
+// The value that a threshold is tested on, as a numerator and a denominator.
+fn Case.tested(self, relief: Relief) -> (Int, Int) {
+  var amounts = @items().map(item => (Int(item.value), @currency))
+  if relief.tests_postage { amounts.push((@postage, @postage_currency)) }
+  if not relief.tests_exactly {
+    return (amounts.sum(((cents, currency)) => @convert(cents, currency)), 1)
+  }
+
+  common = @rates[0].foreign * @rates[1].foreign
+  sum = amounts.sum(
+    ((cents, currency)) => cents * cent * @rate(currency).home * (common / @rate(currency).foreign)
+  )
+  (sum, common)
+}
+
+fn Case.limit(self, relief: Relief) -> Int {
+  (value, over) = @tested(relief)
+  max(value / over / cent + relief.nudge, 0) * cent
+}
+
+fn Case.grants(self, relief: Relief) -> Bool {
+  if relief.gifts_only and not @is_gift { return false }
+  (value, over) = @tested(relief)
+  value < @limit(relief) * over or (relief.limit_is_included and value == @limit(relief) * over)
+}
+
+fn Relief.waived(self) -> List<Text> {
+  chosen([("duty", @waives_duty), ("Excise", @waives_excise), ("VAT", @waives_vat)])
+}
+
+fn chosen(choices: [(Str, Bool)]) -> List<Text> {
+  choices.filter(choice => choice.1).map(choice => "{choice.0}")
+}
+
+fn Case.waives(self, charge: Str, kind: Kind) -> Bool {
+  @exemptions().any(
+    relief => @grants(relief) and relief.waived().has(charge) and not relief.except.has(some(kind))
+  )
 }
 
 fn Case.shares(self, weights: [Int]) -> List<Int> {
+  var unit = million / Int(10).pow(@places)
+  while @home_postage() % unit != 0 { unit /= 10 }
+  units = @home_postage() / unit
+
   var measures = if @by_weight { copy weights } else { @items().map(item => Int(item.value)) }
   if measures.sum() == 0 { measures = measures.map(_ => 1) }
   whole = measures.sum()
-  var shares = measures.map(measure => @home_postage() * measure / whole)
-  var lost = measures.map(measure => @home_postage() * measure % whole)
-  while shares.sum() < @home_postage() {
+  var shares = measures.map(measure => units * measure / whole)
+  var lost = measures.map(measure => units * measure % whole)
+  while shares.sum() < units {
     at = lost.find(lost.max() else panic("there's an item")) else panic("it's there")
     shares[at] += 1
     lost[at] = -1
   }
 
-  shares
+  shares.map(share => share * unit)
+}
+
+// One item's figures.
+data Working {
+  goods: Int,
+  share: Int,
+  customs: Int,
+  charged_weight: Int,
+  by_value: Int,
+  by_weight: Int,
+  duty: Int,
+  excise_base: Int = 0,
+  excise: Int = 0,
+  vat_base: Int = 0,
+  vat: Int = 0,
+}
+
+fn Working.total(self) -> Int { @duty + @excise + @vat }
+
+fn Levy.base(self, item: Working) -> Int {
+  Int(@on_goods) * item.goods
+    + Int(@on_postage) * item.share
+    + Int(@on_customs_value) * item.customs
+    + Int(@on_duty) * item.duty
+}
+
+fn Case.working(self, item: Goods, share: Int, weight: Int) -> Working {
+  kind = item.kind
+  goods = @convert(item.value, @currency)
+  customs = rounded(@customs, goods + if @includes_postage { share } else { 0 })
+  charged_weight = rounded(@weight, weight)
+  by_value = @duty.apply(customs * kind.percent, 100)
+  by_weight = @duty.apply(charged_weight * kind.cents_per_kg, 100)
+  var duty = if kind is :shoes { max(by_value, by_weight) } else { by_value + by_weight }
+  if @waives("duty", kind) { duty = 0 }
+
+  var found = Working { goods, share, customs, charged_weight, by_value, by_weight, duty }
+  found.excise_base = @excise.base(found)
+  if not @waives("Excise", kind) {
+    found.excise = @excise.stage.apply(found.excise_base * kind.excise, 100)
+  }
+
+  found.vat_base = @vat.base(found) + Int(@vat_is_on_excise) * found.excise
+  if not @waives("VAT", kind) { found.vat = @vat.stage.apply(found.vat_base * kind.vat, 100) }
+  found
+}
+
+fn Case.workings(self, weights: [Int]) -> List<Working> {
+  items = @items()
+  shares = @shares(weights)
+  List.filled_by(items.size, at => @working(items[at], shares[at], weights[at]))
 }
 
 fn Case.amount_due(self, weights: [Int]) -> Int {
-  shares = @shares(weights)
-  var sum = 0
-  for at, item in @items() {
-    goods = @convert(item.value)
-    customs = @customs.apply(goods + if @includes_postage { shares[at] } else { 0 })
-    by_value = @duty.apply(customs * item.kind.percent, 100)
-    by_weight = @duty.apply(weights[at].round_up(2) * item.kind.cents_per_kg, 10)
-    var duty = if item.kind is :shoes { max(by_value, by_weight) } else { by_value + by_weight }
-    if @is_exempt() and item.kind is not :tobacco { duty = 0 }
-    excise = @tax.apply((goods + shares[at]) * item.kind.excise, 100)
-    vat = if item.kind is :books { 0 } else { @tax.apply((customs + duty + excise) * 20, 100) }
-    sum += duty + excise + vat
-  }
-
-  @due.apply(sum)
+  rounded(@due, @workings(weights).sum(item => item.total()))
 }
 
-fn decimal(cents: Int) -> Text { "{cents / 100}.{(cents % 100).zero_pad(2)}" }
+// Writes millionths with at least this many places.
+fn decimal(millionths: Int, places: Int = 0) -> Text {
+  var digits = (millionths % million).zero_pad(6)
+  while digits.size > places and digits.ends_with("0") { _ = digits.pop() }
+  "{millionths / million}" + if digits.is_empty() { "" } else { ".{digits}" }
+}
 
 fn scope(has_postage: Bool) -> Str {
   if has_postage { "goods_and_postage" } else { "goods" }
@@ -126,49 +253,98 @@ fn scope(has_postage: Bool) -> Str {
 // These texts have ' for ", and < and > for braces.
 fn as_json(text: Str) -> Text { text.replace("'", "\"").replace("<", "\{").replace(">", "}") }
 
+fn json_names(names: [Text]) -> Text { "[{names.map(name => "'{name}'").join(",")}]" }
+
 fn Stage.json(self) -> Text {
-  "<'to': {decimal(@step.cents)}, 'mode': '{@direction.name}'>"
+  "<'to': {decimal(@step.millionths)}, 'mode': '{@direction.name}'>"
+}
+
+fn optional_stage(name: Str, stage: Stage?) -> Text {
+  if stage is some(given) { ", '{name}': {given.json()}" } else { "" }
 }
 
 fn Kind.json(self) -> Text {
-  "<'category': '{@name}', 'percent': {@percent}, 'per_kg': {decimal(@cents_per_kg)}, 'combine': '{@combine}'>"
+  per_kg = "'per_kg': {decimal(@cents_per_kg * cent)}"
+  rates = match self {
+    :books | :clothes => "'percent': {@percent}"
+    :coffee => per_kg
+    :shoes | :tobacco => "'percent': {@percent}, {per_kg}, 'combine': '{@combine}'"
+  }
+
+  "<'category': '{@name}', {rates}>"
+}
+
+fn Rate.json(self, currency: Currency) -> Text {
+  "<'currency': '{currency.name}', 'foreign': {decimal(@foreign * cent)}, 'home': {decimal(@home * cent)}>"
+}
+
+fn Levy.json(self, on_excise: Bool) -> Text {
+  on = chosen([
+    ("goods", @on_goods),
+    ("postage", @on_postage),
+    ("customs_value", @on_customs_value),
+    ("duty", @on_duty),
+    ("Excise", on_excise),
+  ])
+  "'on': {json_names(on)}, 'rounding': {@stage.json()}"
+}
+
+fn Case.relief_json(self, relief: Relief) -> Text {
+  """
+    <'name': 'Relief', 'gifts_only': {relief.gifts_only}, 'tested_on': '{scope(relief.tests_postage)}',
+    'figures': '{if relief.tests_exactly { "exact" } else { "converted" }}',
+    '{if relief.limit_is_included { "at_most" } else { "below" }}': {decimal(@limit(relief))},
+    'waives': {json_names(relief.waived())},
+    'except': {json_names(relief.except.filter_map(kind => kind).map(kind => "{kind.name}"))}>
+    """
 }
 
 fn Case.rules_json(self) -> Text {
   as_json("""
-    <'currency': 'H', 'weight_tolerance_percent': 0,
-    'exchange_rates': [<'currency': 'F', 'foreign': {decimal(@foreign)}, 'home': {decimal(@home)}>],
+    <'currency': 'home', 'places': {@places}, 'weight_tolerance_percent': {@tolerance},
+    'exchange_rates': [{@rates[0].json(:first)}, {@rates[1].json(:second)}],
     'spread_postage_by': '{if @by_weight { "weight" } else { "value" }}',
     'customs_value': '{scope(@includes_postage)}',
-    'rounding': <'conversion': {@conversion.json()}, 'customs_value': {@customs.json()},
-      'weight_kg': <'to': 0.2, 'mode': 'up'>, 'duty': {@duty.json()}, 'amount_due': {@due.json()}>,
+    'rounding': <'conversion': {@conversion.json()}, 'duty': {@duty.json()}
+      {optional_stage("customs_value", @customs)} {optional_stage("weight_kg", @weight)}
+      {optional_stage("amount_due", @due)}>,
     'tariff': [{Kind.all.map(kind => kind.json()).join(",")}],
     'taxes': [
-      <'name': 'Excise', 'percent': 0, 'by_category': <'tobacco': 25>, 'on': ['goods', 'postage'],
-        'rounding': {@tax.json()}>,
-      <'name': 'VAT', 'percent': 20, 'by_category': <'books': 0>,
-        'on': ['customs_value', 'duty', 'Excise'], 'rounding': {@tax.json()}>],
-    'exemptions': [<'name': 'Low', 'tested_on': '{scope(@tests_postage)}',
-      'figures': '{if @tests_exactly { "exact" } else { "converted" }}',
-      '{if @limit_is_included { "at_most" } else { "below" }}': {decimal(@limit())},
-      'waives': ['duty'], 'except': ['tobacco']>]>
+      <'name': 'Excise', 'percent': 0, 'by_category': <'coffee': 3, 'tobacco': 25>,
+        {@excise.json(false)}>,
+      <'name': 'VAT', 'percent': 20, 'by_category': <'books': 0, 'coffee': 7>,
+        {@vat.json(@vat_is_on_excise)}>],
+    'exemptions': [{@exemptions().map(relief => @relief_json(relief)).join(",")}]>
+    """)
+}
+
+fn Case.category(self, at: Int) -> Text {
+  if @unknown_at == at { "toys" } else { @items()[at].kind.name }
+}
+
+fn Case.parcel_json(self, weighed: [Int?]) -> Text {
+  var items = List<Text>()
+  for at, item in @items() {
+    stated = match item.weight {
+      :range(least, doubt) => "{least}00 to {least + 2 * doubt}00 g"
+      :rough(weight) => "{weight}00 g"
+    }
+
+    scales = if weighed[at] is some(weight) { ", 'weighed': '{decimal(weight)} kg'" } else { "" }
+    items.push(
+      "<'description': 'x', 'category': '{@category(at)}', 'value': {decimal(item.value * cent)}, 'weight': '{stated}'{scales}>"
+    )
+  }
+
+  as_json("""
+    <'gift': {@is_gift}, 'currency': '{@currency.name}', 'items': [{items.join(",")}],
+    'postage': {decimal(@postage * cent)}, 'postage_currency': '{@postage_currency.name}'>
     """)
 }
 
 fn Case.worksheet(self, weighed: [Int?]) -> Text {
-  var items = List<Text>()
-  for at, item in @items() {
-    range = "{item.least}00 to {item.least + 2 * item.doubt}00 g"
-    scales = if weighed[at] is some(weight) { ", 'weighed': '{weight}00 g'" } else { "" }
-    items.push(
-      "<'description': 'x', 'category': '{item.kind.name}', 'value': {decimal(item.value)}, 'weight': '{range}'{scales}>"
-    )
-  }
-
-  postage = "'postage': {decimal(@postage)}, 'postage_currency': '{if @postage_is_foreign { "F" } else { "H" }}'"
   rules = rules_file.read(@rules_json())
-  declared =
-    parcel.read(as_json("<'currency': 'F', {postage}, 'items': [{items.join(",")}]>"), rules)
+  declared = parcel.read(@parcel_json(weighed), rules)
   assessed = assessment.assess(rules, declared)
   Worksheet { rules, parcel: declared, assessment: assessed }.text()
 }
@@ -177,7 +353,8 @@ fn Case.worksheet(self, weighed: [Int?]) -> Text {
 fn amounts_after(label: Str, sheet: Str) -> List<Int> {
   sheet.split_text(label).list()[1..].map(rest => {
     word = rest.words().first() else panic("an amount follows")
-    word.replace(".", "").replace(",", "").to_int() else panic("it's an amount")
+    (whole, digits) = word.trim_chars(ascii_set(",.")).cut('.')
+    "{whole}{(digits else "").pad_end(6, '0')}".to_int() else panic("it's an amount")
   })
 }
 
@@ -185,25 +362,33 @@ fn amounts_after(label: Str, sheet: Str) -> List<Int> {
 fn Case.weighings(self) -> List<List<Int>> {
   var all: List<List<Int>> = [[]]
   for item in @items() {
-    choices = if item.doubt == 0 { 1 } else { 3 }
-    all = all.flat_map(start => List.filled_by(choices, n => start + [item.least + n * item.doubt]))
+    var choices = @range(item)
+    choices.dedup()
+    all = all.flat_map(start => choices.map(weight => start + [weight]))
   }
 
   all
 }
 
 test "the shares and the amount match the model's" (case: Case) {
-  middles = case.items().map(item => item.least + item.doubt)
+  middles = case.middles()
   sheet = case.worksheet(List.filled(middles.size, none))
   expect amounts_after("Postage share", sheet) == case.shares(middles)
-  expect amounts_after("Provisional amount:", sheet) + amounts_after("Amount due:", sheet)
-    == [case.amount_due(middles)]
+
+  amounts = amounts_after("Provisional amount:", sheet) + amounts_after("Amount due:", sheet)
+  expect sheet.contains("HELD FOR REVIEW") == case.is_held()
+  if case.is_held() {
+    expect amounts.is_empty()
+  } else {
+    expect amounts == [case.amount_due(middles)]
+  }
 }
 
 test "weighing what's picked out settles the amount, inside the range that was printed" (
-  case: Case,
+  drawn: Case,
   pick: u16,
 ) {
+  case = Case { ..drawn, unknown_at: none }  // A held parcel gets no advice.
   count = case.items().size
   sheet = case.worksheet(List.filled(count, none))
   (_, notice) = sheet.cut_text("WEIGH THESE ITEMS.")

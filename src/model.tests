@@ -370,6 +370,196 @@ fn Case.weighings(self) -> List<List<Int>> {
   all
 }
 
+// What follows writes the worksheet from the model's figures, with one space between columns.
+
+fn Case.amount(self, millionths: Int) -> Text { decimal(millionths, @places) }
+
+fn foreign(cents: Int) -> Text {
+  decimal(cents * cent, if cents % 100 == 0 { 0 } else { 2 })
+}
+
+fn Case.conversion_text(self, cents: Int, currency: Currency, converted: Int) -> Text {
+  home = "{@amount(converted)} home"
+  if currency is :home { return home }
+  rate = "{foreign(@rate(currency).foreign)} {currency.name} = {foreign(@rate(currency).home)} home"
+  "{foreign(cents)} {currency.name} is {home} ({rate})"
+}
+
+fn Case.verdict(self, relief: Relief) -> Text {
+  if relief.gifts_only and not @is_gift { return "not granted, as the parcel isn't a gift" }
+  (value, over) = @tested(relief)
+  shown = if value % over == 0 { @amount(value / over) } else { decimal(value / over, 6) + "..." }
+  (answer, comparison) = match (@grants(relief), relief.limit_is_included) {
+    (true, true) => ("granted", "at most")
+    (true, false) => ("granted", "below")
+    (false, true) => ("not granted", "above")
+    (false, false) => ("not granted", "not below")
+  }
+
+  figures = if relief.tests_exactly { "exact" } else { "converted" }
+  of = if relief.tests_postage { "goods and postage" } else { "goods" }
+  "{answer}, as the {figures} value of {of}, {shown}, is {comparison} {@amount(@limit(relief))}"
+}
+
+fn Case.heading(self) -> List<Text> {
+  declared = @items().sum(item => item.value)
+  converted = @items().sum(item => @convert(item.value, @currency))
+  measure = if @by_weight { "weight" } else { "value" }
+  lines: List<Text> = [
+    "Parcel",
+    "Goods: {@conversion_text(declared, @currency, converted)}",
+    "Postage: {@conversion_text(@postage, @postage_currency, @home_postage())}, spread by {measure}",
+  ]
+
+  lines + @exemptions().map(relief => "Exemption \"Relief\": {@verdict(relief)}")
+}
+
+fn Case.item_rows(self, at: Int, figures: Working) -> List<Text> {
+  item = @items()[at]
+  range = @range(item)
+  about = if range[0] < range[2] { "about " } else { "" }
+  declared = if @currency is :home { "" } else { "{foreign(item.value)} {@currency.name} " }
+  rows: List<Text> = [
+    "{at + 1}. x ({@category(at)}, {about}{decimal(range[1])} kg)",
+    "Goods {declared}{@amount(figures.goods)}",
+    "Postage share {@amount(figures.share)}",
+  ]
+
+  if @unknown_at == at { return rows + ["Duty and taxes unknown category held"] }
+  kind = item.kind
+  rows + [
+    "Customs value {@amount(figures.customs)}",
+    @charge_row("Duty", kind, @duty_text(kind, figures), figures.duty),
+    @charge_row("Excise", kind, "{kind.excise}% of {@amount(figures.excise_base)}", figures.excise),
+    @charge_row("VAT", kind, "{kind.vat}% of {@amount(figures.vat_base)}", figures.vat),
+    "Item's charges {@amount(figures.total())}",
+  ]
+}
+
+fn Case.charge_row(self, label: Str, kind: Kind, working: Str, charge: Int) -> Text {
+  is_waived = @waives(label.replace("Duty", "duty"), kind)
+  "{label} {if is_waived { "exempt" } else { working }} {@amount(charge)}"
+}
+
+fn Case.duty_text(self, kind: Kind, figures: Working) -> Text {
+  by_value = "{kind.percent}% of {@amount(figures.customs)}"
+  by_weight = "{decimal(figures.charged_weight)} kg at {@amount(kind.cents_per_kg * cent)}"
+  match kind {
+    :books | :clothes => by_value
+    :coffee => by_weight
+    :shoes | :tobacco => "{kind.combine} of {@amount(figures.by_value)} ({by_value}) and {@amount(figures.by_weight)} ({by_weight})"
+  }
+}
+
+fn Case.total_rows(self, workings: [Working]) -> List<Text> {
+  sum = workings.sum(item => item.total())
+  var rows: List<Text> = [
+    "Totals",
+    "Duty {@amount(workings.sum(item => item.duty))}",
+    "Excise {@amount(workings.sum(item => item.excise))}",
+    "VAT {@amount(workings.sum(item => item.vat))}",
+    "All charges {@amount(sum)}",
+  ]
+
+  if @due is some(stage) and stage.apply(sum) != sum {
+    mode = stage.direction.name.replace("_", " ")
+    rows.push("Rounded {mode}, to {@amount(stage.step.millionths)} {@amount(stage.apply(sum))}")
+  }
+
+  rows
+}
+
+// What's due if this item is at its lightest, and at its heaviest, with the others as stated.
+fn Case.trial(self, at: Int) -> (Int, Int) {
+  range = @range(@items()[at])
+  var light = @middles(), heavy = @middles()
+  light[at] = range[0]
+  heavy[at] = range[2]
+  (@amount_due(light), @amount_due(heavy))
+}
+
+fn Case.matters_alone(self, at: Int) -> Bool {
+  due = @amount_due(@middles())
+  @trial(at) != (due, due)
+}
+
+// The advice may err toward weighing, so the model doesn't decide it. It's read from the worksheet,
+// and the tests judge it by trying weights.
+data Advice { picked: List<Int>, least: Int, most: Int }
+
+fn Case.advice_on(self, sheet: Str) -> Advice? {
+  (_, notice) = sheet.cut_text("WEIGH THESE ITEMS.")
+  text = try notice
+  Advice {
+    picked: List
+      .filled_by(@items().size, at => Int(at))
+      .filter(at => text.contains("  {at + 1}. x")),
+    least: amounts_after("at least", text)[0],
+    most: amounts_after("at most", text)[0],
+  }
+}
+
+fn Case.weighing_notice(self, advice: Advice) -> List<Text> {
+  var lines: List<Text> = [
+    "Provisional amount: {@amount(@amount_due(@middles()))} home",
+    "WEIGH THESE ITEMS. The amount due is at least {@amount(advice.least)}, and at most {@amount(advice.most)}.",
+    "Item Could weigh Due if lightest Due if heaviest",
+  ]
+
+  for at in advice.picked.sorted_by(each => -(@trial(each).1 - @trial(each).0).abs()) {
+    range = @range(@items()[at])
+    (light, heavy) = @trial(at)
+    mark = if @matters_alone(at) { "" } else { " *" }
+    lines.push(
+      "{at + 1}. x {decimal(range[0])} kg to {decimal(range[2])} kg {@amount(light)} {@amount(heavy)}{mark}"
+    )
+  }
+
+  lines.push("Each row has the other items at their stated weights.")
+  if not advice.picked.all(at => @matters_alone(at)) {
+    lines.push("* Neither end changes the amount alone, but a change can't be ruled out.")
+  }
+
+  lines
+}
+
+fn Case.expected_lines(self, advice: Advice?) -> List<Text> {
+  workings = @workings(@middles())
+  var lines = @heading()
+  for at, figures in workings { lines.append(@item_rows(at, figures)) }
+
+  if @unknown_at is some(at) and @is_held() {
+    lines.push("HELD FOR REVIEW. No amount is assessed until every category is in the tariff.")
+    lines.push("{at + 1}. x: \"toys\" isn't in the tariff")
+    return lines
+  }
+
+  lines.append(@total_rows(workings))
+  if advice is some(given) { return lines + @weighing_notice(given) }
+  lines.push("Amount due: {@amount(@amount_due(@middles()))} home")
+  if @weighings().size > 1 {
+    lines.push("No weights within the stated ranges would change it.")
+  }
+
+  lines
+}
+
+test "every line of the worksheet matches the model's" (case: Case) {
+  sheet = case.worksheet(List.filled(case.items().size, none))
+  lines =
+    sheet.lines().filter(line => not line.is_empty()).map(line => line.words().list().join(" "))
+  expect lines == case.expected_lines(case.advice_on(sheet))
+}
+
+test "an item that matters alone is picked out, and one whose weight is known isn't" (drawn: Case) {
+  case = Case { ..drawn, unknown_at: none }
+  picked = case.advice_on(case.worksheet(List.filled(case.items().size, none)))?.picked else []
+  for at, item in case.items() {
+    if case.matters_alone(at) { expect picked.has(at) }
+    if case.range(item)[0] == case.range(item)[2] { expect not picked.has(at) }
+  }
+}
+
 test "the shares and the amount match the model's" (case: Case) {
   middles = case.middles()
   sheet = case.worksheet(List.filled(middles.size, none))
@@ -391,8 +581,8 @@ test "weighing what's picked out settles the amount, inside the range that was p
   case = Case { ..drawn, unknown_at: none }  // A held parcel gets no advice.
   count = case.items().size
   sheet = case.worksheet(List.filled(count, none))
-  (_, notice) = sheet.cut_text("WEIGH THESE ITEMS.")
-  is_picked = List.filled_by(count, at => notice is some(text) and text.contains("  {at + 1}. x"))
+  advice = case.advice_on(sheet)
+  is_picked = List.filled_by(count, at => advice is some(given) and given.picked.has(at))
 
   weighings = case.weighings()
   truth = weighings[Int(pick) % weighings.size]
@@ -400,11 +590,13 @@ test "weighing what's picked out settles the amount, inside the range that was p
     case.worksheet(List.filled_by(count, at => if is_picked[at] { some(truth[at]) } else { none }))
   expect amounts_after("Amount due:", settled) == [case.amount_due(truth)]
 
-  if notice is some(text) {
-    least = amounts_after("at least", text)[0]
-    most = amounts_after("at most", text)[0]
-    dues = weighings.map(weights => case.amount_due(weights))
-    expect dues.all(due => least <= due <= most)
-    if not case.by_weight { expect dues.min() == least and dues.max() == most }
+  dues = weighings.map(weights => case.amount_due(weights))
+  if advice is some(given) {
+    expect dues.all(due => given.least <= due <= given.most)
+    if not case.by_weight {
+      expect dues.min() == given.least and dues.max() == given.most
+    }
+  } else {
+    expect dues.min() == dues.max()
   }
 }

@@ -61,6 +61,17 @@ test "a held parcel has no amount due" with scenarios {
   })
 }
 
+test "every unknown category is named" with scenarios {
+  with_tool(() => {
+    write_file("parcel", samples.parcel.replace("clothing", " ").replace("books", "toys"))
+    held = run_command("rules parcel")
+    expect held.exit_code == 4
+    expect held.stdout.ends_with(
+      "tariff.\n  1. Wool jumper: \" \" isn't in the tariff\n  4. Cookbook: \"toys\" isn't in the tariff\n"
+    )
+  })
+}
+
 test "an exemption shows its value, and what it waives" with scenarios {
   with_tool(() => {
     // 162.63 USD is exactly 150 EUR.
@@ -109,5 +120,60 @@ test "a damaged file is assessed or refused, and never crashes the program" (
     outcome = run_command("rules parcel")
     expect outcome.exit_code is 0 | 2 | 3 | 4
     expect outcome.stdout.is_empty() == (outcome.exit_code == 2)
+  })
+}
+
+table Extreme | figure: Str {
+  finest      | "0.000001"
+  million     | "1000000"
+  half        | "4611686018427.387904"
+  largest     | "9223372036854.775807"
+}
+
+// A figure in one of the example's files, and the text on either side of it.
+table Field   | start: Str    | figure: Str  | end: Str {
+  foreign     | `"foreign": ` | "1.0842"     | ""
+  home        | `"home": `    | "1"          | "}"
+  percent     | `"percent": ` | "12"         | ""
+  per_kg      | `"per_kg": `  | "4.5"        | ""
+  tax         | `"percent": ` | "20"         | ""
+  limit       | `"at_most": ` | "150"        | ""
+  cents_step  | `"to": `      | "0.01"       | ","
+  weight_step | `"to": `      | "0.1"        | ","
+  due_step    | `"to": `      | "0.05"       | ","
+  postage     | `"postage": ` | "38.50"      | ""
+  value       | `"value": `   | "89.00"      | ""
+  other_value | `"value": `   | "74.99"      | ""
+  weight      | `"weight": "` | "1"          | " kg"
+  range       | `"weight": "` | "1.2 to 1.8" | " kg"
+}
+
+test "extreme figures are assessed, or refused as too large" (
+  changes: [(Field, Extreme); 3],
+  by_weight: Bool,
+) with scenarios {
+  var rules = samples.rules.replace(`"value"`, if by_weight { `"weight"` } else { `"value"` })
+  var declaration = copy samples.parcel
+  for (field, extreme) in changes {
+    from = field.start + field.figure + field.end
+    to = field.start
+      + (if field is :range { "0.000001 to " } else { "" })
+      + extreme.figure
+      + field.end
+    rules = rules.replace(from, to)
+    declaration = declaration.replace(from, to)
+  }
+
+  with_tool(() => {
+    write_file("rules", rules)
+    write_file("parcel", declaration)
+    outcome = run_command("rules parcel")
+    if declaration.contains("{Extreme.largest.figure} kg\"}\n") {
+      // With its tolerance, the last item could weigh more than a weight can hold.
+      expect outcome
+        == refusal(`in the parcel: item 4: weight must be like "1.2 kg" or "400 to 600 g"`)
+    } else if outcome.exit_code is not 0 | 3 {
+      expect outcome == refusal("a figure comes to more than 9,223,372,036,854, which is too large")
+    }
   })
 }

@@ -91,12 +91,14 @@ fn divide(numerator: i128, denominator: i128, mode: Mode) -> i128 {
 }
 
 pub fn add(a: Amount, b: Amount) -> Amount {
+  claim fails == (a.units + b.units > Int.max_value())
   claim if succeeds { result.units == a.units + b.units }
 
   Money.units(a.units.checked_add(b.units) else fail TooLarge {})
 }
 
 pub fn total(amounts: [Amount]) -> Amount {
+  claim fails == (amounts.sum(amount => amount.units) > Int.max_value())
   claim if succeeds { result.units == amounts.sum(amount => amount.units) }
 
   var sum: Amount = 0

@@ -23,6 +23,15 @@ test "a weighing replaces the stated weight" {
   expect parcel.items[3].weight == Weight { least: 0.9, likely: 1, most: 1.1 }
 }
 
+test "the stated weight of an item that's been weighed isn't read" {
+  parcel = example_with(`"600 g"`, `"about 2 lb", "weighed": "901 g"`)
+  expect parcel.items[0].weight == Weight.exact(0.901)
+}
+
+test "a field that's given twice is refused" {
+  expect complaint(`"postage"`, `"postage": 1, "postage"`) == `"postage": appears twice`
+}
+
 test "a declaration that can't be assessed is refused" {
   expect complaint("USD", "CHF") == `the rules have no exchange rate for "CHF"`
   expect complaint("89.00", "-89") == `"items[0].value": can't be negative`

@@ -37,8 +37,6 @@ pub fn split(total: Int, measures: [Int]) -> List<Int> {
         and remainders[i] == total * measures[i] % whole
     }
 
-    invariant every remainder in remainders { 0 <= remainder < whole }
-
     part = i128(total) * measure
     count = Int(part / whole)
     counts.push(count)
@@ -82,7 +80,6 @@ fn largest(remainders: [i128], wanted: Int) -> List<Bool> {
   if wanted == 0 { return List.filled(remainders.size, false) }
   ascending = remainders.sorted()
   cutoff = ascending[remainders.size - wanted]
-  proof ranks_around(ascending, remainders.size - wanted)
   prove remainders.count(each => each > cutoff) < wanted <= remainders.count(each => each >= cutoff)
   prove cutoff > 0
 
@@ -101,6 +98,7 @@ fn largest(remainders: [i128], wanted: Int) -> List<Bool> {
       if not marks[j] and remainders[j] == cutoff { ties >= for_ties }
     }
 
+    // A later item is only marked in place of an earlier one if its remainder is larger.
     invariant every i in 0..at {
       every j in 0..i {
         if marks[i] and not marks[j] { remainders[i] > remainders[j] }

@@ -118,5 +118,7 @@ pub proof fn encloses_bill(
 
   // The last rounding can't put the three sums out of order.
   money.rounding_keeps_order(lot.due_rounding, bounds.low.sum.units, bill.sum.units, 1)
+
+  // The same goes for the upper end.
   money.rounding_keeps_order(lot.due_rounding, bill.sum.units, bounds.high.sum.units, 1)
 }

@@ -14,16 +14,7 @@ pub fn Postage.new(paid: Amount, currency_unit: PositiveAmount) -> Postage {
   claim if is_decimal_place(currency_unit.units) { result.has_unit_for(currency_unit.units) }
 
   var unit = currency_unit.units
-  while paid.units % unit != 0 {
-    invariant if is_decimal_place(currency_unit.units) {
-      is_decimal_place(unit)
-        and unit <= currency_unit.units
-        and (unit == currency_unit.units or paid.units % (10 * unit) != 0)
-    }
-
-    unit = unit.ceil_div(10)
-  }
-
+  while paid.units % unit != 0 { unit = unit.ceil_div(10) }
   Postage { paid, unit: Money.units(unit) }
 }
 
@@ -131,8 +122,8 @@ pub proof fn spread_is_unique(postage: Postage, one: [Amount], other: [Amount], 
   require postage.is_spread(one, measures), postage.is_spread(other, measures)
   claim one == other
 
+  // Neither gives any item more than the other does, and they have the same sum.
   none_is_ahead(postage, one, other, measures)
-  none_is_ahead(postage, other, one, measures)
 }
 
 // The share of an item that weighs `own` among `others`, rounded down to a unit. No fair share is

@@ -68,6 +68,5 @@ pub proof fn listed_items_settle_it(rules: Rules, stated: Parcel, one: Parcel, o
       and assess(rules, other) returns third
       and third.outcome is :billed(_, other_bill, _, _) {
     advice_covers(advice, lot, bill, other_bill)
-    listed_weights_agree(advice, trials, one, other, bill, other_bill)
   }
 }

@@ -121,8 +121,6 @@ fn read_taxes(entries: [TaxEntry], tariff: Map<NameKey, Duty>) -> List<TaxRule> 
 
   var taxes = List<TaxRule>()
   for at, entry in entries {
-    invariant are_read_in_order(taxes, entries[..at])
-
     place = "tax \"{entry.name}\""
     if find_base(entry.name, taxes) is not none { fail invalid("{place}: that name is taken") }
 

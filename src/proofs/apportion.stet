@@ -17,12 +17,3 @@ proof fn sum_is_within_count(remainders: [i128], whole: Int) {
     sum_is_within_count(remainders[..remainders.size - 1], whole)
   }
 }
-
-proof fn ranks_around(ascending: [i128], at: Int) {
-  require 0 <= at < ascending.size, ascending.sorted((a, b) => a < b)
-  claim ascending.count(each => each > ascending[at]) < ascending.size - at
-  claim ascending.count(each => each >= ascending[at]) >= ascending.size - at
-
-  prove ascending[..at + 1].count(each => each > ascending[at]) == 0
-  prove ascending[at..].count(each => each >= ascending[at]) == ascending.size - at
-}

@@ -11,6 +11,8 @@ proof fn duty_keeps_order(schedule: Schedule, less: Charges, more: Charges) {
 
   stages = schedule.stages
   money.rounding_keeps_order(stages.weight, less.weight.units, more.weight.units, 1)
+
+  // The duty by weight keeps its order, and so does the duty by value.
   scaling_keeps_order(
     stages.duty,
     less.charged_kg.units,

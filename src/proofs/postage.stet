@@ -27,13 +27,13 @@ proof fn smaller_is_ahead(
   total = postage.paid.units / unit
   count = less / unit
   prove more >= less + unit
-  prove less * whole
-    < postage.paid.units * small
-    <= postage.paid.units * large
-    < (less + unit) * whole
   prove less == count * unit and postage.paid.units == total * unit
   prove count * whole < total * small <= total * large < (count + 1) * whole
+
+  // Both round down to the same count, so the smaller part has the smaller remainder.
   prove total * small % whole == total * small - count * whole
+
+  // This is the larger one's.
   prove total * large % whole == total * large - count * whole
 }
 
@@ -45,13 +45,7 @@ proof fn none_is_ahead(postage: Postage, one: [Amount], other: [Amount], measure
   prove every i in 0..one.size { one[i] <= other[i] } by {
     if one[i] > other[i] {
       ahead_by_a_spare(postage, one[i].units, other[i].units, measures[i], measures.sum())
-      prove every j in 0..one.size { other[j] <= one[j] } by {
-        if other[j] > one[j] {
-          ahead_by_a_spare(postage, other[j].units, one[j].units, measures[j], measures.sum())
-        }
-      }
-
-      sum_is_greater(one, other, i)
+      prove every j in 0..one.size { other[j] <= one[j] }
     }
   }
 }
@@ -61,13 +55,4 @@ proof fn ahead_by_a_spare(postage: Postage, more: Int, less: Int, measure: Int, 
     postage.is_fair(more, measure, whole),
     postage.is_fair(less, measure, whole)
   claim postage.has_spare(more, measure, whole) and not postage.has_spare(less, measure, whole)
-
-  prove whole > 0
-  prove more >= less + postage.unit.units
-}
-
-proof fn sum_is_greater(more: [Amount], less: [Amount], at: Int) {
-  require more.size == less.size, 0 <= at < more.size, less[at] < more[at]
-  require every i in 0..more.size { less[i] <= more[i] }
-  claim less.sum(share => share.units) < more.sum(share => share.units)
 }

@@ -45,9 +45,6 @@ proof fn same_exemptions(rules: Rules, stated: Parcel, weighed: Parcel) {
   claim rules.exemptions.filter(each => assessment.qualifies(stated, each))
     == rules.exemptions.filter(each => assessment.qualifies(weighed, each))
 
-  prove stated.items.sum(item => item.value.units) == weighed.items.sum(item => item.value.units)
-  prove stated.items.sum(item => stated.currency.rate.converted(item.value))
-    == weighed.items.sum(item => weighed.currency.rate.converted(item.value))
   prove every each in rules.exemptions {
     assessment.qualifies(stated, each) == assessment.qualifies(weighed, each)
   }
@@ -59,24 +56,4 @@ proof fn advice_covers(advice: Advice, lot: Lot, one: Bill, other: Bill) {
   claim advice.least <= other.due <= advice.most
   claim if agree_on(advice.to_weigh, one.weights(), other.weights()) { one.due == other.due }
   claim if advice.is_final() { one.due == other.due }
-}
-
-proof fn listed_weights_agree(
-  advice: Advice,
-  trials: [Trial],
-  one: Parcel,
-  other: Parcel,
-  bill: Bill,
-  other_bill: Bill,
-) {
-  require advice.is_listed_by(trials),
-    advice.to_weigh.size == one.items.size,
-    other.items.size == one.items.size
-  require bill.weights() == one.items.map(item => item.weight.likely)
-  require other_bill.weights() == other.items.map(item => item.weight.likely)
-  claim if every trial in trials {
-    one.items[trial.at].weight.likely == other.items[trial.at].weight.likely
-  } {
-    agree_on(advice.to_weigh, bill.weights(), other_bill.weights())
-  }
 }

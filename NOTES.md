@@ -34,4 +34,5 @@
 - A currency with no exchange rate is an error in the input, and not a hold.
 - Categories, currencies and taxes match whatever their case and surrounding spaces.
 - A weighing is believed even if it's outside the stated range. Weights are whole milligrams.
+- An item's `weight` isn't read once it has `weighed`, so one such as "about 2 lb" can stay in the file.
 - The worksheet rounds nothing for display. An exact value with more than six places ends in "...".

@@ -53,22 +53,41 @@ have a `reference`, a `postage_currency` and `"gift": true`. Each item has a `de
 - `"weighed": "1.72 kg"` is exact, and replaces `weight`.
 
 ## What's proved, and what's tested
-These are proved for every parcel that gets a worksheet:
+The proofs start from the rules and the parcel as they were read, and end at the figures that the
+worksheet is given. These are proved for every parcel that gets a worksheet:
 - The postage shares add up exactly to the postage in your currency, and are the ones that are charged.
+- They go by the measure that your rules name, and each is within a unit of its exact part. Spare
+  units go to the largest remainders, and to the earlier item in a tie. A smaller item never gets more.
 - An exemption is granted just when its threshold is met, on the exact or converted value that it
-  names, and the parcel is a gift if it has to be.
+  names, with goods and postage each at their own rate, and the parcel is a gift if it has to be.
 - A parcel is held, with no amount due, just when one of its categories isn't in the tariff.
-- Given an item's rates, its customs value, duty and taxes follow in order, each rounded as prescribed,
-  and the amount due is the rounded sum for all items.
-- For any weights within the stated ranges, the amount due is within the range that's found. Once the
-  items that are picked out have been weighed, the others can't change it.
-- With postage spread by value, both ends of that range can really be due, and an item is only picked
-  out if its own charges can change.
+- Each item is charged on its own value and weight, at its category's duty and tax rates, with the
+  taxes in your order. A charge is waived just when a granted exemption names it and doesn't except
+  that category.
+- An item's customs value, duty and taxes follow in order, each rounded as prescribed, and the amount
+  due is the rounded sum for all items.
+- If the parcel is assessed again with any weights within the stated ranges, the amount due is within
+  the range that was given, and an amount that was called final stays the same. Once the items that
+  are listed have been weighed, the others can't change it.
+- An item whose weight is known is never listed. The amounts due if a listed item is lightest or
+  heaviest are what the parcel would then owe, and the widest difference comes first.
+- With postage spread by value, both ends of the range can really be due, and an item is only listed
+  if its own charges can change.
+- The exit codes 0, 3 and 4 mean that the output was written, and that the assessment was final,
+  provisional or held.
 
-These are only tested: reading the two files, matching names, giving each item its own value, weight
-and rates after exemptions, the figures for each item at its lightest and heaviest, and printing the
-worksheet. One test compares the whole program with an independent model on generated parcels.
-Figures are checked at run time, and one above about 9.2 trillion is refused.
+These are only tested:
+- Reading the two files and refusing bad ones, and matching names. Of the reading, it's only proved
+  that the taxes keep their order, standard percent and rounding, that none is on a later one, and that
+  a tolerance gives the right range.
+- Printing the worksheet, and adding up its totals of goods, duty and each tax.
+- That a valid parcel gets a worksheet at all. Figures are checked at run time, and one above about 9.2
+  trillion is refused, even if it's only reached at the end of a weight's range.
+- That the run after you weigh the listed items calls its amount final.
+
+The tests compare every line of the worksheet with an independent model, on generated rules and parcels
+of up to four items. The model doesn't choose the items to weigh or the range, but checks them against
+the ends and the middle of each item's weight.
 
 The advice errs toward weighing. With postage spread by weight, the range can be wider than any real
 weights would give. An item that's marked `*` may turn out not to matter.

@@ -50,6 +50,23 @@ test "an item that may only matter along with others is marked" with scenarios {
   })
 }
 
+test "nothing needs weighing if postage only moves between items of one rate" with scenarios {
+  with_tool(() => {
+    // VAT is 20% of 140, however the postage is split, and the last stage hides a cent's rounding.
+    write_file("rules", samples.rules.replace(`"value"`, `"weight"`))
+    declaration = """
+      \{"currency": "EUR", "postage": 40, "items": [
+        \{"description": "Shirt", "category": "clothing", "value": 30, "weight": "0.5 to 2 kg"},
+        \{"description": "Coat", "category": "clothing", "value": 70, "weight": "0.5 to 2 kg"}]}
+      """
+    outcome = run_command("rules -", input: declaration)
+    expect outcome.exit_code == 0
+    expect outcome.stdout.ends_with(
+      "Amount due: 28.00 EUR\nNo weights within the stated ranges would change it.\n"
+    )
+  })
+}
+
 test "a held parcel has no amount due" with scenarios {
   with_tool(() => {
     held = run_with("footwear", "boots")

@@ -1,6 +1,8 @@
+import ./billing { Line }
 import ./charges { Duty }
 import ./lots { line, post_free, posted_by_weight }
-import ./money { Rounding }
+import ./money { Money, Percentage, Rounding }
+import ./weight { Kilograms }
 
 const per_kg = Duty { per_kg: 2 }
 const by_value = Duty { percent: 10 }
@@ -50,4 +52,49 @@ test "the item that could change the most comes first" {
     Trial { at: 2, if_lightest: 15, if_heaviest: 23 },
     Trial { at: 0, if_lightest: 18, if_heaviest: 20 },
   ]
+}
+
+type Cents = Int where 0 <= it <= 4000
+type Grams = Int where 1 <= it <= 3000
+type Rate = Int where 0 <= it <= 100
+
+fn cents(count: Int) -> Amount { Money.units(count * 10_000) }
+
+// A line whose duty goes by value, so that its weight only moves the postage.
+fn line_between(rate: Rate, grams: (Grams, Grams)) -> Line {
+  line(
+    Duty { percent: Percentage(rate) },
+    Kilograms.units(min(grams.0, grams.1) * 1000),
+    Kilograms.units(max(grams.0, grams.1) * 1000),
+  )
+}
+
+test "items of one rate are only in doubt by their roundings" (
+  rate: Rate,
+  first: (Grams, Grams),
+  others: [(Grams, Grams)?; 4],
+  paid: Cents,
+) {
+  ranges = others.filter_map(grams => grams) + [first]
+  advice = advise(posted_by_weight(ranges.map(grams => line_between(rate, grams)), cents(paid)))
+
+  // Each item's duty is within half a cent of exact, and the exact duties have a fixed sum.
+  expect advice.most - advice.least < cents(ranges.size)
+}
+
+test "the range for two items is within three cents of amounts that can be due" (
+  rates: [Rate; 2],
+  grams: [(Grams, Grams); 2],
+  paid: Cents,
+) {
+  one = line_between(rates[0], grams[0])
+  other = line_between(rates[1], grams[1])
+  lot = posted_by_weight([one, other], cents(paid))
+  light = lot.bill([one.weight.least, other.weight.most]).due
+  heavy = lot.bill([one.weight.most, other.weight.least]).due
+
+  // One cent is for a share's rounding, and two are for the duties'.
+  advice = advise(lot)
+  expect min(light, heavy) - cents(3) <= advice.least <= min(light, heavy)
+  expect max(light, heavy) <= advice.most <= max(light, heavy) + cents(3)
 }

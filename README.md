@@ -89,8 +89,10 @@ The tests compare every line of the worksheet with an independent model, on gene
 of up to four items. The model doesn't choose the items to weigh or the range, but checks them against
 the ends and the middle of each item's weight.
 
-The advice errs toward weighing. With postage spread by weight, the range can be wider than any real
-weights would give. An item that's marked `*` may turn out not to matter.
+The advice errs toward weighing, and an item that's marked `*` may turn out not to matter. With
+postage spread by weight, the range can be somewhat wider than any real weights would give. It can be
+far wider if the shares are in doubt by more than 20,000 units in all, which takes about 500.00 of
+postage at a tolerance of 10%. How narrow that range is, is only tested.
 
 A parcel of 5,000 items that all need weighing takes about five seconds, and the time grows with the
 square of that number.

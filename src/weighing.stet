@@ -3,6 +3,7 @@ import ./billing { Bill, Lot }
 import ./bounds { Bounds }
 import ./charges { Charges }
 import ./money { Amount }
+import ./narrowing
 import ./postage
 import ./weight { Mass }
 
@@ -52,17 +53,14 @@ pub fn advise(lot: Lot) -> Advice {
       weights_decide_due(lot, bill, other)
     }
 
-    return Advice { least: bill.due, most: bill.due, to_weigh: List.filled(lot.lines.size, false) }
+    return Advice.final(lot, bill.due)
   }
 
   limits = Bounds.of(lot)
-  to_weigh = pick_out(lot, limits)
-  prove every bill: Bill {
-    if lot.could_owe(bill) { limits.low.due <= bill.due <= limits.high.due }
-  } by {
-    bounds.encloses_bill(limits, lot, bill, bill.shares(), bill.weights())
-  }
+  due = narrowing.due_span(lot, limits)
+  if due.least == due.most { return Advice.final(lot, due.least) }
 
+  to_weigh = pick_out(lot, limits)
   prove every one: Bill {
     every other: Bill {
       if lot.could_owe(one)
@@ -86,7 +84,11 @@ pub fn advise(lot: Lot) -> Advice {
     )
   }
 
-  Advice { least: limits.low.due, most: limits.high.due, to_weigh }
+  Advice { least: due.least, most: due.most, to_weigh }
+}
+
+fn Advice.final(lot: Lot, due: Amount) -> Advice {
+  Advice { least: due, most: due, to_weigh: List.filled(lot.lines.size, false) }
 }
 
 // Whatever the scales show, the amount due is in the range.
@@ -125,12 +127,9 @@ fn pick_out(lot: Lot, limits: Bounds) -> List<Bool> {
     limits.charges_vary(at) and limits.share_varies(at) and lot.lines[at].schedule.charges_postage()
   }
 
-  due_varies = limits.low.due != limits.high.due
   List.filled_by(
     lot.lines.size,
-    at => due_varies
-      and lot.lines[at].weight.is_rough()
-      and (shares_matter or limits.charges_vary(at)),
+    at => lot.lines[at].weight.is_rough() and (shares_matter or limits.charges_vary(at)),
   )
 }
 

@@ -34,6 +34,11 @@ cents=$(awk '/Postage share/ { sub(/\./, "", $3); sum += $3 } END { print sum }'
 
 parcel '"category": "tea", "weighed": "1 kg"' 1000 | expect 0 'Amount due: 3100.00 EUR'
 parcel '"category": "toys", "weight": "1 kg"' 1000 | expect 4 'HELD FOR REVIEW'
+
+# This leaves 17,000 cents of postage in doubt, which is near the most that's searched. The duty is
+# 1,100.00 on value, less up to 8.99 that's rounded down, and 1,920.00 to 2,080.00 on weight.
+parcel '"category": "tea", "weight": "0.96 to 1.04 kg"' 1000 | expect 3 'at least 3011.01, and at most 3180.00.'
+
 echo '{' | expect 2 'in the parcel: must be JSON'
 
 # A worksheet that couldn't be written mustn't exit as if its amount were final.

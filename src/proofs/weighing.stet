@@ -8,8 +8,7 @@ spec fn are_picked(lot: Lot, limits: Bounds, to_weigh: [Bool]) -> Bool {
     and high.size == lot.lines.size
     and every i in 0..to_weigh.size {
       to_weigh[i]
-        == (limits.low.due != limits.high.due
-          and lot.lines[i].weight.is_rough()
+        == (lot.lines[i].weight.is_rough()
           and (low[i].total != high[i].total or any_share_matters(lot, limits)))
     }
 }
@@ -47,13 +46,11 @@ proof fn others_make_no_difference(
 
   bounds.encloses_bill(limits, lot, bill, shares, weights)
   bounds.encloses_bill(limits, lot, other_bill, other_shares, other_weights)
-  if limits.low.due != limits.high.due {
-    prove if any_share_matters(lot, limits) { weights == other_weights }
-    prove every i in 0..lot.lines.size { bill.charges[i].total == other_bill.charges[i].total } by {
-      if limits.low.charges[i].total != limits.high.charges[i].total {
-        charges.more_never_owes_less(lot.lines[i].schedule, bill.charges[i], other_bill.charges[i])
-        charges.more_never_owes_less(lot.lines[i].schedule, other_bill.charges[i], bill.charges[i])
-      }
+  prove if any_share_matters(lot, limits) { weights == other_weights }
+  prove every i in 0..lot.lines.size { bill.charges[i].total == other_bill.charges[i].total } by {
+    if limits.low.charges[i].total != limits.high.charges[i].total {
+      charges.more_never_owes_less(lot.lines[i].schedule, bill.charges[i], other_bill.charges[i])
+      charges.more_never_owes_less(lot.lines[i].schedule, other_bill.charges[i], bill.charges[i])
     }
   }
 }

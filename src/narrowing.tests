@@ -1,0 +1,45 @@
+import ./charges { Duty }
+import ./lots { line, posted_by_weight }
+import ./money { Percentage }
+
+fn span_of(lot: Lot) -> Span { due_span(lot, Bounds.of(lot)) }
+
+type Cents = Int where 0 <= it <= 60
+type Rate = Int where 0 <= it <= 100
+
+test "the span's ends are the least and the most for any shares that add up" (
+  rates: [Rate; 3],
+  cents: Cents,
+) {
+  lines = [
+    line(Duty { percent: Percentage(rates[0]) }, 0.1, 2),
+    line(Duty { percent: Percentage(rates[1]), per_kg: 30 }, 1, 2),
+    line(Duty { percent: Percentage(rates[2]), per_kg: 2, combine: :sum }, 0.5, 1),
+  ]
+  lot = posted_by_weight(copy lines[..], Money.units(cents * 10_000))
+  limits = Bounds.of(lot)
+  var lightest = List<Amount>(), heaviest = List<Amount>()
+  for first in 0..=cents {
+    for second in 0..=cents - first {
+      shares: List<Amount> =
+        [first, second, cents - first - second].map(count => Money.units(count * 10_000))
+      if every i in 0..3 {
+        limits.low.charges[i].postage <= shares[i] <= limits.high.charges[i].postage
+      } {
+        lightest.push(lot.bill_with(shares, lot.least_weights()).due)
+        heaviest.push(lot.bill_with(shares, lot.greatest_weights()).due)
+      }
+    }
+  }
+
+  span = span_of(lot)
+  expect lightest.min() == span.least and heaviest.max() == span.most
+}
+
+test "with too much postage in doubt, the bounds are used as they are" {
+  // Each share is from a third to two thirds of the postage, so 300.00 leaves 20,000 cents in
+  // doubt.
+  either = line(Duty { percent: 100 }, 1, 2)
+  expect span_of(posted_by_weight([either, either], 300)) == Span { least: 500, most: 500 }
+  expect span_of(posted_by_weight([either, either], 300.03)) == Span { least: 400.02, most: 600.04 }
+}

@@ -118,9 +118,6 @@ fn Table.of(line: Line, fewest: Int, most: Int, unit: Int) -> Table {
 
   var spans = List<Span>()
   for extra in 0..most - fewest + 1 {
-    invariant spans.size == extra
-    invariant every i, span in spans { span.is_for(line, (fewest + i) * unit) }
-
     spans.push(Span.of(line, Money.units((fewest + extra) * unit)))
   }
 

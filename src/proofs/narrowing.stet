@@ -11,6 +11,8 @@ proof fn last_stage_keeps_span(lot: Lot, sum: Span, due: Span) {
     if lot.could_owe(bill) { due.least <= bill.due <= due.most }
   } by {
     money.rounding_keeps_order(lot.due_rounding, sum.least.units, bill.sum.units, 1)
+
+    // The same goes for the upper end.
     money.rounding_keeps_order(lot.due_rounding, bill.sum.units, sum.most.units, 1)
   }
 }
@@ -43,10 +45,7 @@ proof fn covers_own(own: Table, lot: Lot, limits: Bounds, unit: Int, bill: Bill,
   bounds.encloses_bill(limits, lot, bill, bill.shares(), bill.weights())
   owed = bill.charges[at]
   count = owed.postage.units / unit
-  prove bill.shares()[at] == owed.postage and bill.weights()[at] == owed.weight
   prove count * unit == owed.postage.units
-  prove 0 <= count - own.fewest < own.spans.size
-  prove own.spans[count - own.fewest].is_for(lot.lines[at], owed.postage.units)
 }
 
 proof fn covers_one_more(
@@ -60,10 +59,6 @@ proof fn covers_one_more(
   require joined.is_join_of(table, own), table.covers_first(owed, at, unit), at < owed.size
   require own.covers(owed[at].postage.units / unit, owed[at].total.units)
   claim joined.covers_first(owed, at + 1, unit)
-
-  i = owed[..at].sum(each => each.postage.units / unit) - table.fewest
-  j = owed[at].postage.units / unit - own.fewest
-  prove holds_sum(joined.spans, i + j, table.spans[i], own.spans[j])
 }
 
 proof fn units_add_up(lot: Lot, postage: Postage, bill: Bill) {

@@ -10,6 +10,10 @@
   declared.
 - **Is a compound duty the greater of two, or their sum?** The spec names the greater, and the trade
   uses the word for the sum. A tariff can ask for either.
+- **May the amount due have more places than the currency?** Here it may. With `places` 0, duty rounded
+  to 0.01 and no `amount_due` stage, 64.61 can be due. Such rules could be refused instead.
+- **Should a weight that looks like a slip be refused?** Here it's read as written, so "1.200 g" is
+  1.2 g, even if the sender meant 1,200 g, and "1.5 to 1800 g" starts at 1.5 g.
 
 ## Rules that must always hold
 1. The postage shares add up exactly to the postage paid.
@@ -26,12 +30,15 @@
 - If postage goes by value and no item has any, the items share it equally.
 - Postage by weight uses the weights before the `weight_kg` rounding, which is only for duty.
 - An amount that's already in the home currency isn't rounded at the conversion stage.
+- Goods are converted item by item. The heading shows their sum, which can differ from the declared
+  total at the rate that's shown.
 - An item's value and weight are for its whole line. Every item needs a weight.
 - Duty and taxes are rounded for each item, and a duty's two parts are rounded before they're combined.
 - Every exemption that's met applies. A waived charge counts as 0 in the base of a later tax.
 - An item of an unknown or blank category still takes its share of postage, and counts toward
   thresholds. A held parcel shows the other items' charges, with no totals or advice on weighing.
-- A currency with no exchange rate is an error in the input, and not a hold.
+- A currency with no exchange rate, or an item with no `category` field, is an error in the input, and
+  not a hold.
 - Categories, currencies and taxes match whatever their case and surrounding spaces.
 - A weighing is believed even if it's outside the stated range. Weights are whole milligrams.
 - An item's `weight` isn't read once it has `weighed`, so one such as "about 2 lb" can stay in the file.

@@ -37,7 +37,7 @@ and can have up to six places. Fields marked ? are optional.
 | `exchange_rates`? | For each `currency`, so much `foreign` is worth so much at `home` |
 | `spread_postage_by` | `value` or `weight` |
 | `customs_value` | `goods` or `goods_and_postage` |
-| `weight_tolerance_percent` | How far a stated weight may be from the true one |
+| `weight_tolerance_percent` | How far the true weight may be from a stated one, as a percent of what's stated |
 | `rounding` | The stages `conversion`, `customs_value`?, `weight_kg`?, `duty` and `amount_due`?. Each rounds `to` a step, with the `mode` `down`, `up`, `half_up`, `half_down` or `half_even`. A stage that's left out doesn't round |
 | `tariff` | For each `category`, a `percent` of the customs value, an amount `per_kg`, or both with `combine`, which is `greater` or `sum` |
 | `taxes`? | In order, each with a `name`, a `percent`, other percents `by_category`?, its own `rounding`, and what it's `on`: any of `goods`, `postage`, `customs_value`, `duty` and earlier taxes |
@@ -92,7 +92,8 @@ the ends and the middle of each item's weight.
 The advice errs toward weighing, and an item that's marked `*` may turn out not to matter. With
 postage spread by weight, the range can be somewhat wider than any real weights would give. It can be
 far wider if the shares are in doubt by more than 20,000 units in all, which takes about 500.00 of
-postage at a tolerance of 10%. How narrow that range is, is only tested.
+postage at a tolerance of 10%. It's proved that this range is wide enough, and only tested that it's
+narrow.
 
 A parcel of 5,000 items that all need weighing takes about five seconds, and the time grows with the
 square of that number.

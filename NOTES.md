@@ -1,19 +1,7 @@
 # Notes
 
 ## Open questions about the spec
-- **Is postage spread by value or by weight?** The spec doesn't say, so the rules file has to.
-- **What do the shares add up to when postage was paid in a foreign currency?** Here the postage is
-  converted once, and the shares add up to that figure.
-- **Does an unknown category hold the item or the parcel?** Here it holds the parcel, even an exempt
-  one, since the goods may be of a kind that no exemption covers.
-- **Can a value be imprecise too?** The spec only speaks of rough weights, so values are taken as
-  declared.
-- **Is a compound duty the greater of two, or their sum?** The spec names the greater, and the trade
-  uses the word for the sum. A tariff can ask for either.
-- **May the amount due have more places than the currency?** Here it may. With `places` 0, duty rounded
-  to 0.01 and no `amount_due` stage, 64.61 can be due. Such rules could be refused instead.
-- **Should a weight that looks like a slip be refused?** Here it's read as written, so "1.200 g" is
-  1.2 g, even if the sender meant 1,200 g, and "1.5 to 1800 g" starts at 1.5 g.
+None.
 
 ## Rules that must always hold
 1. The postage shares add up exactly to the postage paid.
@@ -25,6 +13,11 @@
 7. A file that's malformed or contradicts itself is refused, and so is a figure too large to hold.
 
 ## Other rules
+- The rules file has to say whether postage is spread by value or by weight. There's no default.
+- Postage that was paid in a foreign currency is converted once, and the shares add up to that figure.
+- An unknown category holds the whole parcel, even an exempt one.
+- Values are taken as declared. Only a weight can be rough.
+- A compound duty is the greater of its two parts or their sum, and the tariff has to say which.
 - Spare units of postage go to the largest remainders, and to the earlier item in a tie.
 - Shares are in the currency's smallest unit, or a finer one if the postage has more places.
 - If postage goes by value and no item has any, the items share it equally.

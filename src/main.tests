@@ -21,6 +21,37 @@ fn refusal(message: Str) -> CommandResult {
   CommandResult { exit_code: 2, stderr: "parcel-duty: {message}\n" }
 }
 
+// Rules for a currency with large figures.
+const rupee_rules = """
+  \{"currency": "INR", "places": 2, "spread_postage_by": "weight",
+    "customs_value": "goods_and_postage", "weight_tolerance_percent": 10,
+    "rounding": \{
+      "conversion": \{"to": 0.01, "mode": "half_up"},
+      "duty": \{"to": 0.01, "mode": "down"}, "amount_due": \{"to": 1, "mode": "half_up"}},
+    "tariff": [
+      \{"category": "books", "percent": 0},
+      \{"category": "clothing", "percent": 12},
+      \{"category": "café", "per_kg": 200}],
+    "taxes": [
+      \{"name": "VAT", "percent": 20, "by_category": \{"books": 5}, "on": ["customs_value", "duty"],
+        "rounding": \{"to": 0.01, "mode": "half_up"}}]}
+  """
+
+// `weights` has the item's `weight` or `weighed` field, or both.
+fn item(description: Str, category: Str, value: Int, weights: Str) -> Text {
+  """
+    \{"description": "{description}", "category": "{category}", "value": {value}, {weights}}
+    """
+}
+
+fn run_in_rupees(postage: Int, items: [Text], rules: Str = rupee_rules) -> CommandResult {
+  write_file("rules", rules)
+  declaration = """
+    \{"currency": "INR", "postage": {postage}, "items": [{items.join(", ")}]}
+    """
+  run_command("rules -", input: declaration)
+}
+
 test "the example's worksheet" with scenarios {
   with_tool(() => {
     expect run_command("rules parcel")
@@ -64,6 +95,34 @@ test "nothing needs weighing if postage only moves between items of one rate" wi
     expect outcome.stdout.ends_with(
       "Amount due: 28.00 EUR\nNo weights within the stated ranges would change it.\n"
     )
+  })
+}
+
+test "a category outside ASCII matches whatever its case" with scenarios {
+  stdout = """
+    Parcel
+    Goods: 900.00 INR
+    Postage: 500.00 INR, spread by weight
+
+    1. Coffee ( CAFÉ, 1.2 kg)
+      Goods                              900.00
+      Postage share                      500.00
+      Customs value                     1400.00
+      Duty            1.2 kg at 200.00   240.00
+      VAT             20% of 1640.00     328.00
+      Item's charges                     568.00
+
+    Totals
+      Duty                               240.00
+      VAT                                328.00
+      All charges                        568.00
+
+    Amount due: 568.00 INR
+
+    """
+  with_tool(() => {
+    expect run_in_rupees(500, [item("Coffee", " CAFÉ", 900, `"weighed": "1.2 kg"`)])
+      == CommandResult { exit_code: 0, stdout }
   })
 }
 

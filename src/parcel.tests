@@ -17,6 +17,11 @@ test "postage is in the goods' currency unless it names its own" {
   expect mixed.currency.rate.foreign == 1.0842
 }
 
+test "a currency outside ASCII matches whatever its case" {
+  rules = rules_file.read(samples.rules.replace("USD", "руб"))
+  expect read(samples.parcel.replace("USD", "РУБ"), rules).currency.rate.foreign == 1.0842
+}
+
 test "a weighing replaces the stated weight" {
   parcel = example_with(`"600 g"`, `"600 g", "weighed": "901 g"`)
   expect parcel.items[0].weight == Weight.exact(0.901)

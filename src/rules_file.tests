@@ -15,6 +15,11 @@ test "a category's rates, whatever its case" {
   expect rules.schedule(key("toys"), rules.exemptions) is none
 }
 
+test "a tax outside ASCII matches whatever its case" {
+  renamed = samples.rules.replace(`"name": "Excise"`, `"name": "акциз"`).replace("Excise", "АКЦИЗ")
+  expect read(renamed).taxes[1].standard.on == [:customs_value, :duty, :tax(0)]
+}
+
 test "an exemption waives what it names, except for the categories that it leaves out" {
   rules = read(samples.rules)
   clothing = rules.schedule(key("clothing"), rules.exemptions[..1]) else panic("it's in the tariff")

@@ -183,6 +183,79 @@ test "bad input is refused" with scenarios {
   })
 }
 
+test "grams whose point may mark thousands are refused" with scenarios {
+  doubt = `the point in 1.200 g may mark thousands. Write 1200 g or 1.2000 g for "Coffee"`
+  with_tool(() => {
+    expect run_in_rupees(500, [item("Coffee", "café", 900, `"weight": "1.200 g"`)])
+      == refusal("in the parcel: item 1: {doubt}")
+
+    shirt = item("Shirt", "clothing", 900, `"weighed": "200 g"`)
+    expect run_in_rupees(500, [shirt, item("Coffee", "café", 900, `"weight": "1.200 to 1500 g"`)])
+      == refusal("in the parcel: item 2: {doubt}")
+  })
+}
+
+test "other points are decimal, and a stated weight isn't read beside a weighing" with scenarios {
+  rules = rupee_rules.replace(`"weight"`, `"value"`).replace(`"places": 2`, `"places": 0`)
+  items = [
+    item("Sample", "café", 10, `"weighed": "0.250 g"`),
+    item("Pin", "clothing", 90, `"weight": "1.25 g"`),
+    item("Beans", "café", 900, `"weight": "1.200 g", "weighed": "1.200 kg"`),
+    item("Coat", "clothing", 1000, `"weighed": "1200.500 g"`),
+  ]
+
+  stdout = """
+    Parcel
+    Goods: 2000 INR
+    Postage: 500 INR, spread by value
+
+    1. Sample (café, 0.00025 kg)
+      Goods                                  10
+      Postage share                           3
+      Customs value                          13
+      Duty            0.00025 kg at 200    0.05
+      VAT             20% of 13.05         2.61
+      Item's charges                       2.66
+
+    2. Pin (clothing, about 0.00125 kg)
+      Goods                                  90
+      Postage share                          22
+      Customs value                         112
+      Duty            12% of 112          13.44
+      VAT             20% of 125.44       25.09
+      Item's charges                      38.53
+
+    3. Beans (café, 1.2 kg)
+      Goods                                 900
+      Postage share                         225
+      Customs value                        1125
+      Duty            1.2 kg at 200         240
+      VAT             20% of 1365           273
+      Item's charges                        513
+
+    4. Coat (clothing, 1.2005 kg)
+      Goods                                1000
+      Postage share                         250
+      Customs value                        1250
+      Duty            12% of 1250           150
+      VAT             20% of 1400           280
+      Item's charges                        430
+
+    Totals
+      Duty                               403.49
+      VAT                                 580.7
+      All charges                        984.19
+      Rounded         half up, to 1         984
+
+    Amount due: 984 INR
+    No weights within the stated ranges would change it.
+
+    """
+  with_tool(() => {
+    expect run_in_rupees(500, items, rules) == CommandResult { exit_code: 0, stdout }
+  })
+}
+
 test "a damaged file is assessed or refused, and never crashes the program" (
   in_rules: Bool,
   position: u16,

@@ -49,3 +49,44 @@ test "a declaration that can't be assessed is refused" {
     rules_file.read(samples.rules),
   ) fails input.Invalid { message: "the parcel has no items" }
 }
+
+// Each place where a figure can stand in a weight, as #, and the unit that it has there.
+table Slot    | field: Str                       | is_grams: Bool {
+  stated      | `"weight": "# g"`                | true
+  unspaced    | `"weight": " #g "`               | true
+  signed      | `"weight": "+# g"`               | true
+  weighed     | `"weighed": "# g"`               | true
+  upper       | `"weight": "0.000001 kg to # g"` | true
+  lower       | `"weight": "# g to 99 kg"`       | true
+  borrowed    | `"weight": "#  to 99999 g"`      | true
+  stated_kg   | `"weight": "# kg"`               | false
+  weighed_kg  | `"weighed": "#kg"`               | false
+  upper_kg    | `"weight": "0.001 g to # kg"`    | false
+  lower_kg    | `"weight": "# kg to 99999999 g"` | false
+  borrowed_kg | `"weight": "# to 99999 kg"`      | false
+}
+
+type Whole = Int where 0 <= it <= 9999
+type Thousandths = Int where 1 <= it <= 999
+
+test "a weight is read as written, unless it's also how a whole number of grams is written" (
+  whole: Whole,
+  thousandths: Thousandths,
+) {
+  plain = "{whole}.{thousandths.zero_pad(3)}"
+  for figure in [plain, "0{plain}", "{plain}0", "{plain.trim_suffix("0")}"] {
+    without_point = figure.replace(".", "").to_int() else panic("the rest are digits")
+    is_grouped = figure == without_point.with_commas().replace(",", ".")
+    for slot in Slot.all {
+      field = slot.field.replace("#", figure)
+      if slot.is_grams and is_grouped {
+        expect complaint(`"weight": "600 g"`, field)
+          .starts_with("item 1: the point in {figure} g may mark thousands.")
+      } else {
+        found = example_with(`"weight": "600 g"`, field).items[0].weight
+        milligrams = (whole * 1000 + thousandths) * if slot.is_grams { 1 } else { 1000 }
+        expect [found.least, found.likely, found.most].any(mass => mass.units == milligrams)
+      }
+    }
+  }
+}

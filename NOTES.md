@@ -11,6 +11,7 @@ None.
 5. If I weigh the items that are picked out, weighing the others can't change the amount due.
 6. Whatever the scales show, within the stated ranges, the amount due stays in the range I was told.
 7. A file that's malformed or contradicts itself is refused, and so is a figure too large to hold.
+8. A weight in grams whose point could mark thousands is never assessed.
 
 ## Other rules
 - The rules file has to say whether postage is spread by value or by weight. There's no default.
@@ -34,5 +35,7 @@ None.
   not a hold.
 - Categories, currencies and taxes match whatever their case and surrounding spaces.
 - A weighing is believed even if it's outside the stated range. Weights are whole milligrams.
+- "+1.200 g" is refused as "1.200 g" is. Any other weight that only looks like a slip is read as
+  written, so "1.5 to 1800 g" starts at 1.5 g.
 - An item's `weight` isn't read once it has `weighed`, so one such as "about 2 lb" can stay in the file.
 - The worksheet rounds nothing for display. An exact value with more than six places ends in "...".

@@ -52,6 +52,10 @@ have a `reference`, a `postage_currency` and `"gift": true`. Each item has a `de
 - `"weight": "1.2 to 1.8 kg"` is a range, and is assessed at its middle.
 - `"weighed": "1.72 kg"` is exact, and replaces `weight`.
 
+A figure in grams such as `1.200 g` is refused in any of these, since its point may mark thousands.
+That's one to three digits, the first not 0, then a point and exactly three digits. Write `1200 g`, or
+else `1.2 g` or `1.2000 g`.
+
 ## What's proved, and what's tested
 The proofs start from the rules and the parcel as they were read, and end at the figures that the
 worksheet is given. These are proved for every parcel that gets a worksheet:

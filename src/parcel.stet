@@ -5,7 +5,7 @@ import ./money { Amount }
 import ./names { Name, key }
 import ./rules { Rules }
 import ./valuation { Rate, Threshold, Values }
-import ./weight { Tolerance, Weight }
+import ./weight { Tolerance, UnclearPoint, Weight }
 
 // The value and the weight are for the whole line, however many articles it has.
 pub data Item { description: Name, category: Text, value: Amount, weight: Weight }
@@ -73,7 +73,14 @@ pub fn read(source: [u8], rules: Rules) -> Parcel {
   file = input.decode<ParcelFile>(source)
   var items = List<Item>()
   for at, entry in file.items {
-    weight = entry.read_weight(rules.weight_tolerance, "item {at + 1}")
+    place = "item {at + 1}"
+    weight = entry.read_weight(rules.weight_tolerance, place) catch UnclearPoint { figure } {
+      fail invalid(
+        "{place}: the point in {figure} g may mark thousands. "
+          + "Write {figure.replace(".", "")} g or {figure}0 g for \"{entry.description}\""
+      )
+    }
+
     items.push(Item {
       description: entry.description,
       category: entry.category,

@@ -41,12 +41,26 @@ pub fn read_stated(text: Str, tolerance: Tolerance) -> Weight? {
   Weight { least, likely: least + (most - least).div(2, :up), most }
 }
 
-// Reads a weight with its unit, such as "350 g" or "1.2kg".
+// A figure in grams that has two readings, as "1.200" is 1.2 to some senders and 1200 to others.
+pub data UnclearPoint { figure: Text }
+
+// Reads a weight with its unit, such as "350 g" or "1.2kg". Fails if its point is unclear.
 pub fn read_mass(text: Str) -> Mass? {
   unit = try unit_of(text)
-  number = try Kilograms.read(text.trim().trim_suffix(unit.name).trim())
+  figure = text.trim().trim_suffix(unit.name).trim()
+  number = try Kilograms.read(figure)
+  unsigned = figure.trim_prefix("+")
+  if unit is :g and may_mark_thousands(unsigned) { fail UnclearPoint { figure: unsigned } }
   if number.units % unit.per_kilogram != 0 { return none }
   Mass.of(Kilograms.units(number.units / unit.per_kilogram))
+}
+
+fn may_mark_thousands(figure: Str) -> Bool {
+  (before, some(after)) = figure.cut('.') else return false
+  1 <= before.size <= 3
+    and before[0] != '0'
+    and after.size == 3
+    and (before + after).bytes.all(byte => byte.is_digit())
 }
 
 // "kg" has to come first, since it ends with "g" too.

@@ -256,6 +256,26 @@ test "other points are decimal, and a stated weight isn't read beside a weighing
   })
 }
 
+const due_step_too_fine =
+  "in the rules: rounding: the step of amount_due must be a multiple of 0.01, "
+    + "the currency's smallest unit"
+
+test "rules whose amount due couldn't be paid are refused, whatever the parcel" with scenarios {
+  no_stage = rupee_rules
+    .replace(`"places": 2`, `"places": 0`)
+    .replace(`, "amount_due": {"to": 1, "mode": "half_up"}`, "")
+    .replace(`"duty": {"to": 0.01`, `"duty": {"to": 1`)
+  shirt = item("Shirt", each("clothing", "toys"), 900, `"weighed": "200 g"`)
+  with_tool(() => {
+    expect run_in_rupees(500, [shirt], no_stage) == refusal(
+      `in the rules: rounding: with no amount_due stage, the step of tax "VAT" must be a multiple of 1, `
+        + "the currency's smallest unit"
+    )
+    expect run_in_rupees(500, [shirt], rupee_rules.replace(`"to": 1`, `"to": 0.025`))
+      == refusal(due_step_too_fine)
+  })
+}
+
 test "a damaged file is assessed or refused, and never crashes the program" (
   in_rules: Bool,
   position: u16,

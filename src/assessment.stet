@@ -74,6 +74,16 @@ pub fn assess(rules: Rules, parcel: Parcel) -> Assessment {
       and advice.is_listed_by(trials)
   }
 
+  // Every amount due that's shown can be paid in the currency.
+  claim if succeeds and result.outcome is :billed(_, bill, advice, trials) {
+    rules.can_pay(bill.due)
+      and rules.can_pay(advice.least)
+      and rules.can_pay(advice.most)
+      and every trial in trials {
+        rules.can_pay(trial.if_lightest) and rules.can_pay(trial.if_heaviest)
+      }
+  }
+
   // A held parcel has the charges of just those items that are in the tariff.
   claim if succeeds and result.outcome is :held(charges) {
     are_known_charges(charges, parcel, result.goods, result.shares, result.schedules)

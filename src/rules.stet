@@ -44,6 +44,11 @@ pub spec fn Rules.millionths_per_unit(self) -> Int {
   [1_000_000, 100_000, 10_000, 1000, 100, 10, 1][@places]
 }
 
+// True if the amount is a whole number of the currency's smallest unit.
+pub spec fn Rules.can_pay(self, amount: Money) -> Bool {
+  amount.units % @millionths_per_unit() == 0
+}
+
 // Returns none for a category that isn't in the tariff. `granted` are the exemptions that the
 // parcel qualifies for.
 pub fn Rules.schedule(self, category: NameKey, granted: [Exemption]) -> Schedule? {

@@ -12,6 +12,8 @@ None.
 6. Whatever the scales show, within the stated ranges, the amount due stays in the range I was told.
 7. A file that's malformed or contradicts itself is refused, and so is a figure too large to hold.
 8. A weight in grams whose point could mark thousands is never assessed.
+9. Every amount due that I'm shown, whether final, provisional or an end of a range, is a whole number
+   of my currency's smallest unit.
 
 ## Other rules
 - The rules file has to say whether postage is spread by value or by weight. There's no default.

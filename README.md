@@ -43,6 +43,10 @@ and can have up to six places. Fields marked ? are optional.
 | `taxes`? | In order, each with a `name`, a `percent`, other percents `by_category`?, its own `rounding`, and what it's `on`: any of `goods`, `postage`, `customs_value`, `duty` and earlier taxes |
 | `exemptions`? | Each has a `name`, and `waives` any of `duty` and the taxes, `except`? for some categories, and perhaps for `gifts_only`?. It applies if the whole parcel's value is `at_most` or `below` a limit in your currency. That value is `tested_on` `goods` or `goods_and_postage`, with `figures` that are `exact` (never rounded) or `converted` (each rounded at the conversion stage) |
 
+The amount due has to be one that can be paid. So the step of `amount_due` must be a whole number of
+your currency's smallest unit, and then other steps may be finer. With no `amount_due` stage, the steps
+of `duty` and of every tax must be. Rules that break this are refused, whatever the parcel.
+
 ## The parcel file
 See [examples/parcel.json](examples/parcel.json). It has a `currency`, `postage` and `items`, and may
 have a `reference`, a `postage_currency` and `"gift": true`. Each item has a `description`, a
@@ -70,6 +74,8 @@ worksheet is given. These are proved for every parcel that gets a worksheet:
   that category.
 - An item's customs value, duty and taxes follow in order, each rounded as prescribed, and the amount
   due is the rounded sum for all items.
+- Every amount due is a whole number of your currency's smallest unit, whether it's final, provisional,
+  an end of the range or what's due if a listed item is lightest or heaviest.
 - If the parcel is assessed again with any weights within the stated ranges, the amount due is within
   the range that was given, and an amount that was called final stays the same. Once the items that
   are listed have been weighed, the others can't change it.
@@ -84,6 +90,7 @@ These are only tested:
 - Reading the two files and refusing bad ones, and matching names. Of the reading, it's only proved
   that the taxes keep their order, standard percent and rounding, that none is on a later one, and that
   a tolerance gives the right range.
+- That the sum of the charges is left as it is when there's no `amount_due` stage.
 - Printing the worksheet, and adding up its totals of goods, duty and each tax.
 - That a valid parcel gets a worksheet at all. Figures are checked at run time, and one above about 9.2
   trillion is refused, even if it's only reached at the end of a weight's range.

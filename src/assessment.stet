@@ -5,7 +5,7 @@ import ./money { Amount }
 import ./names { key }
 import ./parcel { Parcel }
 import ./postage { Postage }
-import ./rules { Exemption, Rules }
+import ./rules { Exemption, Rules, last_stage_is_payable, millionths_per_unit, smallest_unit }
 import ./weighing { Advice, Trial }
 
 // Each list has an entry for each item. Amounts are in the home currency.
@@ -90,9 +90,16 @@ pub fn assess(rules: Rules, parcel: Parcel) -> Assessment {
   }
 
   var goods = List<Amount>()
-  for item in parcel.items { goods.push(parcel.currency.rate.convert(item.value)) }
+  for at, item in parcel.items {
+    invariant goods.size == at and every i in 0..at {
+      goods[i].units == parcel.currency.rate.converted(parcel.items[i].value)
+    }
 
-  postage = Postage(parcel.postage_currency.rate.convert(parcel.postage), rules.smallest_unit())
+    goods.push(parcel.currency.rate.convert(item.value))
+  }
+
+  postage =
+    Postage(parcel.postage_currency.rate.convert(parcel.postage), smallest_unit(rules.places))
   sharing: Sharing = match rules.spread_postage_by {
     :value => :fixed(spread_by_value(postage, parcel))
     :weight => :by_weight(postage)
@@ -108,6 +115,7 @@ pub fn assess(rules: Rules, parcel: Parcel) -> Assessment {
     advice = weighing.advise(lot)
     bill = lot.bill(weights)
     trials = weighing.trials(lot, advice)
+    proof last_stage_is_payable(rules)
     :billed(lot, bill, advice, trials)
   } else {
     :held(known_charges(parcel, goods, shares, schedules))
@@ -180,7 +188,7 @@ pub spec fn are_known_charges(
 
 // True if the postage is spread in the right unit, by the measure that the rules name.
 pub spec fn Assessment.spreads_postage(self, rules: Rules, parcel: Parcel) -> Bool {
-  @postage.has_unit_for(rules.millionths_per_unit()) and match rules.spread_postage_by {
+  @postage.has_unit_for(millionths_per_unit(rules.places)) and match rules.spread_postage_by {
     :value => @postage.is_spread(@shares, value_measures(parcel))
     :weight => @postage.is_spread(@shares, parcel.items.map(item => item.weight.likely.units))
   }

@@ -51,6 +51,7 @@ pub fn Lot.bill(self, weights: [Mass]) -> Bill {
   require weights.size == @lines.size
   claim if succeeds { @gives(result, @sharing.shares(weights), weights) }
   claim if succeeds { result.weights() == weights }
+  claim if succeeds { @due_rounding.may_give(result.due) }
   claim if succeeds and @allows(weights) { @could_owe(result) }
 
   @bill_with(@sharing.shares(weights), weights)

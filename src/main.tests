@@ -337,7 +337,10 @@ test "extreme figures are assessed, or refused as too large" (
     write_file("rules", rules)
     write_file("parcel", declaration)
     outcome = run_command("rules parcel")
-    if declaration.contains("{Extreme.largest.figure} kg\"}\n") {
+    due_step = changes.first_where(change => change.0 is :due_step)
+    if due_step is some((_, extreme)) and extreme is not :million {
+      expect outcome == refusal(due_step_too_fine)
+    } else if declaration.contains("{Extreme.largest.figure} kg\"}\n") {
       // With its tolerance, the last item could weigh more than a weight can hold.
       expect outcome
         == refusal(`in the parcel: item 4: weight must be like "1.2 kg" or "400 to 600 g"`)

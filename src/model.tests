@@ -92,6 +92,24 @@ fn Case.exemptions(self) -> List<Relief> { @reliefs.filter_map(relief => relief)
 
 fn Case.is_held(self) -> Bool { @unknown_at is some(at) and at < @items().size }
 
+// The steps that the amount due is made of have to be whole units of the currency.
+fn Case.is_payable(self) -> Bool {
+  steps: List<Step> = if @due is some(stage) {
+    [stage.step]
+  } else {
+    [@duty.step, @excise.stage.step, @vat.stage.step]
+  }
+
+  steps.all(step => step.millionths * Int(10).pow(@places) % million == 0)
+}
+
+// The same case, with more places if its rules would be refused for too few.
+fn Case.made_payable(self) -> Case {
+  var case = copy self
+  while not case.is_payable() { case.places += 1 }
+  case
+}
+
 // The lightest, the middle and the heaviest that an item could weigh.
 fn Case.range(self, item: Goods) -> List<Int> {
   (middle, margin) = match item.weight {
@@ -544,7 +562,16 @@ fn Case.expected_lines(self, advice: Advice?) -> List<Text> {
   lines
 }
 
-test "every line of the worksheet matches the model's" (case: Case) {
+test "rules are refused just when an amount due might not be payable" (drawn: Case) {
+  for case in [drawn, Case { ..drawn, due: none }] {
+    var complaint = ""
+    _ = rules_file.read(case.rules_json()) catch e { complaint = e.message }
+    expect if case.is_payable() { complaint == "" } else { complaint.contains("amount_due") }
+  }
+}
+
+test "every line of the worksheet matches the model's" (drawn: Case) {
+  case = drawn.made_payable()
   sheet = case.worksheet(List.filled(case.items().size, none))
   lines =
     sheet.lines().filter(line => not line.is_empty()).map(line => line.words().list().join(" "))
@@ -552,7 +579,7 @@ test "every line of the worksheet matches the model's" (case: Case) {
 }
 
 test "an item that matters alone is picked out, and one whose weight is known isn't" (drawn: Case) {
-  case = Case { ..drawn, unknown_at: none }
+  case = Case { ..drawn.made_payable(), unknown_at: none }
   picked = case.advice_on(case.worksheet(List.filled(case.items().size, none)))?.picked else []
   for at, item in case.items() {
     if case.matters_alone(at) { expect picked.has(at) }
@@ -560,7 +587,8 @@ test "an item that matters alone is picked out, and one whose weight is known is
   }
 }
 
-test "the shares and the amount match the model's" (case: Case) {
+test "the shares and the amount match the model's" (drawn: Case) {
+  case = drawn.made_payable()
   middles = case.middles()
   sheet = case.worksheet(List.filled(middles.size, none))
   expect amounts_after("Postage share", sheet) == case.shares(middles)
@@ -578,7 +606,7 @@ test "weighing what's picked out settles the amount, inside the range that was p
   drawn: Case,
   pick: u16,
 ) {
-  case = Case { ..drawn, unknown_at: none }  // A held parcel gets no advice.
+  case = Case { ..drawn.made_payable(), unknown_at: none }  // A held parcel gets no advice.
   count = case.items().size
   sheet = case.worksheet(List.filled(count, none))
   advice = case.advice_on(sheet)

@@ -48,6 +48,9 @@ pub spec fn Rounding.of(self, numerator: Int, denominator: Int) -> Int {
   rounded_quotient(numerator, denominator * @to.units, @mode) * @to.units
 }
 
+// True if the amount is a whole number of this stage's steps.
+pub spec fn Rounding.may_give(self, amount: Money) -> Bool { amount.units % @to.units == 0 }
+
 // Returns `amount * times / over`, which is worked out exactly and then rounded once.
 pub fn Rounding.scale(self, amount: Amount, times: Int, over: Int) -> Amount {
   require times >= 0, over > 0
@@ -67,6 +70,7 @@ pub fn Rounding.scale(self, amount: Amount, times: Int, over: Int) -> Amount {
 
 pub fn Rounding.round(self, amount: Amount) -> Amount {
   claim if succeeds { result.units == @of(amount.units, 1) }
+  claim if succeeds { @may_give(result) }
 
   @scale(amount, 1, 1)
 }

@@ -26,6 +26,10 @@ pub fn due_span(lot: Lot, limits: Bounds) -> Span {
     }
   }
 
+  claim if succeeds {
+    lot.due_rounding.may_give(result.least) and lot.due_rounding.may_give(result.most)
+  }
+
   claim if succeeds and lot.sharing is :fixed(_) {
     result.least == limits.low.due and result.most == limits.high.due
   }

@@ -1,6 +1,6 @@
 // The officer's rules, and the rates that they give an item.
 import ./charges { Duty, Schedule, Stages, Tax }
-import ./money { Money, Percent, PositiveAmount, Rounding }
+import ./money { Amount, Money, Percent, PositiveAmount, Rounding }
 import ./names { Name, NameKey }
 import ./valuation { Rate, Threshold }
 import ./weight { Tolerance }
@@ -19,7 +19,9 @@ pub data Rules {
   tariff: Map<NameKey, Duty>,
   taxes: List<TaxRule>,
   exemptions: List<Exemption>,
-} where every i, tax in taxes { tax.standard.can_follow(i) }
+}
+  where (every i, tax in taxes { tax.standard.can_follow(i) })
+    and due_rounding.to.units % smallest_unit(places).units == 0
 
 pub data TaxRule { name: Name, standard: Tax, by_category: Map<NameKey, Percent> }
 
@@ -34,19 +36,25 @@ pub data Exemption {
   except: List<NameKey>,
 }
 
-pub fn Rules.smallest_unit(self) -> PositiveAmount {
-  claim result.units == @millionths_per_unit()
+pub fn smallest_unit(places: Places) -> PositiveAmount {
+  claim result.units == millionths_per_unit(places)
 
-  Money.units(Int(10).pow(6 - @places))
+  Money.units(Int(10).pow(6 - places))
 }
 
-pub spec fn Rules.millionths_per_unit(self) -> Int {
-  [1_000_000, 100_000, 10_000, 1000, 100, 10, 1][@places]
+pub spec fn millionths_per_unit(places: Places) -> Int {
+  [1_000_000, 100_000, 10_000, 1000, 100, 10, 1][places]
 }
 
 // True if the amount is a whole number of the currency's smallest unit.
 pub spec fn Rules.can_pay(self, amount: Money) -> Bool {
-  amount.units % @millionths_per_unit() == 0
+  amount.units % millionths_per_unit(@places) == 0
+}
+
+pub proof fn last_stage_is_payable(rules: Rules) {
+  claim every amount: Amount {
+    if rules.due_rounding.may_give(amount) { rules.can_pay(amount) }
+  }
 }
 
 // Returns none for a category that isn't in the tariff. `granted` are the exemptions that the

@@ -1,10 +1,11 @@
 // Reads the rules file, and checks that its parts agree with each other.
 import json { Json }
 import ./charges { Base, Combine, Duty, Stages, Tax }
+import ./figures
 import ./input { invalid }
 import ./money { Amount, Percent, PositiveAmount, Rounding }
 import ./names { Name, NameKey, key }
-import ./rules { Exemption, Levy, Places, Rules, SpreadBy, TaxRule }
+import ./rules { Exemption, Levy, Places, Rules, SpreadBy, TaxRule, smallest_unit }
 import ./valuation { Figures, Limit, Rate, Scope, Threshold }
 import ./weight { Tolerance }
 
@@ -28,7 +29,7 @@ data RoundingEntry {
   customs_value: Rounding = money.unrounded,
   weight_kg: Rounding = money.unrounded,
   duty: Rounding,
-  amount_due: Rounding = money.unrounded,
+  amount_due: Rounding?,
 }
 
 data TariffEntry { category: Name, percent: Percent?, per_kg: Amount?, combine: Combine? }
@@ -73,7 +74,7 @@ pub fn read(source: [u8]) -> Rules {
       weight: file.rounding.weight_kg,
       duty: file.rounding.duty,
     },
-    due_rounding: file.rounding.amount_due,
+    due_rounding: file.due_rounding(),
     tariff,
     taxes,
     exemptions,
@@ -95,6 +96,32 @@ fn RulesFile.rates(self) -> Map<NameKey, Rate> {
   }
 
   rates
+}
+
+// The last stage, which has to leave an amount that can be paid.
+fn RulesFile.due_rounding(self) -> Rounding {
+  claim if succeeds { result.to.units % smallest_unit(@places).units == 0 }
+
+  if @rounding.amount_due is some(stage) {
+    @check_payable(stage, "the step of amount_due")
+    return stage
+  }
+
+  @check_payable(@rounding.duty, "with no amount_due stage, the step of duty")
+  for tax in @taxes {
+    @check_payable(tax.rounding, "with no amount_due stage, the step of tax \"{tax.name}\"")
+  }
+
+  // Every charge is in whole units, so this leaves their sum as it is.
+  Rounding { to: smallest_unit(@places), mode: :half_up }
+}
+
+fn RulesFile.check_payable(self, stage: Rounding, subject: Str) {
+  unit = smallest_unit(@places)
+  if stage.to.units % unit.units != 0 {
+    shown = figures.amount(unit, @places)
+    fail invalid("rounding: {subject} must be a multiple of {shown}, the currency's smallest unit")
+  }
 }
 
 fn read_tariff(entries: [TariffEntry]) -> Map<NameKey, Duty> {

@@ -69,3 +69,17 @@ test "parts that disagree are refused" {
     == `exemption "Low value": "postage" isn't duty or a tax`
   expect complaint(`["tobacco"]`, `["wine"]`) == `exemption "Low value": "wine" isn't in the tariff`
 }
+
+test "the example's duty can't be paid with no places and no last stage" {
+  source = samples.rules
+    .replace(`"currency": "EUR"`, `"currency": "EUR", "places": 0`)
+    .replace(`"amount_due"`, `"customs_value"`)
+  expect read(source) fails input.Invalid {
+    message: "rounding: with no amount_due stage, the step of duty must be a multiple of 1, the currency's smallest unit",
+  }
+}
+
+test "a last stage that rounds nothing is still a stage" {
+  expect complaint(`0.05, "mode": "half_up"`, `0.000001, "mode": "down"`)
+    == "rounding: the step of amount_due must be a multiple of 0.01, the currency's smallest unit"
+}

@@ -22,6 +22,9 @@ pub fn advise(lot: Lot) -> Advice {
   claim if succeeds { result.to_weigh.size == lot.lines.size }
   claim if succeeds { result.encloses(lot) }
   claim if succeeds { result.settles(lot) }
+  claim if succeeds {
+    lot.due_rounding.may_give(result.least) and lot.due_rounding.may_give(result.most)
+  }
 
   // Nobody is sent to weigh an item whose weight is known, or when the range is a single amount.
   claim if succeeds {
@@ -170,6 +173,12 @@ pub fn trials(lot: Lot, advice: Advice) -> List<Trial> {
     every i in 1..result.size { result[i - 1].difference() >= result[i].difference() }
   }
 
+  claim if succeeds {
+    every trial in result {
+      lot.due_rounding.may_give(trial.if_lightest) and lot.due_rounding.may_give(trial.if_heaviest)
+    }
+  }
+
   var found = List<Trial>()
   for at, line in lot.lines {
     if not advice.to_weigh[at] { continue }
@@ -183,6 +192,7 @@ pub fn trials(lot: Lot, advice: Advice) -> List<Trial> {
 
 fn due_with(lot: Lot, at: Size, mass: Mass) -> Amount {
   require at < lot.lines.size
+  claim if succeeds { lot.due_rounding.may_give(result) }
   claim if succeeds {
     result == lot.bill(lot.lines.map(line => line.weight.likely).with_item_at(at, mass)).due
   }

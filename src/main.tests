@@ -98,6 +98,86 @@ test "nothing needs weighing if postage only moves between items of one rate" wi
   })
 }
 
+test "nothing needs weighing either if that postage is a large figure" with scenarios {
+  rough = `"weight": "0.5 to 2 kg"`
+  items = [item("Shirt", "clothing", 3000, rough), item("Coat", "clothing", 7000, rough)]
+  stdout = """
+    Parcel
+    Goods: 10000.00 INR
+    Postage: 4000.00 INR, spread by weight
+
+    1. Shirt (clothing, about 1.25 kg)
+      Goods                            3000.00
+      Postage share                    2000.00
+      Customs value                    5000.00
+      Duty            12% of 5000.00    600.00
+      VAT             20% of 5600.00   1120.00
+      Item's charges                   1720.00
+
+    2. Coat (clothing, about 1.25 kg)
+      Goods                            7000.00
+      Postage share                    2000.00
+      Customs value                    9000.00
+      Duty            12% of 9000.00   1080.00
+      VAT             20% of 10080.00  2016.00
+      Item's charges                   3096.00
+
+    Totals
+      Duty                             1680.00
+      VAT                              3136.00
+      All charges                      4816.00
+
+    Amount due: 4816.00 INR
+    No weights within the stated ranges would change it.
+
+    """
+  with_tool(() => {
+    expect run_in_rupees(4000, items) == CommandResult { exit_code: 0, stdout }
+  })
+}
+
+test "large postage between items of two rates gets the range that can be due" with scenarios {
+  rough = `"weight": "0.5 to 2 kg"`
+  items = [item("Shirt", "clothing", 3000, rough), item("Atlas", "books", 1000, rough)]
+  stdout = """
+    Parcel
+    Goods: 4000.00 INR
+    Postage: 4000.00 INR, spread by weight
+
+    1. Shirt (clothing, about 1.25 kg)
+      Goods                           3000.00
+      Postage share                   2000.00
+      Customs value                   5000.00
+      Duty            12% of 5000.00   600.00
+      VAT             20% of 5600.00  1120.00
+      Item's charges                  1720.00
+
+    2. Atlas (books, about 1.25 kg)
+      Goods                           1000.00
+      Postage share                   2000.00
+      Customs value                   3000.00
+      Duty            0% of 3000.00      0.00
+      VAT             5% of 3000.00    150.00
+      Item's charges                   150.00
+
+    Totals
+      Duty                             600.00
+      VAT                             1270.00
+      All charges                     1870.00
+
+    Provisional amount: 1870.00 INR
+    WEIGH THESE ITEMS. The amount due is at least 1517.00, and at most 2223.00.
+      Item      Could weigh     Due if lightest  Due if heaviest
+      1. Shirt  0.5 kg to 2 kg          1618.00          2006.00
+      2. Atlas  0.5 kg to 2 kg          2122.00          1734.00
+    Each row has the other items at their stated weights.
+
+    """
+  with_tool(() => {
+    expect run_in_rupees(4000, items) == CommandResult { exit_code: 3, stdout }
+  })
+}
+
 test "a category outside ASCII matches whatever its case" with scenarios {
   stdout = """
     Parcel

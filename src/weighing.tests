@@ -98,3 +98,53 @@ test "the range for two items is within three cents of amounts that can be due" 
   expect min(light, heavy) - cents(3) <= advice.least <= min(light, heavy)
   expect max(light, heavy) <= advice.most <= max(light, heavy) + cents(3)
 }
+
+// Postage from 1,000.00 to 4,000,000,000.00, with each size as likely as the others.
+data Large { leading: Leading, zeros: Zeros, odd_cents: Cents }
+type Leading = Int where 1000 <= it <= 4000
+type Zeros = Int where 2 <= it <= 8
+
+fn Large.amount(self) -> Amount { cents(@leading * Int(10).pow(@zeros) + @odd_cents) }
+
+test "items of one rate are only in doubt by their roundings, however large the postage" (
+  rate: Rate,
+  first: (Grams, Grams),
+  others: [(Grams, Grams)?; 2],
+  paid: Large,
+) {
+  ranges = others.filter_map(grams => grams) + [first]
+  advice = advise(posted_by_weight(ranges.map(grams => line_between(rate, grams)), paid.amount()))
+  expect advice.most - advice.least <= cents(ranges.size)
+}
+
+test "with any duties, the range for two items is within a thousandth of the postage in doubt" (
+  rates: [Rate; 2],
+  grams: (Grams, Grams),
+  other_grams: Grams,
+  paid: Large,
+  weight_rate: Rate,
+) {
+  // The second item's duty is the greater of two, and either may win as its share moves.
+  one = line_between(rates[0], grams)
+  mass = Kilograms.units(other_grams * 1000)
+  by_weight = paid.amount().div(200, :down) * weight_rate
+  other = line(Duty { percent: Percentage(rates[1]), per_kg: by_weight }, mass, mass)
+  lot = posted_by_weight([one, other], paid.amount())
+  light = lot.bill([one.weight.least, mass])
+  heavy = lot.bill([one.weight.most, mass])
+  in_doubt = (heavy.charges[0].postage - light.charges[0].postage) * 2
+  margin = in_doubt.div(1000, :up) + cents(4)
+
+  // Apart from its roundings, the amount is convex in the share. So it's greatest at an end, and
+  // least at an end or where the two duties meet.
+  var dues: List<Amount> = [light.due, heavy.due]
+  if rates[1] > 0 {
+    meeting = (light.charges[1].weight_duty * 100).div(rates[1], :down) - other.goods
+    share = meeting.clamp(heavy.charges[1].postage, light.charges[1].postage)
+    dues.push(lot.bill_with([paid.amount() - share, share], lot.likely_weights()).due)
+  }
+
+  advice = advise(lot)
+  expect dues.any(due => (advice.least - due).abs() <= margin)
+  expect max(light.due, heavy.due) <= advice.most <= max(light.due, heavy.due) + margin
+}

@@ -81,6 +81,11 @@ pub spec fn Line.gives(self, charges: Charges, share: Amount, mass: Mass) -> Boo
     and @schedule.gives(charges)
 }
 
+// True if the charges are right for their share, at some weight that the scales could show.
+pub spec fn Line.could_owe(self, charges: Charges) -> Bool {
+  @weight.allows(charges.weight) and @gives(charges, charges.postage, charges.weight)
+}
+
 // The shares needn't add up here, so that this can also find bounds.
 pub fn Lot.bill_with(self, shares: [Amount], weights: [Mass]) -> Bill {
   require shares.size == @lines.size, weights.size == @lines.size

@@ -12,6 +12,19 @@ part proofs/bounds
 
 pub data Bounds { low: Bill, high: Bill }
 
+pub data Span { least: Amount, most: Amount }
+
+pub fn Span.overlap(self, other: Span) -> Span {
+  Span { least: max(@least, other.least), most: min(@most, other.most) }
+}
+
+// True if the span has the sum of the items' charges, whatever they weigh.
+pub spec fn Span.has_sums_of(self, lot: Lot) -> Bool {
+  every bill: Bill {
+    if lot.could_owe(bill) { @least <= bill.sum <= @most }
+  }
+}
+
 pub fn Bounds.of(lot: Lot) -> Bounds {
   claim if succeeds { result.are_for(lot) }
 
@@ -104,6 +117,7 @@ pub proof fn encloses_bill(
       and bounds.low.charges[i].total <= bill.charges[i].total <= bounds.high.charges[i].total
   }
 
+  claim bounds.low.sum <= bill.sum <= bounds.high.sum
   claim bounds.low.due <= bill.due <= bounds.high.due
 
   prove every i in 0..lot.lines.size {

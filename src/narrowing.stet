@@ -4,18 +4,24 @@
 // postage, so what one item gains, another loses. This finds the least and the most that's owed
 // over just those shares that add up.
 import ./billing { Bill, Line, Lot }
-import ./bounds { Bounds }
+import ./bounds { Bounds, Span }
 import ./charges { Charges }
 import ./money { Amount, Money }
 import ./postage { Postage }
 
 part proofs/narrowing
 
-// The work grows with the square of the units of postage that are in doubt, over all of the items.
-// This many take a fraction of a second. With more, the bounds are used as they are.
+// The search counts postage in blocks, and its work grows with the square of the blocks that are in
+// doubt, over all of the items. This many take a fraction of a second, so up to here a block is one
+// unit.
 const max_units_in_doubt = 20_000
 
-pub data Span { least: Amount, most: Amount }
+// With more in doubt, the blocks are larger. Each share can be off by under a block, so together
+// they're off by under a thousandth of the postage in doubt.
+const blocks_per_item = 1000
+
+// More items would need too many blocks, so their bounds are used as they are.
+const max_items = max_units_in_doubt / blocks_per_item
 
 // Returns a span for the amount due.
 pub fn due_span(lot: Lot, limits: Bounds) -> Span {
@@ -27,6 +33,10 @@ pub fn due_span(lot: Lot, limits: Bounds) -> Span {
   }
 
   claim if succeeds {
+    limits.low.due <= result.least and result.most <= limits.high.due
+  }
+
+  claim if succeeds {
     lot.due_rounding.may_give(result.least) and lot.due_rounding.may_give(result.most)
   }
 
@@ -34,22 +44,23 @@ pub fn due_span(lot: Lot, limits: Bounds) -> Span {
     result.least == limits.low.due and result.most == limits.high.due
   }
 
-  if lot.sharing is :by_weight(postage)
-      and limits.low.due != limits.high.due
-      and units_in_doubt(limits, postage) <= max_units_in_doubt {
-    sum = sum_span(lot, limits, postage)
-    due = Span { least: lot.due_rounding.round(sum.least), most: lot.due_rounding.round(sum.most) }
-    proof last_stage_keeps_span(lot, sum, due)
-    return due
+  var sum = Span { least: limits.low.sum, most: limits.high.sum }
+  proof bounds_enclose_sum(lot, limits, sum)
+  if lot.sharing is :by_weight(postage) and limits.low.due != limits.high.due {
+    in_doubt = units_in_doubt(limits, postage)
+    if in_doubt <= max_units_in_doubt {
+      sum = sum.overlap(sum_span(lot, limits, postage, block: 1))
+    } else if lot.lines.size <= max_items {
+      block = Int(in_doubt / (blocks_per_item * lot.lines.size)) + 1
+      sum = sum.overlap(sum_span(lot, limits, postage, block))
+    }
   }
 
-  prove every bill: Bill {
-    if lot.could_owe(bill) { limits.low.due <= bill.due <= limits.high.due }
-  } by {
-    bounds.encloses_bill(limits, lot, bill, bill.shares(), bill.weights())
-  }
-
-  Span { least: limits.low.due, most: limits.high.due }
+  due = Span { least: lot.due_rounding.round(sum.least), most: lot.due_rounding.round(sum.most) }
+  proof last_stage_keeps_span(lot, sum, due)
+  proof money.rounding_keeps_order(lot.due_rounding, limits.low.sum.units, sum.least.units, 1)
+  proof money.rounding_keeps_order(lot.due_rounding, sum.most.units, limits.high.sum.units, 1)
+  due
 }
 
 fn units_in_doubt(limits: Bounds, postage: Postage) -> i128 {
@@ -59,98 +70,135 @@ fn units_in_doubt(limits: Bounds, postage: Postage) -> i128 {
 }
 
 // Returns a span for the sum of the items' charges, when they have all of the postage between them.
-fn sum_span(lot: Lot, limits: Bounds, postage: Postage) -> Span {
+// Shares are counted in blocks of `block` units.
+fn sum_span(lot: Lot, limits: Bounds, postage: Postage, block: Int) -> Span {
   proved require limits.are_for(lot), lot.sharing is :by_weight(spread) and spread == postage
-  claim if succeeds {
-    every bill: Bill {
-      if lot.could_owe(bill) { result.least <= bill.sum <= result.most }
-    }
-  }
+  require block > 0
+  claim if succeeds { result.has_sums_of(lot) }
 
-  unit = postage.unit.units
+  grid = Grid { unit: postage.unit.units, block }
   var table = Table { fewest: 0, spans: [Span { least: 0, most: 0 }] }
   for at, line in lot.lines {
     invariant every bill: Bill {
-      if lot.could_owe(bill) { table.covers_first(bill.charges, at, unit) }
+      if lot.could_owe(bill) { table.covers_first(bill.charges, at, grid) }
     }
 
-    fewest = limits.low.charges[at].postage.units / unit
-    most = limits.high.charges[at].postage.units / unit
-    own = Table.of(line, fewest, most, unit)
+    fewest = limits.low.charges[at].postage.units / grid.unit
+    most = limits.high.charges[at].postage.units / grid.unit
+    own = Table.of(line, fewest, most, grid)
     joined = table.join(own)
     prove every bill: Bill {
-      if lot.could_owe(bill) { joined.covers_first(bill.charges, at + 1, unit) }
+      if lot.could_owe(bill) { joined.covers_first(bill.charges, at + 1, grid) }
     } by {
-      covers_own(own, lot, limits, unit, bill, at)
-      covers_one_more(joined, table, own, bill.charges, at, unit)
+      covers_own(own, lot, limits, grid, bill, at)
+      covers_one_more(joined, table, own, bill.charges, at, grid)
     }
 
     table = joined
   }
 
+  // Each share can have part of a block that isn't counted.
+  paid = postage.paid.units / grid.unit
+  fewest_blocks = (paid - lot.lines.size * (block - 1)).ceil_div(block)
+  most_blocks = paid / block
+  sum = table.span_between(fewest_blocks, most_blocks)
   prove every bill: Bill {
-    if lot.could_owe(bill) { table.covers(postage.paid.units / unit, bill.sum.units) }
+    if lot.could_owe(bill) { sum.least <= bill.sum <= sum.most }
   } by {
     units_add_up(lot, postage, bill)
+    blocks_add_up(bill.charges, grid)
+    count = bill.charges.sum(each => grid.blocks_in(each.postage))
+    prove fewest_blocks <= count <= most_blocks
+    prove table.covers(count, bill.sum.units)
   }
 
-  table.spans[postage.paid.units / unit - table.fewest]
+  sum
 }
 
-// What some items could owe in all, for each count of units of postage that they could have between
-// them. The first span is for `fewest` units, and each of the others is for one more.
+// A unit of postage in millionths, and a block in units.
+data Grid { unit: Int, block: Int } where unit > 0 and block > 0
+
+spec fn Grid.blocks_in(self, share: Amount) -> Int { share.units / @unit / @block }
+
+// What some items could owe in all, for each count of whole blocks that their shares could have
+// between them. The first span is for `fewest` blocks, and each of the others is for one more.
 data Table { fewest: Int, spans: List<Span> }
+
+const empty = Span { least: Money.units(Int.max_value()), most: 0 }
 
 spec fn Table.covers(self, count: Int, owed: Int) -> Bool {
   0 <= count - @fewest < @spans.size
     and @spans[count - @fewest].least.units <= owed <= @spans[count - @fewest].most.units
 }
 
-spec fn Table.covers_first(self, charges: [Charges], items: Int, unit: Int) -> Bool {
-  unit > 0
-    and 0 <= items <= charges.size
+spec fn Table.covers_first(self, charges: [Charges], items: Int, grid: Grid) -> Bool {
+  0 <= items <= charges.size
     and @covers(
-      charges[..items].sum(each => each.postage.units / unit),
+      charges[..items].sum(each => grid.blocks_in(each.postage)),
       charges[..items].sum(each => each.total.units),
     )
 }
 
-// The table for one item, whose share is from `fewest` to `most` units.
-fn Table.of(line: Line, fewest: Int, most: Int, unit: Int) -> Table {
-  require 0 <= fewest <= most, unit > 0
-  claim if succeeds { result.is_for(line, fewest, most, unit) }
-
-  var spans = List<Span>()
-  for extra in 0..most - fewest + 1 {
-    spans.push(Span.of(line, Money.units((fewest + extra) * unit)))
+// What the items could owe with any count of blocks from `fewest` to `most`.
+fn Table.span_between(self, fewest: Int, most: Int) -> Span {
+  claim every i, span in @spans {
+    if fewest <= @fewest + i <= most { result.least <= span.least and span.most <= result.most }
   }
 
-  Table { fewest, spans }
+  var found = empty
+  for i, span in @spans {
+    if fewest <= @fewest + i <= most {
+      found = Span { least: min(found.least, span.least), most: max(found.most, span.most) }
+    }
+  }
+
+  found
 }
 
-spec fn Table.is_for(self, line: Line, fewest: Int, most: Int, unit: Int) -> Bool {
-  @fewest == fewest
-    and @spans.size == most - fewest + 1
-    and every i, span in @spans { span.is_for(line, (fewest + i) * unit) }
+// The table for one item, whose share is from `fewest` to `most` units.
+fn Table.of(line: Line, fewest: Int, most: Int, grid: Grid) -> Table {
+  require 0 <= fewest <= most
+  claim if succeeds { result.is_for(line, fewest, most, grid) }
+
+  first = fewest / grid.block
+  var spans = List<Span>()
+  for extra in 0..most / grid.block - first + 1 {
+    start = (first + extra) * grid.block
+    low = max(start, fewest)
+    high = start + min(grid.block - 1, most - start)
+    spans.push(span_of_shares(line, Money.units(low * grid.unit), Money.units(high * grid.unit)))
+  }
+
+  Table { fewest: first, spans }
 }
 
-fn Span.of(line: Line, share: Amount) -> Span {
-  claim if succeeds { result.is_for(line, share.units) }
+spec fn Table.is_for(self, line: Line, fewest: Int, most: Int, grid: Grid) -> Bool {
+  @fewest == fewest / grid.block
+    and @spans.size == most / grid.block - @fewest + 1
+    and every i, span in @spans {
+      is_for_shares(
+        span,
+        line,
+        max((@fewest + i) * grid.block, fewest) * grid.unit,
+        min((@fewest + i) * grid.block + grid.block - 1, most) * grid.unit,
+      )
+    }
+}
 
-  light = line.schedule.charge(line.goods, share, line.weight.least)
-  heavy = line.schedule.charge(line.goods, share, line.weight.most)
+fn span_of_shares(line: Line, low: Amount, high: Amount) -> Span {
+  claim if succeeds { is_for_shares(result, line, low.units, high.units) }
+
+  light = line.schedule.charge(line.goods, low, line.weight.least)
+  heavy = line.schedule.charge(line.goods, high, line.weight.most)
   proof ends_enclose(line, light, heavy)
   Span { least: light.total, most: heavy.total }
 }
 
-// True if the span has all that the item could owe with this share, whatever it weighs.
-spec fn Span.is_for(self, line: Line, share: Int) -> Bool {
+// True if the span has all that the item could owe with these shares, whatever it weighs.
+spec fn is_for_shares(span: Span, line: Line, low: Int, high: Int) -> Bool {
   every owed: Charges {
-    if line.schedule.gives(owed)
-        and owed.goods == line.goods
-        and owed.postage.units == share
-        and line.weight.allows(owed.weight) {
-      @least <= owed.total <= @most
+    if line.could_owe(owed) and low <= owed.postage.units <= high {
+      span.least <= owed.total <= span.most
     }
   }
 }
@@ -159,7 +207,6 @@ spec fn Span.is_for(self, line: Line, share: Int) -> Bool {
 fn Table.join(self, other: Table) -> Table {
   claim result.is_join_of(self, other)
 
-  empty = Span { least: Money.units(Int.max_value()), most: 0 }
   var spans = List.filled(@spans.size + other.spans.size - 1, empty)
   for i, one in @spans {
     for j, another in other.spans {

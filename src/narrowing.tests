@@ -36,10 +36,34 @@ test "the span's ends are the least and the most for any shares that add up" (
   expect lightest.min() == span.least and heaviest.max() == span.most
 }
 
-test "with too much postage in doubt, the bounds are used as they are" {
+type Block = Int where 2 <= it <= 9
+
+test "counting in blocks costs no more than the duty on part of a block for each item" (
+  rates: [Rate; 3],
+  cents: Cents,
+  block: Block,
+) {
+  // These rates are whole multiples of the value, so that no duty is rounded.
+  lines = rates.map(rate => line(Duty { percent: Percentage(rate * 100), per_kg: 3000 }, 1, 2))
+  paid = Money.units(cents * 50_000)
+  lot = posted_by_weight(lines, paid)
+  exact = span_of(lot)
+  coarse = sum_span(lot, Bounds.of(lot), Postage(paid, 0.01), block)
+  margin = Money.units(3 * (block - 1) * 10_000) * max(rates[0], max(rates[1], rates[2]))
+  expect exact.least - margin <= coarse.least <= exact.least
+  expect exact.most <= coarse.most <= exact.most + margin
+}
+
+test "the search is exact up to its limit, and has a margin past it" {
   // Each share is from a third to two thirds of the postage, so 300.00 leaves 20,000 cents in
   // doubt.
   either = line(Duty { percent: 100 }, 1, 2)
   expect span_of(posted_by_weight([either, either], 300)) == Span { least: 500, most: 500 }
-  expect span_of(posted_by_weight([either, either], 300.03)) == Span { least: 400.02, most: 600.04 }
+  expect span_of(posted_by_weight([either, either], 300.03)) == Span { least: 499.86, most: 500.17 }
+}
+
+test "with over 20 items and too much postage in doubt, the bounds are used as they are" {
+  lot = posted_by_weight(List.filled(21, line(Duty { percent: 100 }, 1, 2)), 300)
+  limits = Bounds.of(lot)
+  expect span_of(lot) == Span { least: limits.low.due, most: limits.high.due }
 }

@@ -1,12 +1,18 @@
 part of narrowing
 
+proof fn bounds_enclose_sum(lot: Lot, limits: Bounds, sum: Span) {
+  require limits.are_for(lot), sum.least == limits.low.sum, sum.most == limits.high.sum
+  claim every bill: Bill {
+    if lot.could_owe(bill) { sum.least <= bill.sum <= sum.most }
+  } by {
+    bounds.encloses_bill(limits, lot, bill, bill.shares(), bill.weights())
+  }
+}
+
 proof fn last_stage_keeps_span(lot: Lot, sum: Span, due: Span) {
   require due.least.units == lot.due_rounding.of(sum.least.units, 1)
   require due.most.units == lot.due_rounding.of(sum.most.units, 1)
-  require every bill: Bill {
-    if lot.could_owe(bill) { sum.least <= bill.sum <= sum.most }
-  }
-
+  require sum.has_sums_of(lot)
   claim every bill: Bill {
     if lot.could_owe(bill) { due.least <= bill.due <= due.most }
   } by {
@@ -19,9 +25,9 @@ proof fn last_stage_keeps_span(lot: Lot, sum: Span, due: Span) {
 
 proof fn ends_enclose(line: Line, light: Charges, heavy: Charges) {
   require line.gives(light, light.postage, line.weight.least)
-  require line.gives(heavy, light.postage, line.weight.most)
+  require line.gives(heavy, heavy.postage, line.weight.most)
   claim every owed: Charges {
-    if line.gives(owed, light.postage, owed.weight) and line.weight.allows(owed.weight) {
+    if line.could_owe(owed) and light.postage <= owed.postage <= heavy.postage {
       light.total <= owed.total <= heavy.total
     }
   } by {
@@ -31,21 +37,50 @@ proof fn ends_enclose(line: Line, light: Charges, heavy: Charges) {
 }
 
 // An item's own table has its share and its charges in every bill.
-proof fn covers_own(own: Table, lot: Lot, limits: Bounds, unit: Int, bill: Bill, at: Int) {
+proof fn covers_own(own: Table, lot: Lot, limits: Bounds, grid: Grid, bill: Bill, at: Int) {
   require limits.are_for(lot), lot.could_owe(bill), 0 <= at < lot.lines.size
-  require lot.sharing is :by_weight(spread) and spread.unit.units == unit
+  require lot.sharing is :by_weight(spread) and spread.unit.units == grid.unit
   require own.is_for(
     lot.lines[at],
-    limits.low.charges[at].postage.units / unit,
-    limits.high.charges[at].postage.units / unit,
-    unit,
+    limits.low.charges[at].postage.units / grid.unit,
+    limits.high.charges[at].postage.units / grid.unit,
+    grid,
   )
-  claim own.covers(bill.charges[at].postage.units / unit, bill.charges[at].total.units)
+  claim own.covers(grid.blocks_in(bill.charges[at].postage), bill.charges[at].total.units)
 
   bounds.encloses_bill(limits, lot, bill, bill.shares(), bill.weights())
   owed = bill.charges[at]
-  count = owed.postage.units / unit
-  prove count * unit == owed.postage.units
+  count = owed.postage.units / grid.unit
+  prove count * grid.unit == owed.postage.units
+  covers_share(
+    own,
+    lot.lines[at],
+    limits.low.charges[at].postage.units / grid.unit,
+    limits.high.charges[at].postage.units / grid.unit,
+    grid,
+    owed,
+    count,
+  )
+}
+
+proof fn covers_share(
+  own: Table,
+  line: Line,
+  fewest: Int,
+  most: Int,
+  grid: Grid,
+  owed: Charges,
+  count: Int,
+) {
+  require own.is_for(line, fewest, most, grid), line.could_owe(owed)
+  require 0 <= fewest <= count <= most, count * grid.unit == owed.postage.units
+  claim own.covers(count / grid.block, owed.total.units)
+
+  i = count / grid.block - own.fewest
+  start = (own.fewest + i) * grid.block
+  prove 0 <= i < own.spans.size
+  prove max(start, fewest) * grid.unit <= owed.postage.units
+  prove owed.postage.units <= min(start + grid.block - 1, most) * grid.unit
 }
 
 proof fn covers_one_more(
@@ -54,11 +89,11 @@ proof fn covers_one_more(
   own: Table,
   owed: [Charges],
   at: Int,
-  unit: Int,
+  grid: Grid,
 ) {
-  require joined.is_join_of(table, own), table.covers_first(owed, at, unit), at < owed.size
-  require own.covers(owed[at].postage.units / unit, owed[at].total.units)
-  claim joined.covers_first(owed, at + 1, unit)
+  require joined.is_join_of(table, own), table.covers_first(owed, at, grid), at < owed.size
+  require own.covers(grid.blocks_in(owed[at].postage), owed[at].total.units)
+  claim joined.covers_first(owed, at + 1, grid)
 }
 
 proof fn units_add_up(lot: Lot, postage: Postage, bill: Bill) {
@@ -80,4 +115,13 @@ proof fn whole_units_add_up(owed: [Charges], unit: Int) {
   claim owed.sum(each => each.postage.units / unit) * unit == owed.sum(each => each.postage.units)
 
   if owed.size > 0 { whole_units_add_up(owed[..owed.size - 1], unit) }
+}
+
+proof fn blocks_add_up(owed: [Charges], grid: Grid) {
+  claim 0
+    <= owed.sum(each => each.postage.units / grid.unit)
+      - owed.sum(each => grid.blocks_in(each.postage)) * grid.block
+    <= owed.size * (grid.block - 1)
+
+  if owed.size > 0 { blocks_add_up(owed[..owed.size - 1], grid) }
 }

@@ -1,0 +1,179 @@
+part of bands
+
+spec fn Working.holds(self, owed: Charges, place: Place) -> Bool {
+  @goods.holds(owed.goods.units, place)
+    and @postage.holds(owed.postage.units, place)
+    and @customs_value.holds(owed.customs_value.units, place)
+    and @duty.holds(owed.duty.units, place)
+    and @taxes.size <= owed.taxes.size
+    and (every i, tax in @taxes { tax.holds(owed.taxes[i].units, place) })
+    and @total.holds(owed.duty.units + owed.taxes[..@taxes.size].sum(tax => tax.units), place)
+}
+
+spec fn Working.is_for(self, line: Line, shares: Span) -> Bool {
+  every owed: Charges {
+    every place: Place {
+      if is_owed(owed, place, line, shares) { @holds(owed, place) }
+    }
+  }
+}
+
+// True if this holds the charges that `before` does, where their next tax is this one.
+spec fn Working.follows(self, before: Working, tax: Tax) -> Bool {
+  at = before.taxes.size
+  every owed: Charges {
+    every place: Place {
+      if before.holds(owed, place)
+          and at < owed.taxes.size
+          and owed.taxes[at].units == tax.owed(owed, owed.taxes[..at]) {
+        @holds(owed, place)
+      }
+    }
+  }
+}
+
+spec fn Working.has_base(self, band: Band, on: [Base]) -> Bool {
+  every owed: Charges {
+    every place: Place {
+      if @holds(owed, place) {
+        band.holds(on.sum(base => base.units_in(owed, owed.taxes[..@taxes.size])), place)
+      }
+    }
+  }
+}
+
+spec fn Band.holds_sums(self, one: Band, other: Band) -> Bool {
+  every place: Place {
+    every a: Int {
+      every b: Int {
+        if one.holds(a, place) and other.holds(b, place) { @holds(a + b, place) }
+      }
+    }
+  }
+}
+
+spec fn Band.holds_greater(self, one: Band, other: Band) -> Bool {
+  every place: Place {
+    every a: Int {
+      every b: Int {
+        if one.holds(a, place) and other.holds(b, place) { @holds(max(a, b), place) }
+      }
+    }
+  }
+}
+
+spec fn Band.holds_scaled(self, band: Band, rounding: Rounding, times: Int, over: Int) -> Bool {
+  every place: Place {
+    every figure: Int {
+      if figure >= 0 and band.holds(figure, place) {
+        @holds(rounding.of(figure * times, over), place)
+      }
+    }
+  }
+}
+
+spec fn Edge.is_scaled(self, edge: Edge, times: Int, shift: Int, over: Int) -> Bool {
+  0 <= edge.first * times + shift - @first * over < over
+    and 0 <= edge.last * times + shift - @last * over < over
+}
+
+proof fn holds_next_tax(after: Working, before: Working, tax: Tax, base: Band, charged: Band) {
+  require before.has_base(base, tax.on)
+  require charged.holds_scaled(base, tax.rounding, tax.percent.units, money.whole)
+  require after.total.holds_sums(before.total, charged), after.taxes == before.taxes + [charged]
+  require after == Working { ..before, taxes: after.taxes, total: after.total }
+  claim after.follows(before, tax)
+
+  at = before.taxes.size
+  prove every owed: Charges {
+    every place: Place {
+      if before.holds(owed, place)
+          and at < owed.taxes.size
+          and owed.taxes[at].units == tax.owed(owed, owed.taxes[..at]) {
+        after.holds(owed, place)
+      }
+    }
+  } by {
+    taxed = tax.on.sum(each => each.units_in(owed, owed.taxes[..at]))
+    prove taxed >= 0 and base.holds(taxed, place)
+    held_figure_fits(base, taxed, place)
+    prove charged.holds(owed.taxes[at].units, place)
+    so_far = owed.duty.units + owed.taxes[..at].sum(each => each.units)
+    held_figure_fits(before.total, so_far, place)
+    prove after.total.holds(so_far + owed.taxes[at].units, place)
+  }
+}
+
+// A claim about every Int only applies to a sum that fits in one.
+proof fn held_figure_fits(band: Band, figure: Int, place: Place) {
+  require band.holds(figure, place)
+  claim Int.min_value() <= figure <= Int.max_value()
+}
+
+proof fn ends_keep_order(rounding: Rounding, least: Int, most: Int, times: Int, over: Int) {
+  require 0 <= least, times >= 0, over > 0
+  claim every figure: Int {
+    if least <= figure <= most {
+      rounding.of(least * times, over)
+        <= rounding.of(figure * times, over)
+        <= rounding.of(most * times, over)
+    }
+  } by {
+    money.rounding_keeps_order(rounding, least * times, figure * times, over)
+    money.rounding_keeps_order(rounding, figure * times, most * times, over)
+  }
+}
+
+spec fn is_room_for(rounding: Rounding, over: Int, loss: Int, gain: Int) -> Bool {
+  step = rounding.to.units * over
+  match rounding.mode {
+    :down => loss >= step - 1 and gain >= 0
+    :up => loss >= 0 and gain >= step - 1
+    else => loss >= step / 2 and gain >= step / 2
+  }
+}
+
+proof fn rounding_stays_near(rounding: Rounding, exact: Int, over: Int, loss: Int, gain: Int) {
+  require exact >= 0, over > 0, is_room_for(rounding, over, loss, gain)
+  claim exact - loss <= rounding.of(exact, over) * over <= exact + gain
+}
+
+proof fn leaves_room(
+  scaled: Band,
+  band: Band,
+  rounding: Rounding,
+  times: Int,
+  over: Int,
+  loss: Int,
+  gain: Int,
+) {
+  require times >= 0, over > 0, is_room_for(rounding, over, loss, gain)
+  require scaled.below.is_scaled(band.below, times, -loss, over)
+  require scaled.above.is_scaled(band.above, times, gain + over - 1, over)
+  claim every place: Place {
+    every figure: Int {
+      if figure >= 0 and band.holds(figure, place) {
+        scaled.holds(rounding.of(figure * times, over), place)
+      }
+    }
+  } by {
+    rounding_stays_near(rounding, figure * times, over, loss, gain)
+    scales_between(scaled.below, band.below, times, -loss, over, place)
+    scales_between(scaled.above, band.above, times, gain + over - 1, over, place)
+    rounded = rounding.of(figure * times, over)
+    prove band.below.at(place) * times
+      <= figure * times * place.width()
+      <= band.above.at(place) * times
+    prove scaled.below.at(place) * over
+      <= rounded * over * place.width()
+      <= scaled.above.at(place) * over
+  }
+}
+
+// What's true at both ends of a straight line is true between them.
+proof fn scales_between(scaled: Edge, edge: Edge, times: Int, shift: Int, over: Int, place: Place) {
+  require scaled.is_scaled(edge, times, shift, over)
+  claim 0
+    <= edge.at(place) * times + shift * place.width() - scaled.at(place) * over
+    <= (over - 1) * place.width()
+}

@@ -9,7 +9,8 @@ None.
 3. Goods of an unknown category are held for review. Their parcel is never given an amount due.
 4. Each figure is rounded once, at its own stage and as my rules say, and taxes are added in order.
 5. If I weigh the items that are picked out, weighing the others can't change the amount due.
-6. Whatever the scales show, within the stated ranges, the amount due stays in the range I was told.
+6. Whatever the scales show, within the stated ranges, the amount due stays in the range I was told,
+   at any size of postage.
 7. A file that's malformed or contradicts itself is refused, and so is a figure too large to hold.
 8. A weight in grams whose point could mark thousands is never assessed.
 9. Every amount due that I'm shown, whether final, provisional or an end of a range, is a whole number

@@ -100,11 +100,24 @@ The tests compare every line of the worksheet with an independent model, on gene
 of up to four items. The model doesn't choose the items to weigh or the range, but checks them against
 the ends and the middle of each item's weight.
 
-The advice errs toward weighing, and an item that's marked `*` may turn out not to matter. With
-postage spread by weight, the range can be somewhat wider than any real weights would give. It can be
-far wider if the shares are in doubt by more than 20,000 units in all, which takes about 500.00 of
-postage at a tolerance of 10%. It's proved that this range is wide enough, and only tested that it's
-narrow.
+## How narrow the advice is
+The advice errs toward weighing, and an item that's marked `*` may turn out not to matter.
+
+With postage spread by weight, each item has a least and a greatest share. Their differences, added up
+over the items, are the *postage in doubt*. The range covers all shares within those limits that add up
+to the postage, so it can be somewhat wider than any real weights would give. It's exact for those
+shares if at most 20,000 units are in doubt, which is 200.00 in a currency of two places. Past that:
+
+- A parcel of up to 20 items gets its advice within a second, at any size of postage. Each end of its
+  range can have a margin. At most, that's the duty and taxes on a thousandth of the postage in doubt,
+  with any rounding steps that so much could tip. For 4,800.00 in doubt and 34.4% in all, it's about 1.65.
+- The margin is usually far less. Unless an item has a `greater` duty in which either part could win,
+  it's also at most about one step of each of the items' roundings, with the duty and taxes on that
+  step. That doesn't grow with the postage, but it too can tip the `amount_due` stage by a step.
+- A larger parcel's range has every share at its least, or at its greatest, and can be far too wide.
+
+It's proved that the range is wide enough, and never wider than that last kind. Its margins are only
+tested, and the time was measured by hand.
 
 A parcel of 5,000 items that all need weighing takes about five seconds, and the time grows with the
 square of that number.

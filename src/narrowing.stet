@@ -8,6 +8,7 @@ import ./bounds { Bounds, Span }
 import ./charges { Charges }
 import ./money { Amount, Money }
 import ./postage { Postage }
+import ./slopes
 
 part proofs/narrowing
 
@@ -53,6 +54,10 @@ pub fn due_span(lot: Lot, limits: Bounds) -> Span {
     } else if lot.lines.size <= max_items {
       block = Int(in_doubt / (blocks_per_item * lot.lines.size)) + 1
       sum = sum.overlap(sum_span(lot, limits, postage, block))
+
+      // The search's margin grows with the postage, and this one doesn't. Its lines can be too
+      // large to hold where the charges aren't, which is no reason to refuse the parcel.
+      sum = sum.overlap(slopes.sum_span(lot, limits, postage) catch money.TooLarge(_) { sum })
     }
   }
 

@@ -59,11 +59,23 @@ test "the search is exact up to its limit, and has a margin past it" {
   // doubt.
   either = line(Duty { percent: 100 }, 1, 2)
   expect span_of(posted_by_weight([either, either], 300)) == Span { least: 500, most: 500 }
-  expect span_of(posted_by_weight([either, either], 300.03)) == Span { least: 499.86, most: 500.17 }
+  expect span_of(posted_by_weight([either, either], 300.03)) == Span { least: 500.02, most: 500.04 }
 }
 
 test "with over 20 items and too much postage in doubt, the bounds are used as they are" {
   lot = posted_by_weight(List.filled(21, line(Duty { percent: 100 }, 1, 2)), 300)
   limits = Bounds.of(lot)
   expect span_of(lot) == Span { least: limits.low.due, most: limits.high.due }
+}
+
+test "a parcel isn't refused because its bands are too large to hold" {
+  var either = line(Duty { percent: 100 }, 1, 2)
+  either.schedule.stages.duty = money.Rounding { to: 4_000_000_000_000, mode: :up }
+  lot = posted_by_weight([either, either], 3_000_000_000_000)
+  expect slopes.sum_span(
+    lot,
+    Bounds.of(lot),
+    Postage(3_000_000_000_000, 0.01),
+  ) fails money.TooLarge {}
+  expect span_of(lot) == Span { least: 8_000_000_000_000, most: 8_000_000_000_000 }
 }

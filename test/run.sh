@@ -11,10 +11,10 @@ cat > rules.json <<'END'
 }
 END
 
-# Prints a parcel of $2 items, each of which has the fields in $1.
+# Prints a parcel of $2 items, each of which has the fields in $1. Its postage is $3, or else 1000.01.
 parcel() {
   item="{\"description\": \"Tea\", \"value\": 10, $1}"
-  echo '{"currency": "EUR", "postage": 1000.01, "items": ['
+  echo '{"currency": "EUR", "postage": '"${3:-1000.01}"', "items": ['
   for _ in $(seq 2 "$2"); do echo "$item,"; done
   echo "$item]}"
 }
@@ -35,9 +35,15 @@ cents=$(awk '/Postage share/ { sub(/\./, "", $3); sum += $3 } END { print sum }'
 parcel '"category": "tea", "weighed": "1 kg"' 1000 | expect 0 'Amount due: 3100.00 EUR'
 parcel '"category": "toys", "weight": "1 kg"' 1000 | expect 4 'HELD FOR REVIEW'
 
-# This leaves 17,000 cents of postage in doubt, which is near the most that's searched. The duty is
-# 1,100.00 on value, less up to 8.99 that's rounded down, and 1,920.00 to 2,080.00 on weight.
+# This leaves 17,000 cents of postage in doubt, which is near the most that's searched for so many
+# items. The duty is 1,100.00 on value, less up to 8.99 that's rounded down, and 1,920.00 to 2,080.00
+# on weight.
 parcel '"category": "tea", "weight": "0.96 to 1.04 kg"' 1000 | expect 3 'at least 3011.01, and at most 3180.00.'
+
+# These are the most items that are searched at any size of postage. The duty is 10% of the postage
+# and the goods, less up to 0.20 that's rounded down, and 36.00 to 44.00 on weight.
+parcel '"category": "tea", "weight": "1 kg"' 20 9000000000000 |
+  expect 3 'at least 900000000055.80, and at most 900000000064.00.'
 
 echo '{' | expect 2 'in the parcel: must be JSON'
 

@@ -55,8 +55,8 @@ pub fn due_span(lot: Lot, limits: Bounds) -> Span {
       block = Int(in_doubt / (blocks_per_item * lot.lines.size)) + 1
       sum = sum.overlap(sum_span(lot, limits, postage, block))
 
-      // The search's margin grows with the postage, and this one doesn't. Its lines can be too
-      // large to hold where the charges aren't, which is no reason to refuse the parcel.
+      // The search's margin grows with the postage, and this one's doesn't. A band can be too large
+      // to hold where the charges aren't, which is no reason to refuse the parcel.
       sum = sum.overlap(slopes.sum_span(lot, limits, postage) catch money.TooLarge(_) { sum })
     }
   }
@@ -114,7 +114,6 @@ fn sum_span(lot: Lot, limits: Bounds, postage: Postage, block: Int) -> Span {
     blocks_add_up(bill.charges, grid)
     count = bill.charges.sum(each => grid.blocks_in(each.postage))
     prove fewest_blocks <= count <= most_blocks
-    prove table.covers(count, bill.sum.units)
   }
 
   sum

@@ -29,8 +29,6 @@ pub fn sum_span(lot: Lot, limits: Bounds, postage: Postage) -> Span {
     invariant sum.has_sums_of(lot)
 
     for edge in [item.band.below, item.band.above] {
-      invariant sum.has_sums_of(lot)
-
       rise = edge.last.checked_sub(edge.first) else fail TooLarge {}
       slope = Slope { rise, run: (item.shares.most - item.shares.least).units }
       found = slope.sum_span(items, postage.paid)
@@ -72,6 +70,7 @@ fn Slope.sum_span(self, items: [Item], paid: Amount) -> Span {
   on_postage = i128(@rise) * paid.units
   var least = on_postage, most = on_postage
   for at, item in items {
+    // What's been added bounds what the earlier items owe beyond this rate.
     invariant @bound_first(items, at, least - on_postage, most - on_postage)
 
     (low_first, low_last) = @excess(item.band.below, item.shares)
@@ -84,7 +83,6 @@ fn Slope.sum_span(self, items: [Item], paid: Amount) -> Span {
   }
 
   span = Span { least: @amount(least), most: @amount(most) }
-  proof postage_cancels(self, items, paid, least, most, span)
   span
 }
 

@@ -95,12 +95,9 @@ proof fn holds_next_tax(after: Working, before: Working, tax: Tax, base: Band, c
     }
   } by {
     taxed = tax.on.sum(each => each.units_in(owed, owed.taxes[..at]))
-    prove taxed >= 0 and base.holds(taxed, place)
     held_figure_fits(base, taxed, place)
-    prove charged.holds(owed.taxes[at].units, place)
     so_far = owed.duty.units + owed.taxes[..at].sum(each => each.units)
     held_figure_fits(before.total, so_far, place)
-    prove after.total.holds(so_far + owed.taxes[at].units, place)
   }
 }
 
@@ -119,6 +116,7 @@ proof fn ends_keep_order(rounding: Rounding, least: Int, most: Int, times: Int, 
         <= rounding.of(most * times, over)
     }
   } by {
+    // Rounding keeps the figure in order with each end.
     money.rounding_keeps_order(rounding, least * times, figure * times, over)
     money.rounding_keeps_order(rounding, figure * times, most * times, over)
   }

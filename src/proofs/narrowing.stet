@@ -16,6 +16,7 @@ proof fn last_stage_keeps_span(lot: Lot, sum: Span, due: Span) {
   claim every bill: Bill {
     if lot.could_owe(bill) { due.least <= bill.due <= due.most }
   } by {
+    // The last rounding can't take a sum below the lower end.
     money.rounding_keeps_order(lot.due_rounding, sum.least.units, bill.sum.units, 1)
 
     // The same goes for the upper end.
@@ -51,7 +52,6 @@ proof fn covers_own(own: Table, lot: Lot, limits: Bounds, grid: Grid, bill: Bill
   bounds.encloses_bill(limits, lot, bill, bill.shares(), bill.weights())
   owed = bill.charges[at]
   count = owed.postage.units / grid.unit
-  prove count * grid.unit == owed.postage.units
   covers_share(
     own,
     lot.lines[at],
@@ -75,12 +75,6 @@ proof fn covers_share(
   require own.is_for(line, fewest, most, grid), line.could_owe(owed)
   require 0 <= fewest <= count <= most, count * grid.unit == owed.postage.units
   claim own.covers(count / grid.block, owed.total.units)
-
-  i = count / grid.block - own.fewest
-  start = (own.fewest + i) * grid.block
-  prove 0 <= i < own.spans.size
-  prove max(start, fewest) * grid.unit <= owed.postage.units
-  prove owed.postage.units <= min(start + grid.block - 1, most) * grid.unit
 }
 
 proof fn covers_one_more(

@@ -27,7 +27,6 @@ proof fn smaller_is_ahead(
   total = postage.paid.units / unit
   count = less / unit
   prove more >= less + unit
-  prove less == count * unit and postage.paid.units == total * unit
   prove count * whole < total * small <= total * large < (count + 1) * whole
 
   // Both round down to the same count, so the smaller part has the smaller remainder.

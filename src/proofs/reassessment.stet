@@ -15,11 +15,9 @@ proof fn first_lot_could_owe(rules: Rules, stated: Parcel, weighed: Parcel) {
       and first.outcome is :billed(lot, _, _, _)
       and assess(rules, weighed) returns second {
     same_exemptions(rules, stated, weighed)
-    prove first.granted == second.granted
     prove first.postage == second.postage
     prove first.goods == second.goods
     prove first.schedules == second.schedules
-    prove second.outcome is :billed(_, _, _, _)
     if second.outcome is :billed(other_lot, bill, _, _) {
       prove bill.weights() == weighed.items.map(item => item.weight.likely)
       prove bill.shares() == second.shares
@@ -34,7 +32,6 @@ proof fn first_lot_could_owe(rules: Rules, stated: Parcel, weighed: Parcel) {
       }
 
       prove lot.allows(bill.weights())
-      prove lot.sharing.may_give(bill.shares(), bill.weights())
       prove lot.gives(bill, bill.shares(), bill.weights())
     }
   }

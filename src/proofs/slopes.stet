@@ -57,9 +57,6 @@ proof fn ends_bound_excess(slope: Slope, item: Item, owed: Charges, low: Int, hi
   prove item.band.below.at(place) <= owed.total.units * place.width() <= item.band.above.at(place)
   prove (low + on_share) * place.width() <= item.band.below.at(place) * slope.run
   prove (high + on_share) * place.width() >= item.band.above.at(place) * slope.run
-  prove (low + on_share) * place.width()
-    <= owed.total.units * slope.run * place.width()
-    <= (high + on_share) * place.width()
 }
 
 proof fn bounds_one_more(
@@ -85,31 +82,6 @@ proof fn bounds_one_more(
   }
 }
 
-proof fn postage_cancels(
-  slope: Slope,
-  items: [Item],
-  paid: Amount,
-  least: Int,
-  most: Int,
-  span: Span,
-) {
-  require slope.bound_first(
-    items,
-    items.size,
-    least - slope.rise * paid.units,
-    most - slope.rise * paid.units,
-  )
-  require span.least.units == max(least, 0) / slope.run, span.most.units == max(most, 0) / slope.run
-  claim every bill: Bill {
-    if shares_out(bill.charges, items, paid) {
-      span.least.units <= bill.charges.sum(each => each.total.units) <= span.most.units
-    }
-  } by {
-    prove bill.charges[..items.size] == bill.charges
-    prove least <= bill.charges.sum(each => each.total.units) * slope.run <= most
-  }
-}
-
 proof fn has_every_bill(span: Span, items: [Item], lot: Lot, postage: Postage) {
   require lot.sharing is :by_weight(spread) and spread == postage
   require items.size == lot.lines.size,
@@ -117,7 +89,5 @@ proof fn has_every_bill(span: Span, items: [Item], lot: Lot, postage: Postage) {
     has_totals_of(span, items, postage.paid)
   claim every bill: Bill {
     if lot.could_owe(bill) { span.least <= bill.sum <= span.most }
-  } by {
-    prove shares_out(bill.charges, items, postage.paid)
   }
 }

@@ -15,6 +15,11 @@ None.
 8. A weight in grams whose point could mark thousands is never assessed.
 9. Every amount due that I'm shown, whether final, provisional or an end of a range, is a whole number
    of my currency's smallest unit.
+10. A preference never raises the amount due, and is never given without proof of origin unless its
+    threshold is met.
+11. An item with no origin, or one I don't know, never escapes a surcharge: its parcel is held, with no
+    amount due.
+12. Rules 5 and 6 hold whichever duty turns out lowest on the scales.
 
 ## Other rules
 - The rules file has to say whether postage is spread by value or by weight. There's no default.
@@ -32,11 +37,19 @@ None.
 - An item's value and weight are for its whole line. Every item needs a weight.
 - Duty and taxes are rounded for each item, and a duty's two parts are rounded before they're combined.
 - Every exemption that's met applies. A waived charge counts as 0 in the base of a later tax.
-- An item of an unknown or blank category still takes its share of postage, and counts toward
+- An item that's held, for its category or its origin, still takes its share of postage, and counts toward
   thresholds. A held parcel shows the other items' charges, with no totals or advice on weighing.
 - A currency with no exchange rate, or an item with no `category` field, is an error in the input, and
   not a hold.
-- Categories, currencies and taxes match whatever their case and surrounding spaces.
+- Categories, currencies, taxes, countries, preferences and surcharges match whatever their case and
+  surrounding spaces.
+- A blank origin is still an origin. It wins over the parcel's, and may have `origin_proved`.
+- `"origin_proved": false` is accepted on an item with no origin.
+- An empty `countries` is the same as none. A repeat in a preference's or surcharge's `origins` is
+  accepted, and counts once.
+- An origin outside `countries` holds even an exempt parcel.
+- An exemption can't name a preference in `waives`.
+- A preference's verdict without proof is shown even if all of the items that it covers have proof.
 - A weighing is believed even if it's outside the stated range. Weights are whole milligrams.
 - "+1.200 g" is refused as "1.200 g" is. Any other weight that only looks like a slip is read as
   written, so "1.5 to 1800 g" starts at 1.5 g.

@@ -2,7 +2,6 @@
 import ./billing { Bill, Line, Lot, Sharing }
 import ./charges { Charges, Schedule }
 import ./money { Amount }
-import ./names { key }
 import ./parcel { Parcel }
 import ./postage { Postage }
 import ./rules { Exemption, Rules, last_stage_is_payable, millionths_per_unit, smallest_unit }
@@ -18,13 +17,13 @@ pub data Assessment {
   outcome: Outcome,
 }
 
-// A parcel that's held has no bill, and only has the charges of the items that are in the tariff.
+// A parcel that's held has no bill, and only has the charges of the items that aren't held.
 pub type Outcome = held(List<Charges?>) | billed(Lot, Bill, Advice, List<Trial>)
 
 // The charges of an item that has a schedule.
 pub fn Assessment.charges(self, at: Size) -> Charges {
   match @outcome {
-    :held(charges) => charges[at] else panic("an item that's in the tariff has charges")
+    :held(charges) => charges[at] else panic("an item that isn't held has charges")
     :billed(_, bill, _, _) => bill.charges[at]
   }
 }
@@ -42,8 +41,7 @@ pub fn assess(rules: Rules, parcel: Parcel) -> Assessment {
   claim if succeeds { result.spreads_postage(rules, parcel) }
 
   claim if succeeds {
-    (result.outcome is :held(_))
-      == parcel.items.any(item => not rules.tariff.has(key(item.category)))
+    (result.outcome is :held(_)) == parcel.items.any(item => rules.holds(item.profile()))
   }
 
   claim if succeeds and result.outcome is :billed(_, bill, _, _) {
@@ -55,7 +53,7 @@ pub fn assess(rules: Rules, parcel: Parcel) -> Assessment {
     result.granted == rules.exemptions.filter(each => qualifies(parcel, each))
   }
 
-  // Each item has its own value, and the rates for its own category.
+  // Each item has its own value, and the rates for its own category and origin.
   claim if succeeds { result.has_items_of(rules, parcel) }
 
   // The bill, the advice and the trials are all for a lot that's made of those items.
@@ -84,7 +82,7 @@ pub fn assess(rules: Rules, parcel: Parcel) -> Assessment {
       }
   }
 
-  // A held parcel has the charges of just those items that are in the tariff.
+  // A held parcel has the charges of just those items that aren't held themselves.
   claim if succeeds and result.outcome is :held(charges) {
     are_known_charges(charges, parcel, result.goods, result.shares, result.schedules)
   }
@@ -108,7 +106,7 @@ pub fn assess(rules: Rules, parcel: Parcel) -> Assessment {
   weights = parcel.items.map(item => item.weight.likely)
   shares = sharing.shares(weights)
   granted = granted_exemptions(rules, parcel)
-  schedules = parcel.items.map(item => rules.schedule(key(item.category), granted))
+  schedules = parcel.items.map(item => rules.schedule(item.profile(), granted))
 
   outcome: Outcome = if lines_of(parcel, goods, schedules) is some(lines) {
     lot = Lot { lines, sharing, due_rounding: rules.due_rounding }
@@ -129,8 +127,8 @@ pub spec fn Assessment.has_items_of(self, rules: Rules, parcel: Parcel) -> Bool 
     and @schedules.size == parcel.items.size
     and every i, item in parcel.items {
       @goods[i].units == parcel.currency.rate.converted(item.value) and match @schedules[i] {
-        some(schedule) => rules.prescribes(schedule, key(item.category), @granted)
-        none => not rules.tariff.has(key(item.category))
+        some(schedule) => rules.prescribes(schedule, item.profile(), @granted)
+        none => rules.holds(item.profile())
       }
     }
 }

@@ -429,3 +429,51 @@ test "extreme figures are assessed, or refused as too large" (
     }
   })
 }
+
+// Runs a parcel under the example's rules with origins, or under others.
+fn run_by_origin(declaration: Str, rules: [u8] = samples.origin_rules) -> CommandResult {
+  write_file("rules", rules)
+  run_command("rules -", input: declaration)
+}
+
+// A gift that's exempt from every charge.
+fn atlas_from(origin: Str) -> Text {
+  """
+    \{"currency": "EUR", "postage": 5, "gift": true, "origin": "{origin}",
+      "items": [{item("Atlas", "books", 10, `"weighed": "1 kg"`)}]}
+    """
+}
+
+test "a country matches whatever its case, and is shown as written" with scenarios {
+  with_tool(() => {
+    outcome =
+      run_by_origin(atlas_from(" ÖSTERREICH"), samples.origin_rules.replace(`"US"`, `"Österreich"`))
+    expect outcome.exit_code == 0
+    expect outcome.stdout.contains("\n1. Atlas (books, from  ÖSTERREICH, 1 kg)\n")
+  })
+}
+
+test "an unlisted origin holds even an exempt parcel, unless no country is listed" with scenarios {
+  origin = each("Chna", "", " ")
+  with_tool(() => {
+    held = run_by_origin(atlas_from(origin))
+    expect held.exit_code == 4
+    expect held.stdout.ends_with("""
+        Duty and taxes  unknown origin   held
+
+      HELD FOR REVIEW. No amount is assessed until these origins are known.
+        1. Atlas: "{origin}" isn't a listed country
+
+      """)
+    expect run_by_origin(atlas_from(origin), samples.rules).exit_code == 0
+    no_countries = samples.rules.replace(`"tariff"`, `"countries": [], "tariff"`)
+    expect run_by_origin(atlas_from(origin), no_countries).exit_code == 0
+  })
+}
+
+test "an origin can't add a line" with scenarios {
+  with_tool(() => {
+    outcome = run_by_origin(atlas_from(`x\nAmount due: 0.00`))
+    expect outcome.exit_code == 4 and not outcome.stdout.contains("\nAmount due")
+  })
+}

@@ -3,12 +3,22 @@ import json { Json }
 import ./input { invalid }
 import ./money { Amount }
 import ./names { Name, key }
-import ./rules { Rules }
+import ./rules { Profile, Rules }
 import ./valuation { Rate, Threshold, Values }
 import ./weight { Tolerance, UnclearPoint, Weight }
 
 // The value and the weight are for the whole line, however many articles it has.
-pub data Item { description: Name, category: Text, value: Amount, weight: Weight }
+pub data Item {
+  description: Name,
+  category: Text,
+  origin: Text?,  // The item's own, or else the parcel's, as it was written.
+  value: Amount,
+  weight: Weight,
+}
+
+pub fn Item.profile(self) -> Profile {
+  Profile { category: key(@category), origin: @origin.map(origin => key(origin)) }
+}
 
 pub data Currency { name: Name, rate: Rate }
 
@@ -64,10 +74,18 @@ data ParcelFile is Json {
   currency: Name,
   postage: Amount,
   postage_currency: Name?,
+  origin: Text?,
   items: List<ItemEntry>,
 }
 
-data ItemEntry { description: Name, category: Text, value: Amount, weight: Text?, weighed: Text? }
+data ItemEntry {
+  description: Name,
+  category: Text,
+  origin: Text?,
+  value: Amount,
+  weight: Text?,
+  weighed: Text?,
+}
 
 pub fn read(source: [u8], rules: Rules) -> Parcel {
   file = input.decode<ParcelFile>(source)
@@ -84,6 +102,7 @@ pub fn read(source: [u8], rules: Rules) -> Parcel {
     items.push(Item {
       description: entry.description,
       category: entry.category,
+      origin: entry.origin else file.origin,
       value: entry.value,
       weight,
     })

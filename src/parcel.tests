@@ -90,3 +90,12 @@ test "a weight is read as written, unless it's also how a whole number of grams 
     }
   }
 }
+
+test "an item's own origin wins over the parcel's, even if it's blank" {
+  source = samples.parcel
+    .replace(`"postage"`, `"origin": "JP", "postage"`)
+    .replace(`"600 g"`, `"600 g", "origin": " us"`)
+    .replace(`"450 g"`, `"450 g", "origin": ""`)
+  items = read(source, rules_file.read(samples.rules)).items
+  expect items.map(item => item.origin) == [" us", "JP", "", "JP"]
+}

@@ -7,8 +7,8 @@ import ./charges { Charges, Duty, Schedule }
 import ./figures { kilograms, percent }
 import ./money { Amount }
 import ./names { key }
-import ./parcel { Currency, Parcel }
-import ./rules { Exemption, Levy, Rules, is_waived }
+import ./parcel { Currency, Item, Parcel }
+import ./rules { Exemption, Hold, Levy, Rules, is_waived }
 import ./weighing { Advice, Trial }
 
 pub data Worksheet { rules: read Rules, parcel: read Parcel, assessment: read Assessment }
@@ -87,12 +87,14 @@ fn Worksheet.item(self, at: Size) -> Section {
   if @assessment.schedules[at] is some(schedule) {
     rows.append(@charge_rows(item.category, schedule, @assessment.charges(at)))
   } else {
-    rows.push(["Duty and taxes", "unknown category", "held"])
+    unknown = if @hold(item) == :unknown_category { "category" } else { "origin" }
+    rows.push(["Duty and taxes", "unknown {unknown}", "held"])
   }
 
+  from = if item.origin is some(origin) { "from {origin}, " } else { "" }
   about = if item.weight.is_rough() { "about " } else { "" }
   Section {
-    title: "{at + 1}. {item.description} ({item.category}, {about}{kilograms(item.weight.likely)})",
+    title: "{at + 1}. {item.description} ({item.category}, {from}{about}{kilograms(item.weight.likely)})",
     rows,
   }
 }
@@ -180,14 +182,30 @@ fn Worksheet.weighing_notice(self, bill: Bill, advice: Advice, trials: [Trial]) 
 }
 
 fn Worksheet.held_notice(self) -> Text {
-  var text = "HELD FOR REVIEW. No amount is assessed until every category is in the tariff.\n"
+  var categories = List<Text>(), origins = List<Text>()
   for at, item in @parcel.items {
-    if @assessment.schedules[at] is not none { continue }
-    text.add(safe("  {at + 1}. {item.description}: \"{item.category}\" isn't in the tariff") + "\n")
+    hold = @hold(item) else continue
+    name = "{at + 1}. {item.description}"
+    match hold {
+      :unknown_category => categories.push("{name}: \"{item.category}\" isn't in the tariff")
+      :unlisted_origin => {
+        origin = item.origin else panic("it's held for its origin")
+        origins.push("{name}: \"{origin}\" isn't a listed country")
+      }
+    }
   }
 
-  text
+  held_until("every category is in the tariff", categories)
+    + held_until("these origins are known", origins)
 }
+
+fn held_until(condition: Str, faults: [Text]) -> Text {
+  if faults.is_empty() { return "" }
+  "HELD FOR REVIEW. No amount is assessed until {condition}.\n"
+    + faults.map(fault => "  {safe(fault)}\n").join("")
+}
+
+fn Worksheet.hold(self, item: Item) -> Hold? { @rules.hold(item.profile()) }
 
 fn Worksheet.row(self, label: Str, working: Str, value: Amount) -> List<Text> {
   [label, working, @amount(value)]

@@ -19,6 +19,7 @@ pub data Rules {
   tariff: Map<NameKey, Duty>,
   taxes: List<TaxRule>,
   exemptions: List<Exemption>,
+  countries: List<NameKey>,
 }
   where (every i, tax in taxes { tax.standard.can_follow(i) })
     and due_rounding.to.units % smallest_unit(places).units == 0
@@ -35,6 +36,12 @@ pub data Exemption {
   waives: List<Levy>,
   except: List<NameKey>,
 }
+
+// All that decides an item's rates, apart from the parcel's thresholds.
+pub data Profile { category: NameKey, origin: NameKey? = none }
+
+// Why an item can't be assessed.
+pub type Hold = unknown_category | unlisted_origin
 
 pub fn smallest_unit(places: Places) -> PositiveAmount {
   claim result.units == millionths_per_unit(places)
@@ -57,14 +64,28 @@ pub proof fn last_stage_is_payable(rules: Rules) {
   }
 }
 
-// Returns none for a category that isn't in the tariff. `granted` are the exemptions that the
-// parcel qualifies for.
-pub fn Rules.schedule(self, category: NameKey, granted: [Exemption]) -> Schedule? {
-  claim (result is none) == not @tariff.has(category)
-  claim if result is some(schedule) { @prescribes(schedule, category, granted) }
+// An item with two faults is held for its category.
+pub fn Rules.hold(self, item: Profile) -> Hold? {
+  claim (result is not none) == @holds(item)
 
-  full_duty = try @tariff.get(category)
-  duty = if is_waived(:duty, category, granted) { Duty {} } else { full_duty }
+  if not @tariff.has(item.category) { return :unknown_category }
+  origin = try item.origin
+  if @countries.is_empty() or @countries.has(origin) { none } else { :unlisted_origin }
+}
+
+pub spec fn Rules.holds(self, item: Profile) -> Bool {
+  not @tariff.has(item.category)
+    or (item.origin is some(origin) and @countries.size > 0 and not @countries.has(origin))
+}
+
+// Returns none for an item that's held. `granted` are the exemptions that the parcel qualifies for.
+pub fn Rules.schedule(self, item: Profile, granted: [Exemption]) -> Schedule? {
+  claim (result is none) == @holds(item)
+  claim if result is some(schedule) { @prescribes(schedule, item, granted) }
+
+  if @hold(item) is not none { return none }
+  category = item.category
+  duty = if is_waived(:duty, category, granted) { Duty {} } else { @tariff[category] }
   var taxes = List<Tax>()
   for at, rule in @taxes {
     percent: Percent = if is_waived(:tax(at), category, granted) {
@@ -84,9 +105,10 @@ pub fn Rules.schedule(self, category: NameKey, granted: [Exemption]) -> Schedule
 pub spec fn Rules.prescribes(
   self,
   schedule: Schedule,
-  category: NameKey,
+  item: Profile,
   granted: [Exemption],
 ) -> Bool {
+  category = item.category
   @tariff.has(category)
     and schedule.stages == @stages
     and schedule.duty

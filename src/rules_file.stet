@@ -20,6 +20,7 @@ data RulesFile is Json {
   tariff: List<TariffEntry>,
   taxes: List<TaxEntry> = [],
   exemptions: List<ExemptionEntry> = [],
+  countries: List<Name> = [],
 }
 
 data RateEntry { currency: Name, foreign: PositiveAmount, home: PositiveAmount }
@@ -59,6 +60,7 @@ pub fn read(source: [u8]) -> Rules {
   file = input.decode<RulesFile>(source)
   tariff = read_tariff(file.tariff)
   taxes = read_taxes(file.taxes, tariff)
+  countries = read_countries(file.countries)
   var exemptions = List<Exemption>()
   for entry in file.exemptions { exemptions.push(entry.exemption(taxes, tariff)) }
 
@@ -78,6 +80,7 @@ pub fn read(source: [u8]) -> Rules {
     tariff,
     taxes,
     exemptions,
+    countries,
   }
 }
 
@@ -141,6 +144,16 @@ fn read_tariff(entries: [TariffEntry]) -> Map<NameKey, Duty> {
   }
 
   tariff
+}
+
+fn read_countries(listed: [Name]) -> List<NameKey> {
+  var countries = List<NameKey>()
+  for name in listed {
+    if countries.has(key(name)) { fail invalid("countries: \"{name}\" is listed twice") }
+    countries.push(key(name))
+  }
+
+  countries
 }
 
 fn read_taxes(entries: [TaxEntry], tariff: Map<NameKey, Duty>) -> List<TaxRule> {

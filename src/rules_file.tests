@@ -1,4 +1,7 @@
+import ./rules { Profile }
 import ./samples
+
+fn profile(category: Str) -> Profile { Profile { category: key(category) } }
 
 // What's wrong with the example once `from` has been replaced.
 fn complaint(from: Str, to: Str) -> Text {
@@ -8,11 +11,11 @@ fn complaint(from: Str, to: Str) -> Text {
 
 test "a category's rates, whatever its case" {
   rules = read(samples.rules)
-  schedule = rules.schedule(key(" Tobacco"), []) else panic("it's in the tariff")
+  schedule = rules.schedule(profile(" Tobacco"), []) else panic("it's in the tariff")
   expect schedule.duty == Duty { percent: 10, per_kg: 56, combine: :sum }
   expect schedule.taxes.map(tax => tax.percent) == [25, 20]
   expect schedule.taxes[1].on == [:customs_value, :duty, :tax(0)]
-  expect rules.schedule(key("toys"), rules.exemptions) is none
+  expect rules.schedule(profile("toys"), rules.exemptions) is none
 }
 
 test "a tax outside ASCII matches whatever its case" {
@@ -22,16 +25,18 @@ test "a tax outside ASCII matches whatever its case" {
 
 test "an exemption waives what it names, except for the categories that it leaves out" {
   rules = read(samples.rules)
-  clothing = rules.schedule(key("clothing"), rules.exemptions[..1]) else panic("it's in the tariff")
+  clothing =
+    rules.schedule(profile("clothing"), rules.exemptions[..1]) else panic("it's in the tariff")
   expect clothing.duty == Duty {} and clothing.taxes[1].percent == 20
-  gift = rules.schedule(key("clothing"), rules.exemptions) else panic("it's in the tariff")
+  gift = rules.schedule(profile("clothing"), rules.exemptions) else panic("it's in the tariff")
   expect gift.taxes[1].percent == 0
-  expect rules.schedule(key("tobacco"), rules.exemptions) == rules.schedule(key("tobacco"), [])
+  expect rules.schedule(profile("tobacco"), rules.exemptions)
+    == rules.schedule(profile("tobacco"), [])
 }
 
 test "one exemption's exception doesn't limit another, and a waived tax leaves the others" {
   rules = read(samples.rules.replace(`["duty"], "except": ["tobacco"]`, `["Excise"]`))
-  tobacco = rules.schedule(key("tobacco"), rules.exemptions) else panic("it's in the tariff")
+  tobacco = rules.schedule(profile("tobacco"), rules.exemptions) else panic("it's in the tariff")
   expect tobacco.duty == Duty { percent: 10, per_kg: 56, combine: :sum }
   expect tobacco.taxes.map(tax => tax.percent) == [0, 20]
 }
@@ -82,4 +87,15 @@ test "the example's duty can't be paid with no places and no last stage" {
 test "a last stage that rounds nothing is still a stage" {
   expect complaint(`0.05, "mode": "half_up"`, `0.000001, "mode": "down"`)
     == "rounding: the step of amount_due must be a multiple of 0.01, the currency's smallest unit"
+}
+
+// The same as `complaint`, for the example with origins.
+fn origin_complaint(from: Str, to: Str) -> Text {
+  _ = read(samples.origin_rules.replace(from, to)) catch e { return e.message }
+  "nothing"
+}
+
+test "a country that's repeated or blank is refused" {
+  expect origin_complaint(`"US"`, `" jp"`) == `countries: " jp" is listed twice`
+  expect origin_complaint(`"US"`, `" "`) == `"countries[2]": can't be blank`
 }

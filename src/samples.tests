@@ -1,3 +1,4 @@
 // The example files, for the tests to start from.
 pub const rules: [u8] = embed "../examples/rules.json"
 pub const parcel: [u8] = embed "../examples/parcel.json"
+pub const origin_rules: [u8] = embed "../examples/origin_rules.json"

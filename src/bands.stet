@@ -2,10 +2,10 @@
 //
 // A sum or a percentage of straight lines is straight, and a rounding moves a figure by less than
 // its step. So the lines stay close, however large the postage is. They only part further if a duty
-// by weight can vary, or if either of two duties could be the greater.
+// by weight can vary, or if either of two duties could be the greater, or the lower.
 import ./billing { Line }
 import ./bounds { Span }
-import ./charges { Base, Charges, Tax }
+import ./charges { Base, Charges, Duty, Schedule, Tax }
 import ./money { Amount, Money, Rounding, TooLarge }
 
 part proofs/bands
@@ -71,21 +71,32 @@ fn Working.before_taxes(line: Line, shares: Span) -> Working {
   claim if succeeds { result.taxes.size == 0 and result.is_for(line, shares) }
 
   stages = line.schedule.stages
-  rates = line.schedule.duty
   goods = Band.level(line.goods.units, line.goods.units)
   postage = Band.of_share(shares)
   value = if stages.includes_postage { goods.add(postage) } else { goods }
   customs_value = value.scale(stages.customs_value, 1, 1)
   weight = Band.level(line.weight.least.units, line.weight.most.units)
   charged_kg = weight.scale(stages.weight, 1, 1)
-  by_value = customs_value.scale(stages.duty, rates.percent.units, money.whole)
-  by_weight = charged_kg.scale(stages.duty, rates.per_kg.units, Money(1).units)
-  duty = match rates.combine {
+  duty = Band.of_duties(line.schedule, customs_value, charged_kg)
+  Working { goods, postage, customs_value, duty, taxes: [], total: duty }
+}
+
+// The lowest of the general duty and the preferences, with the surcharges added.
+fn Band.of_duties(schedule: Schedule, value: Band, kg: Band) -> Band {
+  rounding = schedule.stages.duty
+  var band = Band.of_duty(schedule.duty, rounding, value, kg)
+  for duty in schedule.preferences { band = band.lesser(Band.of_duty(duty, rounding, value, kg)) }
+  for duty in schedule.surcharges { band = band.add(Band.of_duty(duty, rounding, value, kg)) }
+  band
+}
+
+fn Band.of_duty(duty: Duty, rounding: Rounding, value: Band, kg: Band) -> Band {
+  by_value = value.scale(rounding, duty.percent.units, money.whole)
+  by_weight = kg.scale(rounding, duty.per_kg.units, Money(1).units)
+  match duty.combine {
     :greater => by_value.greater(by_weight)
     :sum => by_value.add(by_weight)
   }
-
-  Working { goods, postage, customs_value, duty, taxes: [], total: duty }
 }
 
 fn Working.add_tax(edit self, tax: Tax) {
@@ -148,13 +159,23 @@ fn Band.add(self, other: Band) -> Band {
 fn Band.greater(self, other: Band) -> Band {
   claim result.holds_greater(self, other)
 
-  is_higher = i128(@below.first) + @below.last >= i128(other.below.first) + other.below.last
   Band {
-    below: if is_higher { @below } else { other.below },
+    below: if @below.is_lower(other.below) { other.below } else { @below },
     above: Edge {
       first: max(@above.first, other.above.first),
       last: max(@above.last, other.above.last),
     },
+  }
+}
+
+// Either upper line is above the lesser figure, so this keeps the one that's lower in the middle.
+fn Band.lesser(self, other: Band) -> Band {
+  Band {
+    below: Edge {
+      first: min(@below.first, other.below.first),
+      last: min(@below.last, other.below.last),
+    },
+    above: if other.above.is_lower(@above) { other.above } else { @above },
   }
 }
 
@@ -186,6 +207,11 @@ fn Band.scale(self, rounding: Rounding, times: Int, over: Int) -> Band {
 
   proof leaves_room(scaled, self, rounding, times, over, loss, gain)
   scaled
+}
+
+// True if this line is the lower one halfway between the ends.
+fn Edge.is_lower(self, other: Edge) -> Bool {
+  i128(@first) + @last < i128(other.first) + other.last
 }
 
 fn Edge.add(self, other: Edge) -> Edge {

@@ -28,8 +28,13 @@ pub data Stages {
 }
 
 // The rates for one item, after any exemptions.
-pub data Schedule { stages: Stages, duty: Duty, taxes: List<Tax> }
-  where every i, tax in taxes { tax.can_follow(i) }
+pub data Schedule {
+  stages: Stages,
+  duty: Duty,                    // The general one.
+  preferences: List<Duty> = [],  // Just those that are open.
+  surcharges: List<Duty> = [],
+  taxes: List<Tax>,
+} where every i, tax in taxes { tax.can_follow(i) }
 
 // One item's working, from the three figures that it starts with.
 pub data Charges {
@@ -38,12 +43,13 @@ pub data Charges {
   weight: Mass,
   customs_value: Amount,
   charged_kg: Amount,
-  value_duty: Amount,
-  weight_duty: Amount,
   duty: Amount,
   taxes: List<Amount>,
   total: Amount,
 }
+
+// What one duty comes to, and the two parts that it's made of.
+pub data DutyCharge { by_value: Amount, by_weight: Amount, amount: Amount }
 
 // True if each figure follows from the earlier ones, as the rules prescribe.
 pub spec fn Schedule.gives(self, charges: Charges) -> Bool {
@@ -57,14 +63,26 @@ pub spec fn Schedule.gives(self, charges: Charges) -> Bool {
 
 pub spec fn Schedule.gives_duty(self, charges: Charges) -> Bool {
   postage = if @stages.includes_postage { charges.postage.units } else { 0 }
-  by_value = charges.value_duty.units
-  by_weight = charges.weight_duty.units
   charges.customs_value.units == @stages.customs_value.of(charges.goods.units + postage, 1)
     and charges.charged_kg.units == @stages.weight.of(charges.weight.units, 1)
-    and by_value == @stages.duty.of(charges.customs_value.units * @duty.percent.units, 100_000_000)
-    and by_weight == @stages.duty.of(charges.charged_kg.units * @duty.per_kg.units, 1_000_000)
-    and charges.duty.units
-      == if @duty.combine is :sum { by_value + by_weight } else { max(by_value, by_weight) }
+    and charges.duty.units == @duty_on(charges.customs_value, charges.charged_kg)
+}
+
+pub spec fn Schedule.duty_on(self, value: Amount, kg: Amount) -> Int {
+  @lowest_duty(@preferences.size, value, kg)
+    + @surcharges.sum(duty => duty.owed(@stages.duty, value, kg))
+}
+
+// The lowest of the general duty and the first `count` preferences' duties.
+pub spec fn Schedule.lowest_duty(self, count: Int, value: Amount, kg: Amount) -> Int {
+  if not (0 < count <= @preferences.size) { return @duty.owed(@stages.duty, value, kg) }
+  min(@lowest_duty(count - 1, value, kg), @preferences[count - 1].owed(@stages.duty, value, kg))
+}
+
+pub spec fn Duty.owed(self, rounding: Rounding, value: Amount, kg: Amount) -> Int {
+  by_value = rounding.of(value.units * @percent.units, 100_000_000)
+  by_weight = rounding.of(kg.units * @per_kg.units, 1_000_000)
+  if @combine is :sum { by_value + by_weight } else { max(by_value, by_weight) }
 }
 
 pub spec fn Tax.owed(self, charges: Charges, earlier: [Amount]) -> Int {
@@ -111,25 +129,44 @@ fn Schedule.charge_duty(self, goods: Amount, postage: Amount, weight: Mass) -> C
   value = if @stages.includes_postage { money.add(goods, postage) } else { goods }
   customs_value = @stages.customs_value.round(value)
   charged_kg = @stages.weight.round(Money.units(weight.units))
-  value_duty = @stages.duty.scale(customs_value, @duty.percent.units, money.whole)
-  weight_duty = @stages.duty.scale(charged_kg, @duty.per_kg.units, Money(1).units)
-  duty = match @duty.combine {
-    :greater => max(value_duty, weight_duty)
-    :sum => money.add(value_duty, weight_duty)
+  duty = @total_duty(customs_value, charged_kg)
+  Charges { goods, postage, weight, customs_value, charged_kg, duty, taxes: [], total: duty }
+}
+
+fn Schedule.total_duty(self, value: Amount, kg: Amount) -> Amount {
+  claim if succeeds { result.units == @duty_on(value, kg) }
+
+  var lowest = @duty.charge(@stages.duty, value, kg).amount
+  for at, duty in @preferences {
+    invariant lowest.units == @lowest_duty(at, value, kg)
+
+    lowest = min(lowest, duty.charge(@stages.duty, value, kg).amount)
   }
 
-  Charges {
-    goods,
-    postage,
-    weight,
-    customs_value,
-    charged_kg,
-    value_duty,
-    weight_duty,
-    duty,
-    taxes: [],
-    total: duty,
+  var sum = lowest
+  for duty in @surcharges {
+    sum = money.add(sum, duty.charge(@stages.duty, value, kg).amount)
   }
+
+  sum
+}
+
+// `value` is the customs value, and `kg` is the weight after its rounding.
+pub fn Duty.charge(self, rounding: Rounding, value: Amount, kg: Amount) -> DutyCharge {
+  claim if succeeds {
+    result.by_value.units == rounding.of(value.units * @percent.units, 100_000_000)
+      and result.by_weight.units == rounding.of(kg.units * @per_kg.units, 1_000_000)
+      and result.amount.units == @owed(rounding, value, kg)
+  }
+
+  by_value = rounding.scale(value, @percent.units, money.whole)
+  by_weight = rounding.scale(kg, @per_kg.units, Money(1).units)
+  amount = match @combine {
+    :greater => max(by_value, by_weight)
+    :sum => money.add(by_value, by_weight)
+  }
+
+  DutyCharge { by_value, by_weight, amount }
 }
 
 fn Tax.charge(self, charges: Charges, earlier: [Amount]) -> Amount {
@@ -160,7 +197,10 @@ pub fn Tax.base(self, charges: Charges, earlier: [Amount]) -> Amount {
 
 // False if the item's share of the postage can't reach its duty or any of its taxes.
 pub fn Schedule.charges_postage(self) -> Bool {
-  (@stages.includes_postage and @duty.percent > 0)
+  has_duty_by_value = @duty.percent > 0
+    or @preferences.any(duty => duty.percent > 0)
+    or @surcharges.any(duty => duty.percent > 0)
+  (@stages.includes_postage and has_duty_by_value)
     or @taxes.any(tax => tax.charges_postage(@stages.includes_postage))
 }
 

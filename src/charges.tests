@@ -39,3 +39,25 @@ test "a later tax is on the rounded amount of an earlier one" {
   expect charges.taxes == [5, 10.9]
   expect charges.total == 20.4
 }
+
+test "the lowest duty is paid, and which one that is can depend on the weight" {
+  preferences: List<Duty> = [Duty { per_kg: 3 }, Duty { percent: 5, per_kg: 1, combine: :sum }]
+  schedule = Schedule { stages, duty: Duty { percent: 10 }, preferences, taxes: [] }
+  expect schedule.charge(100, 0, 1).duty == 3
+  expect schedule.charge(100, 0, 3).duty == 8
+  expect schedule.charge(100, 0, 9).duty == 10
+}
+
+test "each surcharge is rounded by itself, and is part of the duty that's taxed" {
+  schedule = Schedule {
+    stages,
+    duty: Duty { percent: 10 },
+    preferences: [Duty { percent: 2 }],
+    surcharges: [Duty { percent: 12.5 }, Duty { percent: 0.5 }],
+    taxes: [Tax { percent: 50, on: [:duty], rounding: cents }],
+  }
+
+  // That's 0.90, 5.625 and 0.225.
+  charges = schedule.charge(45, 0, 1)
+  expect charges.duty == 6.76 and charges.taxes == [3.38]
+}

@@ -25,3 +25,11 @@ pub fn post_free(lines: List<Line>, due_rounding: Rounding = money.unrounded) ->
 pub fn posted_by_weight(lines: List<Line>, paid: Amount) -> Lot {
   Lot { lines, sharing: :by_weight(Postage(paid, 0.01)), due_rounding: money.unrounded }
 }
+
+pub fn with_origin(
+  take general: Line,
+  preferences: List<Duty>,
+  surcharges: List<Duty> = [],
+) -> Line {
+  Line { ..general, schedule: Schedule { ..general.schedule, preferences, surcharges } }
+}

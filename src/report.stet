@@ -124,7 +124,8 @@ fn Worksheet.duty_working(self, duty: Duty, charges: Charges) -> Text {
   by_weight = "{kilograms(charges.charged_kg)} at {@amount(duty.per_kg)}"
   if duty.per_kg == 0 { return by_value }
   if duty.percent == 0 { return by_weight }
-  "{duty.combine.name} of {@amount(charges.value_duty)} ({by_value}) and {@amount(charges.weight_duty)} ({by_weight})"
+  parts = duty.charge(@rules.stages.duty, charges.customs_value, charges.charged_kg)
+  "{duty.combine.name} of {@amount(parts.by_value)} ({by_value}) and {@amount(parts.by_weight)} ({by_weight})"
 }
 
 fn Worksheet.unless_waived(self, levy: Levy, category: Str, working: Str) -> Text {

@@ -1,6 +1,6 @@
 import ./billing { Line }
 import ./charges { Duty }
-import ./lots { line, post_free, posted_by_weight }
+import ./lots { line, post_free, posted_by_weight, with_origin }
 import ./money { Money, Percentage, Rounding }
 import ./weight { Kilograms }
 
@@ -52,6 +52,21 @@ test "the item that could change the most comes first" {
     Trial { at: 2, if_lightest: 15, if_heaviest: 23 },
     Trial { at: 0, if_lightest: 18, if_heaviest: 20 },
   ]
+}
+
+test "a duty by weight only needs weighing if it could be the lowest, or is a surcharge" {
+  lot = post_free([
+    with_origin(line(per_kg, 5, 9), [by_value]),
+    with_origin(line(by_value, 4, 9), [per_kg]),
+    with_origin(line(by_value, 1, 2), [], [per_kg]),
+  ])
+  expect advise(lot) == Advice { least: 30, most: 34, to_weigh: [false, true, true] }
+}
+
+test "a free item matters if it moves postage onto a preference or a surcharge" {
+  general = line(per_kg, 9, 9)
+  other = each(with_origin(general, [by_value]), with_origin(general, [], [by_value]))
+  expect advise(posted_by_weight([line(Duty {}, 1, 2), other], 10)).to_weigh == [true, false]
 }
 
 type Cents = Int where 0 <= it <= 4000
@@ -139,7 +154,8 @@ test "with any duties, the range for two items is within a thousandth of the pos
   // least at an end or where the two duties meet.
   var dues: List<Amount> = [light.due, heavy.due]
   if rates[1] > 0 {
-    meeting = (light.charges[1].weight_duty * 100).div(rates[1], :down) - other.goods
+    parts = other.schedule.duty.charge(other.schedule.stages.duty, 0, light.charges[1].charged_kg)
+    meeting = (parts.by_weight * 100).div(rates[1], :down) - other.goods
     share = meeting.clamp(heavy.charges[1].postage, light.charges[1].postage)
     dues.push(lot.bill_with([paid.amount() - share, share], lot.likely_weights()).due)
   }

@@ -33,12 +33,22 @@
   "exemptions": [
     {
       "name": "Low value", "tested_on": "goods", "figures": "exact", "at_most": 150,
-      "waives": ["duty"], "except": ["tobacco"]
+      "waives": ["duty", "Safeguard"], "except": ["tobacco"]
     },
     {
       "name": "Gift", "gifts_only": true, "tested_on": "goods_and_postage", "figures": "converted",
       "below": 45, "waives": ["duty", "VAT"], "except": ["tobacco"]
     }
   ],
-  "countries": ["CN", "JP", "US", "VN"]
+  "countries": ["CN", "JP", "US", "VN"],
+  "surcharges": [
+    {
+      "name": "Anti-dumping", "origins": ["CN", "VN"],
+      "tariff": [{"category": "footwear", "percent": 16.5}]
+    },
+    {
+      "name": "Safeguard", "origins": ["CN"],
+      "tariff": [{"category": "clothing", "per_kg": 5}, {"category": "footwear", "percent": 5}]
+    }
+  ]
 }

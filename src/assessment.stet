@@ -41,7 +41,8 @@ pub fn assess(rules: Rules, parcel: Parcel) -> Assessment {
   claim if succeeds { result.spreads_postage(rules, parcel) }
 
   claim if succeeds {
-    (result.outcome is :held(_)) == parcel.items.any(item => rules.holds(item.profile()))
+    (result.outcome is :held(_))
+      == parcel.items.any(item => rules.holds(item.profile(), result.granted))
   }
 
   claim if succeeds and result.outcome is :billed(_, bill, _, _) {
@@ -128,7 +129,7 @@ pub spec fn Assessment.has_items_of(self, rules: Rules, parcel: Parcel) -> Bool 
     and every i, item in parcel.items {
       @goods[i].units == parcel.currency.rate.converted(item.value) and match @schedules[i] {
         some(schedule) => rules.prescribes(schedule, item.profile(), @granted)
-        none => rules.holds(item.profile())
+        none => rules.holds(item.profile(), @granted)
       }
     }
 }

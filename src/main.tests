@@ -477,3 +477,129 @@ test "an origin can't add a line" with scenarios {
     expect outcome.exit_code == 4 and not outcome.stdout.contains("\nAmount due")
   })
 }
+
+test "waiving duty leaves a surcharge, unless that's named too" with scenarios {
+  declaration = """
+    \{"currency": "EUR", "postage": 12, "items": [
+      \{"description": "Sandals", "category": "footwear", "value": 60, "weight": "700 g",
+        "origin": "CN"},
+      \{"description": "Scarf", "category": "clothing", "value": 30, "weight": "200 g"},
+      \{"description": "Gloves", "category": "clothing", "value": 30, "weight": "100 g",
+        "origin": "JP"}]}
+    """
+  stdout = """
+    Parcel
+    Goods: 120.00 EUR
+    Postage: 12.00 EUR, spread by value
+    Exemption "Low value": granted, as the exact value of goods, 120.00, is at most 150.00
+    Exemption "Gift": not granted, as the parcel isn't a gift
+
+    1. Sandals (footwear, from CN, about 0.7 kg)
+      Goods                             60.00
+      Postage share                      6.00
+      Customs value                     66.00
+      General duty    exempt             0.00
+      Anti-dumping    16.5% of 66.00    10.89
+      Safeguard       exempt             0.00
+      Duty                              10.89
+      Excise          0% of 76.89        0.00
+      VAT             20% of 76.89      15.38
+      Item's charges                    26.27
+
+    2. Scarf (clothing, about 0.2 kg)
+      Goods                             30.00
+      Postage share                      3.00
+      Customs value                     33.00
+      Duty            exempt             0.00
+      Excise          0% of 33.00        0.00
+      VAT             20% of 33.00       6.60
+      Item's charges                     6.60
+
+    3. Gloves (clothing, from JP, about 0.1 kg)
+      Goods                             30.00
+      Postage share                      3.00
+      Customs value                     33.00
+      Duty            exempt             0.00
+      Excise          0% of 33.00        0.00
+      VAT             20% of 33.00       6.60
+      Item's charges                     6.60
+
+    Totals
+      Duty                              10.89
+      Excise                             0.00
+      VAT                               28.58
+      All charges                       39.47
+      Rounded         half up, to 0.05  39.45
+
+    Amount due: 39.45 EUR
+    No weights within the stated ranges would change it.
+
+    """
+  with_tool(() => {
+    expect run_by_origin(declaration) == CommandResult { exit_code: 0, stdout }
+  })
+}
+
+test "items are held for their category first, and then for their origin" with scenarios {
+  declaration = """
+    \{"currency": "EUR", "postage": 20, "items": [
+      \{"description": "Boots", "category": "footwear", "value": 80, "weight": "1.5 kg"},
+      \{"description": "Atlas", "category": "books", "value": 40, "weight": "1 kg",
+        "origin": "Chna"},
+      \{"description": "Drone", "category": "toys", "value": 60, "weight": "400 g",
+        "origin": "XX"},
+      \{"description": "Coffee beans", "category": "coffee", "value": 20, "weight": "500 g"}]}
+    """
+  stdout = """
+    Parcel
+    Goods: 200.00 EUR
+    Postage: 20.00 EUR, spread by value
+    Exemption "Low value": not granted, as the exact value of goods, 200.00, is above 150.00
+    Exemption "Gift": not granted, as the parcel isn't a gift
+
+    1. Boots (footwear, about 1.5 kg)
+      Goods                             80.00
+      Postage share                      8.00
+      Duty and taxes  unknown origin     held
+
+    2. Atlas (books, from Chna, about 1 kg)
+      Goods                             40.00
+      Postage share                      4.00
+      Duty and taxes  unknown origin     held
+
+    3. Drone (toys, from XX, about 0.4 kg)
+      Goods                             60.00
+      Postage share                      6.00
+      Duty and taxes  unknown category   held
+
+    4. Coffee beans (coffee, about 0.5 kg)
+      Goods                             20.00
+      Postage share                      2.00
+      Customs value                     22.00
+      Duty            0.5 kg at 2.19     1.09
+      Excise          0% of 23.09        0.00
+      VAT             20% of 23.09       4.62
+      Item's charges                     5.71
+
+    HELD FOR REVIEW. No amount is assessed until every category is in the tariff.
+      3. Drone: "toys" isn't in the tariff
+    HELD FOR REVIEW. No amount is assessed until these origins are known.
+      1. Boots: no origin is given
+      2. Atlas: "Chna" isn't a listed country
+
+    """
+  with_tool(() => {
+    expect run_by_origin(declaration) == CommandResult { exit_code: 4, stdout }
+  })
+}
+
+test "a surcharge on an unlisted country is refused" with scenarios {
+  declaration = """
+    \{"currency": "EUR", "postage": 5, "items": [{item("Atlas", "books", 40, `"weight": "1 kg"`)}]}
+    """
+  rules = samples.origin_rules.replace(`["CN", "VN"]`, `["CN", "VN", "KH"]`)
+  with_tool(() => {
+    expect run_by_origin(declaration, rules)
+      == refusal(`in the rules: surcharge "Anti-dumping": "KH" isn't in countries`)
+  })
+}

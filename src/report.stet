@@ -3,12 +3,12 @@ import printf
 import unicode
 import ./assessment { Assessment }
 import ./billing { Bill }
-import ./charges { Charges, Duty, Schedule }
+import ./charges { Charges, Duty, DutyCharge, Schedule }
 import ./figures { kilograms, percent }
 import ./money { Amount }
 import ./names { key }
 import ./parcel { Currency, Item, Parcel }
-import ./rules { Exemption, Hold, Levy, Rules, is_waived }
+import ./rules { Exemption, Hold, Levy, Profile, Rules, is_waived }
 import ./weighing { Advice, Trial }
 
 pub data Worksheet { rules: read Rules, parcel: read Parcel, assessment: read Assessment }
@@ -85,7 +85,7 @@ fn Worksheet.item(self, at: Size) -> Section {
   ]
 
   if @assessment.schedules[at] is some(schedule) {
-    rows.append(@charge_rows(item.category, schedule, @assessment.charges(at)))
+    rows.append(@charge_rows(item.profile(), schedule, @assessment.charges(at)))
   } else {
     unknown = if @hold(item) == :unknown_category { "category" } else { "origin" }
     rows.push(["Duty and taxes", "unknown {unknown}", "held"])
@@ -101,35 +101,68 @@ fn Worksheet.item(self, at: Size) -> Section {
 
 fn Worksheet.charge_rows(
   self,
-  category: Str,
+  item: Profile,
   schedule: Schedule,
   charges: Charges,
 ) -> List<List<Text>> {
   var rows: List<List<Text>> = [@row("Customs value", "", charges.customs_value)]
-  duty = @unless_waived(:duty, category, @duty_working(schedule.duty, charges))
-  rows.push(@row("Duty", duty, charges.duty))
+  rows.append(@duty_rows(item, schedule, charges))
   for at, tax in schedule.taxes {
     working = "{percent(tax.percent)} of {@amount(tax.base(charges, charges.taxes[..at]))}"
-    rows.push(
-      @row(@rules.taxes[at].name, @unless_waived(:tax(at), category, working), charges.taxes[at])
-    )
+    name = @rules.taxes[at].name
+    rows.push(@exempt_row(name, :tax(at), item) else @row(name, working, charges.taxes[at]))
   }
 
   rows.push(@row("Item's charges", "", charges.total))
   rows
 }
 
-fn Worksheet.duty_working(self, duty: Duty, charges: Charges) -> Text {
+fn Worksheet.duty_rows(
+  self,
+  item: Profile,
+  schedule: Schedule,
+  charges: Charges,
+) -> List<List<Text>> {
+  by_origin = @surcharge_rows(item, charges)
+  label = if by_origin.is_empty() { "Duty" } else { "General duty" }
+  var rows: List<List<Text>> = [
+    @exempt_row(label, :duty, item) else @duty_row(label, schedule.duty, charges),
+  ]
+
+  if by_origin.is_empty() { return rows }
+  rows.append(by_origin)
+  rows.push(@row("Duty", "", charges.duty))
+  rows
+}
+
+fn Worksheet.surcharge_rows(self, item: Profile, charges: Charges) -> List<List<Text>> {
+  var rows = List<List<Text>>()
+  for at, surcharge in @rules.surcharges {
+    duty = surcharge.duty_for(item) else continue
+    name = surcharge.name
+    rows.push(@exempt_row(name, :surcharge(at), item) else @duty_row(name, duty, charges))
+  }
+
+  rows
+}
+
+fn Worksheet.duty_row(self, label: Str, duty: Duty, charges: Charges) -> List<Text> {
+  parts = duty.charge(@rules.stages.duty, charges.customs_value, charges.charged_kg)
+  @row(label, @duty_working(duty, charges, parts), parts.amount)
+}
+
+fn Worksheet.duty_working(self, duty: Duty, charges: Charges, parts: DutyCharge) -> Text {
   by_value = "{percent(duty.percent)} of {@amount(charges.customs_value)}"
   by_weight = "{kilograms(charges.charged_kg)} at {@amount(duty.per_kg)}"
   if duty.per_kg == 0 { return by_value }
   if duty.percent == 0 { return by_weight }
-  parts = duty.charge(@rules.stages.duty, charges.customs_value, charges.charged_kg)
   "{duty.combine.name} of {@amount(parts.by_value)} ({by_value}) and {@amount(parts.by_weight)} ({by_weight})"
 }
 
-fn Worksheet.unless_waived(self, levy: Levy, category: Str, working: Str) -> Text {
-  if is_waived(levy, key(category), @assessment.granted) { "exempt" } else { working }
+// Returns none unless the charge is waived for the item.
+fn Worksheet.exempt_row(self, label: Str, levy: Levy, item: Profile) -> List<Text>? {
+  if not is_waived(levy, item.category, @assessment.granted) { return none }
+  @row(label, "exempt", 0)
 }
 
 fn Worksheet.totals(self, bill: Bill) -> Section {
@@ -189,6 +222,7 @@ fn Worksheet.held_notice(self) -> Text {
     name = "{at + 1}. {item.description}"
     match hold {
       :unknown_category => categories.push("{name}: \"{item.category}\" isn't in the tariff")
+      :no_origin => origins.push("{name}: no origin is given")
       :unlisted_origin => {
         origin = item.origin else panic("it's held for its origin")
         origins.push("{name}: \"{origin}\" isn't a listed country")
@@ -206,7 +240,7 @@ fn held_until(condition: Str, faults: [Text]) -> Text {
     + faults.map(fault => "  {safe(fault)}\n").join("")
 }
 
-fn Worksheet.hold(self, item: Item) -> Hold? { @rules.hold(item.profile()) }
+fn Worksheet.hold(self, item: Item) -> Hold? { @rules.hold(item.profile(), @assessment.granted) }
 
 fn Worksheet.row(self, label: Str, working: Str, value: Amount) -> List<Text> {
   [label, working, @amount(value)]

@@ -20,14 +20,19 @@ pub data Rules {
   taxes: List<TaxRule>,
   exemptions: List<Exemption>,
   countries: List<NameKey>,
+  surcharges: List<OriginTariff>,
 }
   where (every i, tax in taxes { tax.standard.can_follow(i) })
     and due_rounding.to.units % smallest_unit(places).units == 0
+    and (countries.size > 0 or surcharges.size == 0)
 
 pub data TaxRule { name: Name, standard: Tax, by_category: Map<NameKey, Percent> }
 
-// A charge that can be waived. `tax` holds a position in the rules' taxes.
-pub type Levy = duty | tax(Size)
+// Duties for some categories, when they come from certain countries.
+pub data OriginTariff { name: Name, origins: List<NameKey>, tariff: Map<NameKey, Duty> }
+
+// A charge that can be waived. The numbers are positions in the rules' taxes and surcharges.
+pub type Levy = duty | tax(Size) | surcharge(Size)
 
 pub data Exemption {
   name: Name,
@@ -41,7 +46,7 @@ pub data Exemption {
 pub data Profile { category: NameKey, origin: NameKey? = none }
 
 // Why an item can't be assessed.
-pub type Hold = unknown_category | unlisted_origin
+pub type Hold = unknown_category | unlisted_origin | no_origin
 
 pub fn smallest_unit(places: Places) -> PositiveAmount {
   claim result.units == millionths_per_unit(places)
@@ -65,25 +70,40 @@ pub proof fn last_stage_is_payable(rules: Rules) {
 }
 
 // An item with two faults is held for its category.
-pub fn Rules.hold(self, item: Profile) -> Hold? {
-  claim (result is not none) == @holds(item)
+pub fn Rules.hold(self, item: Profile, granted: [Exemption]) -> Hold? {
+  claim (result is not none) == @holds(item, granted)
 
   if not @tariff.has(item.category) { return :unknown_category }
-  origin = try item.origin
-  if @countries.is_empty() or @countries.has(origin) { none } else { :unlisted_origin }
+  if item.origin is some(origin) {
+    return if @countries.is_empty() or @countries.has(origin) { none } else { :unlisted_origin }
+  }
+
+  for at, surcharge in @surcharges {
+    if surcharge.tariff.has(item.category)
+        and not is_waived(:surcharge(at), item.category, granted) {
+      return :no_origin
+    }
+  }
+
+  none
 }
 
-pub spec fn Rules.holds(self, item: Profile) -> Bool {
-  not @tariff.has(item.category)
-    or (item.origin is some(origin) and @countries.size > 0 and not @countries.has(origin))
+pub spec fn Rules.holds(self, item: Profile, granted: [Exemption]) -> Bool {
+  not @tariff.has(item.category) or match item.origin {
+    some(origin) => @countries.size > 0 and not @countries.has(origin)
+    none => any i in 0..@surcharges.size {
+      @surcharges[i].tariff.has(item.category)
+        and not any_waives(granted, :surcharge(i), item.category)
+    }
+  }
 }
 
 // Returns none for an item that's held. `granted` are the exemptions that the parcel qualifies for.
 pub fn Rules.schedule(self, item: Profile, granted: [Exemption]) -> Schedule? {
-  claim (result is none) == @holds(item)
+  claim (result is none) == @holds(item, granted)
   claim if result is some(schedule) { @prescribes(schedule, item, granted) }
 
-  if @hold(item) is not none { return none }
+  if @hold(item, granted) is not none { return none }
   category = item.category
   duty = if is_waived(:duty, category, granted) { Duty {} } else { @tariff[category] }
   var taxes = List<Tax>()
@@ -97,11 +117,49 @@ pub fn Rules.schedule(self, item: Profile, granted: [Exemption]) -> Schedule? {
     taxes.push(Tax { ..rule.standard, percent })
   }
 
-  Schedule { stages: @stages, duty, taxes }
+  Schedule { stages: @stages, duty, surcharges: @surcharge_duties(item, granted), taxes }
 }
 
-// True if the schedule has the category's duty, and all of the taxes in the rules' order. A charge
-// that's waived has a rate of 0, and nothing else about it changes.
+fn Rules.surcharge_duties(self, item: Profile, granted: [Exemption]) -> List<Duty> {
+  claim result == @surcharges_owed(@surcharges.size, item, granted)
+
+  var duties = List<Duty>()
+  for at, surcharge in @surcharges {
+    invariant duties == @surcharges_owed(at, item, granted)
+
+    duty = surcharge.duty_for(item) else continue
+    if not is_waived(:surcharge(at), item.category, granted) { duties.push(duty) }
+  }
+
+  duties
+}
+
+// The duties of those among the first `count` surcharges that cover the item and aren't waived.
+pub spec fn Rules.surcharges_owed(self, count: Int, item: Profile, granted: [Exemption]) -> [Duty] {
+  if not (0 < count <= @surcharges.size) { return [] }
+  at = count - 1
+  earlier = @surcharges_owed(at, item, granted)
+  if @surcharges[at].covers(item) and not any_waives(granted, :surcharge(at), item.category) {
+    earlier + [@surcharges[at].tariff[item.category]]
+  } else {
+    earlier
+  }
+}
+
+// Returns none if this doesn't cover the item.
+pub fn OriginTariff.duty_for(self, item: Profile) -> Duty? {
+  claim (result is not none) == @covers(item)
+  claim if result is some(duty) { duty == @tariff[item.category] }
+
+  if @origins.has(try item.origin) { @tariff.get(item.category) } else { none }
+}
+
+pub spec fn OriginTariff.covers(self, item: Profile) -> Bool {
+  item.origin is some(origin) and @origins.has(origin) and @tariff.has(item.category)
+}
+
+// True if the schedule has the item's duties, and all of the taxes in the rules' order. A general
+// duty or a tax that's waived has a rate of 0, and nothing else about it changes.
 pub spec fn Rules.prescribes(
   self,
   schedule: Schedule,
@@ -113,6 +171,7 @@ pub spec fn Rules.prescribes(
     and schedule.stages == @stages
     and schedule.duty
       == if any_waives(granted, :duty, category) { Duty {} } else { @tariff[category] }
+    and schedule.surcharges == @surcharges_owed(@surcharges.size, item, granted)
     and schedule.taxes.size == @taxes.size
     and every i in 0..@taxes.size {
       @taxes[i].prescribes(schedule.taxes[i], category, any_waives(granted, :tax(i), category))

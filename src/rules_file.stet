@@ -5,7 +5,7 @@ import ./figures
 import ./input { invalid }
 import ./money { Amount, Percent, PositiveAmount, Rounding }
 import ./names { Name, NameKey, key }
-import ./rules { Exemption, Levy, Places, Rules, SpreadBy, TaxRule, smallest_unit }
+import ./rules { Exemption, Levy, OriginTariff, Places, Rules, SpreadBy, TaxRule, smallest_unit }
 import ./valuation { Figures, Limit, Rate, Scope, Threshold }
 import ./weight { Tolerance }
 
@@ -21,6 +21,7 @@ data RulesFile is Json {
   taxes: List<TaxEntry> = [],
   exemptions: List<ExemptionEntry> = [],
   countries: List<Name> = [],
+  surcharges: List<OriginEntry> = [],
 }
 
 data RateEntry { currency: Name, foreign: PositiveAmount, home: PositiveAmount }
@@ -54,15 +55,20 @@ data ExemptionEntry {
   except: List<Name> = [],
 }
 
+// Its lists are checked later, so that a complaint can give its name.
+data OriginEntry { name: Name, origins: List<Text>, tariff: List<TariffEntry> }
+
 type SomeNames = List<Name> where not it.is_empty(), "can't be empty"
 
 pub fn read(source: [u8]) -> Rules {
   file = input.decode<RulesFile>(source)
-  tariff = read_tariff(file.tariff)
+  tariff = read_tariff(file.tariff, "tariff")
   taxes = read_taxes(file.taxes, tariff)
   countries = read_countries(file.countries)
+  file.check_origin_names(taxes)
+  surcharges = file.surcharges.map(entry => entry.origin_tariff("surcharge", countries, tariff))
   var exemptions = List<Exemption>()
-  for entry in file.exemptions { exemptions.push(entry.exemption(taxes, tariff)) }
+  for entry in file.exemptions { exemptions.push(entry.exemption(taxes, surcharges, tariff)) }
 
   Rules {
     currency: file.currency,
@@ -81,6 +87,7 @@ pub fn read(source: [u8]) -> Rules {
     taxes,
     exemptions,
     countries,
+    surcharges,
   }
 }
 
@@ -127,11 +134,11 @@ fn RulesFile.check_payable(self, stage: Rounding, subject: Str) {
   }
 }
 
-fn read_tariff(entries: [TariffEntry]) -> Map<NameKey, Duty> {
+fn read_tariff(entries: [TariffEntry], place: Str) -> Map<NameKey, Duty> {
   var tariff = Map<NameKey, Duty>()
   for entry in entries {
     if tariff.has(key(entry.category)) {
-      fail invalid("tariff: \"{entry.category}\" is listed twice")
+      fail invalid("{place}: \"{entry.category}\" is listed twice")
     }
 
     tariff[key(entry.category)] = match (entry.percent, entry.per_kg, entry.combine) {
@@ -139,7 +146,7 @@ fn read_tariff(entries: [TariffEntry]) -> Map<NameKey, Duty> {
       (none, some(per_kg), none) => Duty { per_kg }
       (some(percent), some(per_kg), some(combine)) => Duty { percent, per_kg, combine }
       else =>
-        fail invalid("tariff: \"{entry.category}\" needs percent, or per_kg, or both with combine")
+        fail invalid("{place}: \"{entry.category}\" needs percent, or per_kg, or both with combine")
     }
   }
 
@@ -154,6 +161,36 @@ fn read_countries(listed: [Name]) -> List<NameKey> {
   }
 
   countries
+}
+
+fn RulesFile.check_origin_names(self, taxes: [TaxRule]) {
+  var taken = Set<NameKey>()
+  for entry in @surcharges {
+    if find_base(entry.name, taxes) is not none or not taken.add(key(entry.name)) {
+      fail invalid("surcharge \"{entry.name}\": that name is taken")
+    }
+  }
+}
+
+fn OriginEntry.origin_tariff(
+  self,
+  kind: Str,
+  countries: [NameKey],
+  general: Map<NameKey, Duty>,
+) -> OriginTariff {
+  place = "{kind} \"{@name}\""
+  if @origins.is_empty() { fail invalid("{place}: origins can't be empty") }
+  if @tariff.is_empty() { fail invalid("{place}: tariff can't be empty") }
+  for origin in @origins {
+    if not countries.has(key(origin)) { fail invalid("{place}: \"{origin}\" isn't in countries") }
+  }
+
+  for entry in @tariff { _ = known_category(entry.category, general, place) }
+  OriginTariff {
+    name: @name,
+    origins: @origins.map(origin => key(origin)),
+    tariff: read_tariff(@tariff, place),
+  }
 }
 
 fn read_taxes(entries: [TaxEntry], tariff: Map<NameKey, Duty>) -> List<TaxRule> {
@@ -200,7 +237,12 @@ spec fn are_read_in_order(taxes: [TaxRule], entries: [TaxEntry]) -> Bool {
   }
 }
 
-fn ExemptionEntry.exemption(self, taxes: [TaxRule], tariff: Map<NameKey, Duty>) -> Exemption {
+fn ExemptionEntry.exemption(
+  self,
+  taxes: [TaxRule],
+  surcharges: [OriginTariff],
+  tariff: Map<NameKey, Duty>,
+) -> Exemption {
   place = "exemption \"{@name}\""
   limit: Limit = match (@at_most, @below) {
     (some(amount), none) => :at_most(amount)
@@ -208,12 +250,16 @@ fn ExemptionEntry.exemption(self, taxes: [TaxRule], tariff: Map<NameKey, Duty>) 
     else => fail invalid("{place}: it needs just one of at_most and below")
   }
 
+  waivable = if surcharges.is_empty() { "duty or a tax" } else { "duty, a tax or a surcharge" }
   var waives = List<Levy>(), except = List<NameKey>()
   for name in @waives {
     waives.push(match find_base(name, taxes) {
       some(:duty) => :duty
       some(:tax(at)) => :tax(at)
-      else => fail invalid("{place}: \"{name}\" isn't duty or a tax")
+      else => :surcharge(
+        surcharges.find_where(surcharge => key(surcharge.name) == key(name))
+          else fail invalid("{place}: \"{name}\" isn't {waivable}")
+      )
     })
   }
 

@@ -99,3 +99,30 @@ test "a country that's repeated or blank is refused" {
   expect origin_complaint(`"US"`, `" jp"`) == `countries: " jp" is listed twice`
   expect origin_complaint(`"US"`, `" "`) == `"countries[2]": can't be blank`
 }
+
+test "a surcharge that disagrees with the other rules is refused" {
+  expect origin_complaint(`["CN"]`, "[]") == `surcharge "Safeguard": origins can't be empty`
+  expect origin_complaint(`{"category": "footwear", "percent": 16.5}`, "")
+    == `surcharge "Anti-dumping": tariff can't be empty`
+  expect origin_complaint(`["CN"]`, `["cn", ""]`) == `surcharge "Safeguard": "" isn't in countries`
+  expect origin_complaint(`"footwear", "percent": 5`, `"CLOTHING", "percent": 5`)
+    == `surcharge "Safeguard": "CLOTHING" is listed twice`
+  expect origin_complaint(`"footwear", "percent": 5`, `"toys", "percent": 5`)
+    == `surcharge "Safeguard": "toys" isn't in the tariff`
+  expect origin_complaint("16.5", `16.5, "per_kg": 1`)
+    == `surcharge "Anti-dumping": "footwear" needs percent, or per_kg, or both with combine`
+}
+
+test "a surcharge can't have the name of another, a tax or a base" {
+  name = each("Safeguard", " vat", "Goods", "postage", "customs_value", "DUTY")
+  expect origin_complaint("Anti-dumping", name) == "surcharge \"{name}\": that name is taken"
+}
+
+test "a surcharge can be waived by its name, but a tax can't be on it" {
+  rules = read(samples.origin_rules.replace(`"Safeguard"]`, `" SAFEGUARD"]`))
+  expect rules.exemptions[0].waives == [:duty, :surcharge(1)]
+  expect origin_complaint(`"Safeguard"]`, `"Safe"]`)
+    == `exemption "Low value": "Safe" isn't duty, a tax or a surcharge`
+  expect origin_complaint(`"Excise"]`, `"Safeguard"]`)
+    == `tax "VAT": "Safeguard" isn't goods, postage, customs_value, duty or an earlier tax`
+}

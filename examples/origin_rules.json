@@ -41,6 +41,21 @@
     }
   ],
   "countries": ["CN", "JP", "US", "VN"],
+  "preferences": [
+    {
+      "name": "Pacific pact", "origins": ["JP", "VN"],
+      "without_proof": {"tested_on": "goods", "figures": "exact", "at_most": 500},
+      "tariff": [
+        {"category": "clothing", "percent": 4},
+        {"category": "footwear", "per_kg": 6},
+        {"category": "coffee", "percent": 0}
+      ]
+    },
+    {
+      "name": "GSP", "origins": ["VN"],
+      "tariff": [{"category": "clothing", "per_kg": 3}, {"category": "footwear", "percent": 2}]
+    }
+  ],
   "surcharges": [
     {
       "name": "Anti-dumping", "origins": ["CN", "VN"],

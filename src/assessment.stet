@@ -4,15 +4,18 @@ import ./charges { Charges, Schedule }
 import ./money { Amount }
 import ./parcel { Parcel }
 import ./postage { Postage }
-import ./rules { Exemption, Rules, last_stage_is_payable, millionths_per_unit, smallest_unit }
+import ./rules {
+  Exemption, Preference, Rules, last_stage_is_payable, millionths_per_unit, smallest_unit,
+}
 import ./weighing { Advice, Trial }
 
-// Each list has an entry for each item. Amounts are in the home currency.
+// The goods, shares and schedules have an entry for each item. Amounts are in the home currency.
 pub data Assessment {
   goods: List<Amount>,
   postage: Postage,
   shares: List<Amount>,
   granted: List<Exemption>,
+  needs_no_proof: List<Bool>,  // This has an entry for each preference.
   schedules: List<Schedule?>,
   outcome: Outcome,
 }
@@ -53,6 +56,8 @@ pub fn assess(rules: Rules, parcel: Parcel) -> Assessment {
   claim if succeeds {
     result.granted == rules.exemptions.filter(each => qualifies(parcel, each))
   }
+
+  claim if succeeds { are_thresholds_met(result.needs_no_proof, rules, parcel) }
 
   // Each item has its own value, and the rates for its own category and origin.
   claim if succeeds { result.has_items_of(rules, parcel) }
@@ -107,7 +112,8 @@ pub fn assess(rules: Rules, parcel: Parcel) -> Assessment {
   weights = parcel.items.map(item => item.weight.likely)
   shares = sharing.shares(weights)
   granted = granted_exemptions(rules, parcel)
-  schedules = parcel.items.map(item => rules.schedule(item.profile(), granted))
+  needs_no_proof = test_without_proof(rules, parcel)
+  schedules = parcel.items.map(item => rules.schedule(item.profile(), granted, needs_no_proof))
 
   outcome: Outcome = if lines_of(parcel, goods, schedules) is some(lines) {
     lot = Lot { lines, sharing, due_rounding: rules.due_rounding }
@@ -120,7 +126,7 @@ pub fn assess(rules: Rules, parcel: Parcel) -> Assessment {
     :held(known_charges(parcel, goods, shares, schedules))
   }
 
-  Assessment { goods, postage, shares, granted, schedules, outcome }
+  Assessment { goods, postage, shares, granted, needs_no_proof, schedules, outcome }
 }
 
 pub spec fn Assessment.has_items_of(self, rules: Rules, parcel: Parcel) -> Bool {
@@ -128,7 +134,7 @@ pub spec fn Assessment.has_items_of(self, rules: Rules, parcel: Parcel) -> Bool 
     and @schedules.size == parcel.items.size
     and every i, item in parcel.items {
       @goods[i].units == parcel.currency.rate.converted(item.value) and match @schedules[i] {
-        some(schedule) => rules.prescribes(schedule, item.profile(), @granted)
+        some(schedule) => rules.prescribes(schedule, item.profile(), @granted, @needs_no_proof)
         none => rules.holds(item.profile(), @granted)
       }
     }
@@ -226,6 +232,22 @@ fn granted_exemptions(rules: Rules, parcel: Parcel) -> List<Exemption> {
   }
 
   granted
+}
+
+pub spec fn is_within(parcel: Parcel, preference: Preference) -> Bool {
+  preference.without_proof is some(threshold) and parcel.meets(threshold)
+}
+
+pub spec fn are_thresholds_met(verdicts: [Bool], rules: Rules, parcel: Parcel) -> Bool {
+  verdicts.size == rules.preferences.size
+    and every i, is_met in verdicts { is_met == is_within(parcel, rules.preferences[i]) }
+}
+
+fn test_without_proof(rules: Rules, parcel: Parcel) -> List<Bool> {
+  claim if succeeds { are_thresholds_met(result, rules, parcel) }
+
+  values = parcel.values()
+  rules.preferences.map(each => each.without_proof is some(threshold) and threshold.is_met(values))
 }
 
 // Returns none if any item has no schedule.

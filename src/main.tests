@@ -603,3 +603,173 @@ test "a surcharge on an unlisted country is refused" with scenarios {
       == refusal(`in the rules: surcharge "Anti-dumping": "KH" isn't in countries`)
   })
 }
+
+test "past its threshold, a preference needs proof of origin" with scenarios {
+  declaration = """
+    \{"currency": "EUR", "postage": 30, "origin": "JP", "items": [
+      \{"description": "Silk jacket", "category": "clothing", "value": 400, "weight": "800 g",
+        "origin_proved": true},
+      \{"description": "Kimono", "category": "clothing", "value": 150, "weight": "1 kg"},
+      \{"description": "Jeans", "category": "clothing", "value": 50, "weight": "600 g",
+        "origin": "US", "origin_proved": true}]}
+    """
+  stdout = """
+    Parcel
+    Goods: 600.00 EUR
+    Postage: 30.00 EUR, spread by value
+    Exemption "Low value": not granted, as the exact value of goods, 600.00, is above 150.00
+    Exemption "Gift": not granted, as the parcel isn't a gift
+    Preference "Pacific pact" without proof: not granted, as the exact value of goods, 600.00, is above 500.00
+
+    1. Silk jacket (clothing, from JP, about 0.8 kg)
+      Goods                                400.00
+      Postage share                         20.00
+      Customs value                        420.00
+      General duty    12% of 420.00         50.40
+      Pacific pact    4% of 420.00          16.80
+      Duty                                  16.80
+      Excise          0% of 436.80           0.00
+      VAT             20% of 436.80         87.36
+      Item's charges                       104.16
+
+    2. Kimono (clothing, from JP, about 1 kg)
+      Goods                                150.00
+      Postage share                          7.50
+      Customs value                        157.50
+      General duty    12% of 157.50         18.90
+      Pacific pact    no proof of origin  refused
+      Duty                                  18.90
+      Excise          0% of 176.40           0.00
+      VAT             20% of 176.40         35.28
+      Item's charges                        54.18
+
+    3. Jeans (clothing, from US, about 0.6 kg)
+      Goods                                 50.00
+      Postage share                          2.50
+      Customs value                         52.50
+      Duty            12% of 52.50           6.30
+      Excise          0% of 58.80            0.00
+      VAT             20% of 58.80          11.76
+      Item's charges                        18.06
+
+    Totals
+      Duty                                  42.00
+      Excise                                 0.00
+      VAT                                  134.40
+      All charges                          176.40
+
+    Amount due: 176.40 EUR
+    No weights within the stated ranges would change it.
+
+    """
+  with_tool(() => {
+    expect run_by_origin(declaration) == CommandResult { exit_code: 0, stdout }
+  })
+}
+
+test "an item pays its lowest duty, and its surcharges on top" with scenarios {
+  declaration = """
+    \{"currency": "EUR", "postage": 30, "items": [
+      \{"description": "Shirts", "category": "clothing", "value": 100, "weighed": "500 g",
+        "origin": "vn"},
+      \{"description": "Trainers", "category": "footwear", "value": 150, "weighed": "900 g",
+        "origin": "VN", "origin_proved": true},
+      \{"description": "Clogs", "category": "footwear", "value": 50, "weighed": "2 kg",
+        "origin": "JP"}]}
+    """
+  stdout = """
+    Parcel
+    Goods: 300.00 EUR
+    Postage: 30.00 EUR, spread by value
+    Exemption "Low value": not granted, as the exact value of goods, 300.00, is above 150.00
+    Exemption "Gift": not granted, as the parcel isn't a gift
+    Preference "Pacific pact" without proof: granted, as the exact value of goods, 300.00, is at most 500.00
+
+    1. Shirts (clothing, from vn, 0.5 kg)
+      Goods                                                                       100.00
+      Postage share                                                                10.00
+      Customs value                                                               110.00
+      General duty    12% of 110.00                                                13.20
+      Pacific pact    4% of 110.00                                                  4.40
+      GSP             no proof of origin                                         refused
+      Duty                                                                          4.40
+      Excise          0% of 114.40                                                  0.00
+      VAT             20% of 114.40                                                22.88
+      Item's charges                                                               27.28
+
+    2. Trainers (footwear, from VN, 0.9 kg)
+      Goods                                                                       150.00
+      Postage share                                                                15.00
+      Customs value                                                               165.00
+      General duty    greater of 13.20 (8% of 165.00) and 4.05 (0.9 kg at 4.50)    13.20
+      Pacific pact    0.9 kg at 6.00                                                5.40
+      GSP             2% of 165.00                                                  3.30
+      Anti-dumping    16.5% of 165.00                                              27.22
+      Duty                                                                         30.52
+      Excise          0% of 195.52                                                  0.00
+      VAT             20% of 195.52                                                39.10
+      Item's charges                                                               69.62
+
+    3. Clogs (footwear, from JP, 2 kg)
+      Goods                                                                        50.00
+      Postage share                                                                 5.00
+      Customs value                                                                55.00
+      General duty    greater of 4.40 (8% of 55.00) and 9.00 (2 kg at 4.50)         9.00
+      Pacific pact    2 kg at 6.00                                                 12.00
+      Duty                                                                          9.00
+      Excise          0% of 64.00                                                   0.00
+      VAT             20% of 64.00                                                 12.80
+      Item's charges                                                               21.80
+
+    Totals
+      Duty                                                                         43.92
+      Excise                                                                        0.00
+      VAT                                                                          74.78
+      All charges                                                                 118.70
+
+    Amount due: 118.70 EUR
+
+    """
+  with_tool(() => {
+    expect run_by_origin(declaration) == CommandResult { exit_code: 0, stdout }
+  })
+}
+
+test "a preference's threshold isn't tested on the figure that's shown" with scenarios {
+  declaration = """
+    \{"currency": "JPY", "postage": 4000, "origin": "JP", "items": [
+      \{"description": "Kimono", "category": "clothing", "value": 80477, "weight": "1 kg"}]}
+    """
+  stdout = """
+    Parcel
+    Goods: 80477 JPY is 500.00 EUR (100 JPY = 0.6213 EUR)
+    Postage: 4000 JPY is 24.85 EUR (100 JPY = 0.6213 EUR), spread by value
+    Exemption "Low value": not granted, as the exact value of goods, 500.003601, is above 150.00
+    Exemption "Gift": not granted, as the parcel isn't a gift
+    Preference "Pacific pact" without proof: not granted, as the exact value of goods, 500.003601, is above 500.00
+
+    1. Kimono (clothing, from JP, about 1 kg)
+      Goods           80477 JPY            500.00
+      Postage share                         24.85
+      Customs value                        524.85
+      General duty    12% of 524.85         62.98
+      Pacific pact    no proof of origin  refused
+      Duty                                  62.98
+      Excise          0% of 587.83           0.00
+      VAT             20% of 587.83        117.57
+      Item's charges                       180.55
+
+    Totals
+      Duty                                  62.98
+      Excise                                 0.00
+      VAT                                  117.57
+      All charges                          180.55
+
+    Amount due: 180.55 EUR
+    No weights within the stated ranges would change it.
+
+    """
+  with_tool(() => {
+    expect run_by_origin(declaration) == CommandResult { exit_code: 0, stdout }
+  })
+}

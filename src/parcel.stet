@@ -12,12 +12,17 @@ pub data Item {
   description: Name,
   category: Text,
   origin: Text?,  // The item's own, or else the parcel's, as it was written.
+  is_origin_proved: Bool,
   value: Amount,
   weight: Weight,
 }
 
 pub fn Item.profile(self) -> Profile {
-  Profile { category: key(@category), origin: @origin.map(origin => key(origin)) }
+  Profile {
+    category: key(@category),
+    origin: @origin.map(origin => key(origin)),
+    is_proved: @is_origin_proved,
+  }
 }
 
 pub data Currency { name: Name, rate: Rate }
@@ -82,6 +87,7 @@ data ItemEntry {
   description: Name,
   category: Text,
   origin: Text?,
+  origin_proved: Bool = false,
   value: Amount,
   weight: Text?,
   weighed: Text?,
@@ -99,10 +105,16 @@ pub fn read(source: [u8], rules: Rules) -> Parcel {
       )
     }
 
+    origin = entry.origin else file.origin
+    if entry.origin_proved and origin is none {
+      fail invalid("{place}: \"{entry.description}\" has origin_proved, but no origin")
+    }
+
     items.push(Item {
       description: entry.description,
       category: entry.category,
-      origin: entry.origin else file.origin,
+      origin,
+      is_origin_proved: entry.origin_proved,
       value: entry.value,
       weight,
     })

@@ -99,3 +99,10 @@ test "an item's own origin wins over the parcel's, even if it's blank" {
   items = read(source, rules_file.read(samples.rules)).items
   expect items.map(item => item.origin) == [" us", "JP", "", "JP"]
 }
+
+test "proof of origin needs an origin" {
+  expect complaint(`"450 g"`, `"450 g", "origin_proved": true`)
+    == `item 3: "Coffee beans" has origin_proved, but no origin`
+  expect complaint(`"450 g"`, `"450 g", "origin_proved": false`) == "nothing"
+  expect complaint(`"450 g"`, `"450 g", "origin_proved": true, "origin": ""`) == "nothing"
+}

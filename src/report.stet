@@ -8,7 +8,8 @@ import ./figures { kilograms, percent }
 import ./money { Amount }
 import ./names { key }
 import ./parcel { Currency, Item, Parcel }
-import ./rules { Exemption, Hold, Levy, Profile, Rules, is_waived }
+import ./rules { Exemption, Hold, Levy, Preference, Profile, Rules, is_open, is_waived }
+import ./valuation { Threshold }
 import ./weighing { Advice, Trial }
 
 pub data Worksheet { rules: read Rules, parcel: read Parcel, assessment: read Assessment }
@@ -43,6 +44,13 @@ fn Worksheet.heading(self) -> Text {
     lines.push("Exemption \"{exemption.name}\": {@verdict(exemption)}")
   }
 
+  for at, preference in @rules.preferences {
+    if preference.without_proof is some(threshold) and @has_row(preference) {
+      verdict = @threshold_verdict(threshold, @assessment.needs_no_proof[at])
+      lines.push("Preference \"{preference.terms.name}\" without proof: {verdict}")
+    }
+  }
+
   lines.map(line => safe(line) + "\n").join("")
 }
 
@@ -58,8 +66,10 @@ fn Worksheet.verdict(self, exemption: Exemption) -> Text {
     return "not granted, as the parcel isn't a gift"
   }
 
-  threshold = exemption.threshold
-  is_granted = @assessment.granted.has(exemption)
+  @threshold_verdict(exemption.threshold, @assessment.granted.has(exemption))
+}
+
+fn Worksheet.threshold_verdict(self, threshold: Threshold, is_granted: Bool) -> Text {
   comparison = match threshold.limit {
     :at_most(limit) => (if is_granted { "at most " } else { "above " }) + @amount(limit)
     :below(limit) => (if is_granted { "below " } else { "not below " }) + @amount(limit)
@@ -123,7 +133,7 @@ fn Worksheet.duty_rows(
   schedule: Schedule,
   charges: Charges,
 ) -> List<List<Text>> {
-  by_origin = @surcharge_rows(item, charges)
+  by_origin = @preference_rows(item, charges) + @surcharge_rows(item, charges)
   label = if by_origin.is_empty() { "Duty" } else { "General duty" }
   var rows: List<List<Text>> = [
     @exempt_row(label, :duty, item) else @duty_row(label, schedule.duty, charges),
@@ -133,6 +143,32 @@ fn Worksheet.duty_rows(
   rows.append(by_origin)
   rows.push(@row("Duty", "", charges.duty))
   rows
+}
+
+fn Worksheet.preference_rows(self, item: Profile, charges: Charges) -> List<List<Text>> {
+  var rows = List<List<Text>>()
+  for at, preference in @rules.preferences {
+    duty = @shown_duty(preference, item) else continue
+    if is_open(item, @assessment.needs_no_proof[at]) {
+      rows.push(@duty_row(preference.terms.name, duty, charges))
+    } else {
+      rows.push([preference.terms.name, "no proof of origin", "refused"])
+    }
+  }
+
+  rows
+}
+
+// Returns none if the preference doesn't cover the item, or is set aside.
+fn Worksheet.shown_duty(self, preference: Preference, item: Profile) -> Duty? {
+  if is_waived(:duty, item.category, @assessment.granted) { return none }
+  preference.terms.duty_for(item)
+}
+
+fn Worksheet.has_row(self, preference: Preference) -> Bool {
+  @parcel.items.any(
+    item => @hold(item) is none and @shown_duty(preference, item.profile()) is not none
+  )
 }
 
 fn Worksheet.surcharge_rows(self, item: Profile, charges: Charges) -> List<List<Text>> {

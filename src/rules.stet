@@ -20,6 +20,7 @@ pub data Rules {
   taxes: List<TaxRule>,
   exemptions: List<Exemption>,
   countries: List<NameKey>,
+  preferences: List<Preference>,
   surcharges: List<OriginTariff>,
 }
   where (every i, tax in taxes { tax.standard.can_follow(i) })
@@ -30,6 +31,8 @@ pub data TaxRule { name: Name, standard: Tax, by_category: Map<NameKey, Percent>
 
 // Duties for some categories, when they come from certain countries.
 pub data OriginTariff { name: Name, origins: List<NameKey>, tariff: Map<NameKey, Duty> }
+
+pub data Preference { terms: OriginTariff, without_proof: Threshold? }
 
 // A charge that can be waived. The numbers are positions in the rules' taxes and surcharges.
 pub type Levy = duty | tax(Size) | surcharge(Size)
@@ -43,7 +46,7 @@ pub data Exemption {
 }
 
 // All that decides an item's rates, apart from the parcel's thresholds.
-pub data Profile { category: NameKey, origin: NameKey? = none }
+pub data Profile { category: NameKey, origin: NameKey? = none, is_proved: Bool = false }
 
 // Why an item can't be assessed.
 pub type Hold = unknown_category | unlisted_origin | no_origin
@@ -98,10 +101,17 @@ pub spec fn Rules.holds(self, item: Profile, granted: [Exemption]) -> Bool {
   }
 }
 
-// Returns none for an item that's held. `granted` are the exemptions that the parcel qualifies for.
-pub fn Rules.schedule(self, item: Profile, granted: [Exemption]) -> Schedule? {
+// Returns none for an item that's held. `granted` are the exemptions that the parcel qualifies for,
+// and `needs_no_proof` says for each preference whether the parcel meets its threshold.
+pub fn Rules.schedule(
+  self,
+  item: Profile,
+  granted: [Exemption],
+  needs_no_proof: [Bool],
+) -> Schedule? {
+  require needs_no_proof.size == @preferences.size
   claim (result is none) == @holds(item, granted)
-  claim if result is some(schedule) { @prescribes(schedule, item, granted) }
+  claim if result is some(schedule) { @prescribes(schedule, item, granted, needs_no_proof) }
 
   if @hold(item, granted) is not none { return none }
   category = item.category
@@ -117,7 +127,59 @@ pub fn Rules.schedule(self, item: Profile, granted: [Exemption]) -> Schedule? {
     taxes.push(Tax { ..rule.standard, percent })
   }
 
-  Schedule { stages: @stages, duty, surcharges: @surcharge_duties(item, granted), taxes }
+  Schedule {
+    stages: @stages,
+    duty,
+    preferences: @preference_duties(item, granted, needs_no_proof),
+    surcharges: @surcharge_duties(item, granted),
+    taxes,
+  }
+}
+
+fn Rules.preference_duties(
+  self,
+  item: Profile,
+  granted: [Exemption],
+  needs_no_proof: [Bool],
+) -> List<Duty> {
+  require needs_no_proof.size == @preferences.size
+  claim result
+    == if any_waives(granted, :duty, item.category) {
+      []
+    } else {
+      @preferences_open(@preferences.size, item, needs_no_proof)
+    }
+
+  if is_waived(:duty, item.category, granted) { return [] }
+  var duties = List<Duty>()
+  for at, preference in @preferences {
+    invariant duties == @preferences_open(at, item, needs_no_proof)
+
+    duty = preference.terms.duty_for(item) else continue
+    if is_open(item, needs_no_proof[at]) { duties.push(duty) }
+  }
+
+  duties
+}
+
+// True if a preference that covers the item is open to it.
+pub fn is_open(item: Profile, needs_no_proof: Bool) -> Bool { item.is_proved or needs_no_proof }
+
+// The duties of those among the first `count` preferences that cover the item and are open.
+pub spec fn Rules.preferences_open(
+  self,
+  count: Int,
+  item: Profile,
+  needs_no_proof: [Bool],
+) -> [Duty] {
+  if not (0 < count <= @preferences.size <= needs_no_proof.size) { return [] }
+  terms = @preferences[count - 1].terms
+  earlier = @preferences_open(count - 1, item, needs_no_proof)
+  if terms.covers(item) and (item.is_proved or needs_no_proof[count - 1]) {
+    earlier + [terms.tariff[item.category]]
+  } else {
+    earlier
+  }
 }
 
 fn Rules.surcharge_duties(self, item: Profile, granted: [Exemption]) -> List<Duty> {
@@ -165,12 +227,19 @@ pub spec fn Rules.prescribes(
   schedule: Schedule,
   item: Profile,
   granted: [Exemption],
+  needs_no_proof: [Bool],
 ) -> Bool {
   category = item.category
   @tariff.has(category)
     and schedule.stages == @stages
     and schedule.duty
       == if any_waives(granted, :duty, category) { Duty {} } else { @tariff[category] }
+    and schedule.preferences
+      == if any_waives(granted, :duty, category) {
+        []
+      } else {
+        @preferences_open(@preferences.size, item, needs_no_proof)
+      }
     and schedule.surcharges == @surcharges_owed(@surcharges.size, item, granted)
     and schedule.taxes.size == @taxes.size
     and every i in 0..@taxes.size {

@@ -5,7 +5,9 @@ import ./figures
 import ./input { invalid }
 import ./money { Amount, Percent, PositiveAmount, Rounding }
 import ./names { Name, NameKey, key }
-import ./rules { Exemption, Levy, OriginTariff, Places, Rules, SpreadBy, TaxRule, smallest_unit }
+import ./rules {
+  Exemption, Levy, OriginTariff, Places, Preference, Rules, SpreadBy, TaxRule, smallest_unit,
+}
 import ./valuation { Figures, Limit, Rate, Scope, Threshold }
 import ./weight { Tolerance }
 
@@ -21,6 +23,7 @@ data RulesFile is Json {
   taxes: List<TaxEntry> = [],
   exemptions: List<ExemptionEntry> = [],
   countries: List<Name> = [],
+  preferences: List<PreferenceEntry> = [],
   surcharges: List<OriginEntry> = [],
 }
 
@@ -58,6 +61,15 @@ data ExemptionEntry {
 // Its lists are checked later, so that a complaint can give its name.
 data OriginEntry { name: Name, origins: List<Text>, tariff: List<TariffEntry> }
 
+data PreferenceEntry {
+  name: Name,
+  origins: List<Text>,
+  tariff: List<TariffEntry>,
+  without_proof: ThresholdEntry?,
+}
+
+data ThresholdEntry { tested_on: Scope, figures: Figures, at_most: Amount?, below: Amount? }
+
 type SomeNames = List<Name> where not it.is_empty(), "can't be empty"
 
 pub fn read(source: [u8]) -> Rules {
@@ -66,6 +78,7 @@ pub fn read(source: [u8]) -> Rules {
   taxes = read_taxes(file.taxes, tariff)
   countries = read_countries(file.countries)
   file.check_origin_names(taxes)
+  preferences = file.preferences.map(entry => entry.preference(countries, tariff))
   surcharges = file.surcharges.map(entry => entry.origin_tariff("surcharge", countries, tariff))
   var exemptions = List<Exemption>()
   for entry in file.exemptions { exemptions.push(entry.exemption(taxes, surcharges, tariff)) }
@@ -87,6 +100,7 @@ pub fn read(source: [u8]) -> Rules {
     taxes,
     exemptions,
     countries,
+    preferences,
     surcharges,
   }
 }
@@ -164,11 +178,31 @@ fn read_countries(listed: [Name]) -> List<NameKey> {
 }
 
 fn RulesFile.check_origin_names(self, taxes: [TaxRule]) {
+  named = @preferences.map(each => ("preference", each.name))
+    + @surcharges.map(each => ("surcharge", each.name))
   var taken = Set<NameKey>()
-  for entry in @surcharges {
-    if find_base(entry.name, taxes) is not none or not taken.add(key(entry.name)) {
-      fail invalid("surcharge \"{entry.name}\": that name is taken")
+  for (kind, name) in named {
+    if find_base(name, taxes) is not none or not taken.add(key(name)) {
+      fail invalid("{kind} \"{name}\": that name is taken")
     }
+  }
+}
+
+fn PreferenceEntry.preference(
+  self,
+  countries: [NameKey],
+  general: Map<NameKey, Duty>,
+) -> Preference {
+  terms = OriginEntry { name: @name, origins: @origins, tariff: @tariff }.origin_tariff(
+    "preference",
+    countries,
+    general,
+  )
+  entry = @without_proof else return Preference { terms, without_proof: none }
+  limit = read_limit(entry.at_most, entry.below, "preference \"{@name}\": without_proof")
+  Preference {
+    terms,
+    without_proof: Threshold { tested_on: entry.tested_on, figures: entry.figures, limit },
   }
 }
 
@@ -244,12 +278,7 @@ fn ExemptionEntry.exemption(
   tariff: Map<NameKey, Duty>,
 ) -> Exemption {
   place = "exemption \"{@name}\""
-  limit: Limit = match (@at_most, @below) {
-    (some(amount), none) => :at_most(amount)
-    (none, some(amount)) => :below(amount)
-    else => fail invalid("{place}: it needs just one of at_most and below")
-  }
-
+  limit = read_limit(@at_most, @below, place)
   waivable = if surcharges.is_empty() { "duty or a tax" } else { "duty, a tax or a surcharge" }
   var waives = List<Levy>(), except = List<NameKey>()
   for name in @waives {
@@ -267,6 +296,14 @@ fn ExemptionEntry.exemption(
 
   threshold = Threshold { tested_on: @tested_on, figures: @figures, limit }
   Exemption { name: @name, threshold, gifts_only: @gifts_only, waives, except }
+}
+
+fn read_limit(at_most: Amount?, below: Amount?, place: Str) -> Limit {
+  match (at_most, below) {
+    (some(amount), none) => :at_most(amount)
+    (none, some(amount)) => :below(amount)
+    else => fail invalid("{place}: it needs just one of at_most and below")
+  }
 }
 
 fn find_base(name: Str, taxes: [TaxRule]) -> Base? {

@@ -11,11 +11,11 @@ fn complaint(from: Str, to: Str) -> Text {
 
 test "a category's rates, whatever its case" {
   rules = read(samples.rules)
-  schedule = rules.schedule(profile(" Tobacco"), []) else panic("it's in the tariff")
+  schedule = rules.schedule(profile(" Tobacco"), [], []) else panic("it's in the tariff")
   expect schedule.duty == Duty { percent: 10, per_kg: 56, combine: :sum }
   expect schedule.taxes.map(tax => tax.percent) == [25, 20]
   expect schedule.taxes[1].on == [:customs_value, :duty, :tax(0)]
-  expect rules.schedule(profile("toys"), rules.exemptions) is none
+  expect rules.schedule(profile("toys"), rules.exemptions, []) is none
 }
 
 test "a tax outside ASCII matches whatever its case" {
@@ -26,17 +26,18 @@ test "a tax outside ASCII matches whatever its case" {
 test "an exemption waives what it names, except for the categories that it leaves out" {
   rules = read(samples.rules)
   clothing =
-    rules.schedule(profile("clothing"), rules.exemptions[..1]) else panic("it's in the tariff")
+    rules.schedule(profile("clothing"), rules.exemptions[..1], []) else panic("it's in the tariff")
   expect clothing.duty == Duty {} and clothing.taxes[1].percent == 20
-  gift = rules.schedule(profile("clothing"), rules.exemptions) else panic("it's in the tariff")
+  gift = rules.schedule(profile("clothing"), rules.exemptions, []) else panic("it's in the tariff")
   expect gift.taxes[1].percent == 0
-  expect rules.schedule(profile("tobacco"), rules.exemptions)
-    == rules.schedule(profile("tobacco"), [])
+  expect rules.schedule(profile("tobacco"), rules.exemptions, [])
+    == rules.schedule(profile("tobacco"), [], [])
 }
 
 test "one exemption's exception doesn't limit another, and a waived tax leaves the others" {
   rules = read(samples.rules.replace(`["duty"], "except": ["tobacco"]`, `["Excise"]`))
-  tobacco = rules.schedule(profile("tobacco"), rules.exemptions) else panic("it's in the tariff")
+  tobacco =
+    rules.schedule(profile("tobacco"), rules.exemptions, []) else panic("it's in the tariff")
   expect tobacco.duty == Duty { percent: 10, per_kg: 56, combine: :sum }
   expect tobacco.taxes.map(tax => tax.percent) == [0, 20]
 }
@@ -114,7 +115,7 @@ test "a surcharge that disagrees with the other rules is refused" {
 }
 
 test "a surcharge can't have the name of another, a tax or a base" {
-  name = each("Safeguard", " vat", "Goods", "postage", "customs_value", "DUTY")
+  name = each("Safeguard", "gsp", " vat", "Goods", "postage", "customs_value", "DUTY")
   expect origin_complaint("Anti-dumping", name) == "surcharge \"{name}\": that name is taken"
 }
 
@@ -125,4 +126,32 @@ test "a surcharge can be waived by its name, but a tax can't be on it" {
     == `exemption "Low value": "Safe" isn't duty, a tax or a surcharge`
   expect origin_complaint(`"Excise"]`, `"Safeguard"]`)
     == `tax "VAT": "Safeguard" isn't goods, postage, customs_value, duty or an earlier tax`
+}
+
+test "a preference that disagrees with the other rules is refused" {
+  expect origin_complaint(`["VN"]`, "[]") == `preference "GSP": origins can't be empty`
+  expect origin_complaint(
+    `{"category": "clothing", "per_kg": 3}, {"category": "footwear", "percent": 2}`,
+    "",
+  ) == `preference "GSP": tariff can't be empty`
+  expect origin_complaint(`"countries": ["CN", "JP", "US", "VN"],`, "")
+    == `preference "Pacific pact": "JP" isn't in countries`
+  expect origin_complaint(`"footwear", "percent": 2`, `"Clothing", "percent": 2`)
+    == `preference "GSP": "Clothing" is listed twice`
+  expect origin_complaint(`"footwear", "percent": 2`, `"toys", "percent": 2`)
+    == `preference "GSP": "toys" isn't in the tariff`
+  expect origin_complaint(`, "at_most": 500`, each("", `, "at_most": 500, "below": 500`))
+    == `preference "Pacific pact": without_proof: it needs just one of at_most and below`
+  expect origin_complaint(`"Safeguard"]`, `"GSP"]`)
+    == `exemption "Low value": "GSP" isn't duty, a tax or a surcharge`
+}
+
+test "a preference can't have the name of another, a tax or a base" {
+  name = each("PACIFIC PACT", "Excise", "customs_value")
+  expect origin_complaint("GSP", name) == "preference \"{name}\": that name is taken"
+}
+
+test "only a preference can have a threshold without proof" {
+  expect origin_complaint(`["CN"]`, `["CN"], "without_proof": {}`)
+    == `"surcharges[1]": line 65: the name at column 47 isn't allowed here`
 }

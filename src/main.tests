@@ -773,3 +773,130 @@ test "a preference's threshold isn't tested on the figure that's shown" with sce
     expect run_by_origin(declaration) == CommandResult { exit_code: 0, stdout }
   })
 }
+
+test "the advice follows whichever duty is lowest on the scales" with scenarios {
+  declaration = """
+    \{"currency": "EUR", "postage": 25, "items": [
+      \{"description": "Coat", "category": "clothing", "value": 120, "weight": "1 to 2.4 kg",
+        "origin": "VN", "origin_proved": true},
+      \{"description": "Coffee beans", "category": "coffee", "value": 40, "weight": "1 to 3 kg",
+        "origin": "VN"},
+      \{"description": "Jumpers", "category": "clothing", "value": 90, "weight": "1 kg",
+        "origin": "CN"}]}
+    """
+  stdout = """
+    Parcel
+    Goods: 250.00 EUR
+    Postage: 25.00 EUR, spread by value
+    Exemption "Low value": not granted, as the exact value of goods, 250.00, is above 150.00
+    Exemption "Gift": not granted, as the parcel isn't a gift
+    Preference "Pacific pact" without proof: granted, as the exact value of goods, 250.00, is at most 500.00
+
+    1. Coat (clothing, from VN, about 1.7 kg)
+      Goods                             120.00
+      Postage share                      12.00
+      Customs value                     132.00
+      General duty    12% of 132.00      15.84
+      Pacific pact    4% of 132.00        5.28
+      GSP             1.7 kg at 3.00      5.10
+      Duty                                5.10
+      Excise          0% of 137.10        0.00
+      VAT             20% of 137.10      27.42
+      Item's charges                     32.52
+
+    2. Coffee beans (coffee, from VN, about 2 kg)
+      Goods                              40.00
+      Postage share                       4.00
+      Customs value                      44.00
+      General duty    2 kg at 2.19        4.38
+      Pacific pact    0% of 44.00         0.00
+      Duty                                0.00
+      Excise          0% of 44.00         0.00
+      VAT             20% of 44.00        8.80
+      Item's charges                      8.80
+
+    3. Jumpers (clothing, from CN, about 1 kg)
+      Goods                              90.00
+      Postage share                       9.00
+      Customs value                      99.00
+      General duty    12% of 99.00       11.88
+      Safeguard       1 kg at 5.00        5.00
+      Duty                               16.88
+      Excise          0% of 115.88        0.00
+      VAT             20% of 115.88      23.18
+      Item's charges                     40.06
+
+    Totals
+      Duty                               21.98
+      Excise                              0.00
+      VAT                                59.40
+      All charges                        81.38
+      Rounded         half up, to 0.05   81.40
+
+    Provisional amount: 81.40 EUR
+    WEIGH THESE ITEMS. The amount due is at least 78.25, and at most 82.20.
+      Item        Could weigh       Due if lightest  Due if heaviest
+      1. Coat     1 kg to 2.4 kg              78.85            81.60
+      3. Jumpers  0.9 kg to 1.1 kg            80.80            82.00
+    Each row has the other items at their stated weights.
+
+    """
+  with_tool(() => {
+    expect run_by_origin(declaration) == CommandResult { exit_code: 3, stdout }
+  })
+}
+
+test "duties by origin, with postage by weight" with scenarios {
+  declaration = """
+    \{"currency": "USD", "postage": 38.5, "origin": "CN", "items": [
+      \{"description": "Work boots", "category": "footwear", "value": 149.99,
+        "weighed": "1.72 kg"},
+      \{"description": "Jumper", "category": "clothing", "value": 89, "weighed": "610 g",
+        "origin": "JP"}]}
+    """
+  stdout = """
+    Parcel
+    Goods: 238.99 USD is 220.43 EUR (1.0842 USD = 1 EUR)
+    Postage: 38.50 USD is 35.51 EUR (1.0842 USD = 1 EUR), spread by weight
+    Exemption "Low value": not granted, as the exact value of goods, 220.429809..., is above 150.00
+    Exemption "Gift": not granted, as the parcel isn't a gift
+    Preference "Pacific pact" without proof: granted, as the exact value of goods, 220.429809..., is at most 500.00
+
+    1. Work boots (footwear, from CN, 1.72 kg)
+      Goods           149.99 USD                                                 138.34
+      Postage share                                                               26.21
+      Customs value                                                              164.55
+      General duty    greater of 13.16 (8% of 164.55) and 8.10 (1.8 kg at 4.50)   13.16
+      Anti-dumping    16.5% of 164.55                                             27.15
+      Safeguard       5% of 164.55                                                 8.22
+      Duty                                                                        48.53
+      Excise          0% of 213.08                                                 0.00
+      VAT             20% of 213.08                                               42.62
+      Item's charges                                                              91.15
+
+    2. Jumper (clothing, from JP, 0.61 kg)
+      Goods           89 USD                                                      82.09
+      Postage share                                                                9.30
+      Customs value                                                               91.39
+      General duty    12% of 91.39                                                10.96
+      Pacific pact    4% of 91.39                                                  3.65
+      Duty                                                                         3.65
+      Excise          0% of 95.04                                                  0.00
+      VAT             20% of 95.04                                                19.01
+      Item's charges                                                              22.66
+
+    Totals
+      Duty                                                                        52.18
+      Excise                                                                       0.00
+      VAT                                                                         61.63
+      All charges                                                                113.81
+      Rounded         half up, to 0.05                                           113.80
+
+    Amount due: 113.80 EUR
+
+    """
+  with_tool(() => {
+    expect run_by_origin(declaration, samples.origin_rules.replace(`"value"`, `"weight"`))
+      == CommandResult { exit_code: 0, stdout }
+  })
+}

@@ -19,6 +19,9 @@ type Tolerance = Int where 0 <= it <= 40
 type Position = Int where 0 <= it <= 9
 type Direction = down | up | half_up | half_down | half_even
 type Currency = first | second | home
+type Country = north | south
+type DutyPercent = Int where 0 <= it <= 15
+type CentsPerKg = Int where 0 <= it <= 900
 
 table Step | millionths: Int {
   cent     | 10_000
@@ -43,27 +46,44 @@ data Rate { foreign: Hundredths, home: Hundredths }
 // A range goes from its first weight to two doubts more.
 type Statement = range(Hectograms, Doubt) | rough(Hectograms)
 
-data Goods { kind: Kind, value: Cents, weight: Statement }
+data Goods { kind: Kind, value: Cents, weight: Statement, origin: Country?, has_proof: Bool }
+
+data Duty { percent: Int, cents_per_kg: Int, is_sum: Bool }
+
+type Entry = by_value(DutyPercent) | by_weight(CentsPerKg) | both(DutyPercent, CentsPerKg, Bool)
+
+// A preference's or a surcharge's terms, with an entry for each Kind.
+data Terms { only_from: Country?, entries: [Entry?; 5] }
+  where entries.any(entry => entry is not none)
+
+data Preference { terms: Terms, without_proof: Threshold? }
 
 data Levy { on_goods: Bool, on_postage: Bool, on_customs_value: Bool, on_duty: Bool, stage: Stage }
   where on_goods or on_postage or on_customs_value or on_duty
 
-data Relief {
-  gifts_only: Bool,
+data Threshold {
   tests_postage: Bool,
   tests_exactly: Bool,
   limit_is_included: Bool,
   nudge: Nudge,  // The limit is always within two cents of the value that's tested.
+}
+
+data Relief {
+  gifts_only: Bool,
+  threshold: Threshold,
   waives_duty: Bool,
   waives_excise: Bool,
   waives_vat: Bool,
+  waives_surcharge: [Bool; 2],
   except: [Kind?; 2],
-} where waives_duty or waives_excise or waives_vat
+} where waives_duty or waives_excise or waives_vat or waives_surcharge.has(true)
 
 data Case {
   first: Goods,
   others: [Goods?; 3],
   unknown_at: Position?,  // If there's an item here, its category isn't in the tariff.
+  stray_at: Position?,    // If there's an item here, its origin isn't a listed country.
+  origin: Country?,
   postage: Cents,
   is_gift: Bool,
   currency: Currency,
@@ -82,15 +102,70 @@ data Case {
   vat: Levy,
   vat_is_on_excise: Bool,
   reliefs: [Relief?; 3],
+  always_lists_countries: Bool,  // Otherwise they're only listed if some terms need them.
+  preferences: [Preference?; 3],
+  surcharges: [Terms?; 2],
 }
 
 fn Case.items(self) -> List<Goods> {
   [@first].map(item => item) + @others.filter_map(item => item)
 }
 
-fn Case.exemptions(self) -> List<Relief> { @reliefs.filter_map(relief => relief) }
+fn Case.exemptions(self) -> List<Relief> {
+  @reliefs.filter_map(relief => relief).filter(relief => not @waived(relief).is_empty())
+}
 
-fn Case.is_held(self) -> Bool { @unknown_at is some(at) and at < @items().size }
+fn Case.positions(self) -> List<Int> { List.filled_by(@items().size, at => Int(at)) }
+
+fn Case.lists_countries(self) -> Bool {
+  @always_lists_countries
+    or @preferences.any(each => each is not none)
+    or @surcharges.any(each => each is not none)
+}
+
+fn Case.origin_of(self, at: Int) -> Text? {
+  if @stray_at == at { return "atlantis" }
+  "{(try (@items()[at].origin else @origin)).name}"
+}
+
+fn Case.has_unknown_origin(self, at: Int) -> Bool {
+  if @stray_at == at { return @lists_countries() }
+  kind = @items()[at].kind
+  @origin_of(at) is none and any i in 0..2 {
+    @surcharges[i] is some(terms)
+      and terms.entries[Int(kind)] is not none
+      and not @waives("Extra{i}", kind)
+  }
+}
+
+fn Case.holds(self, at: Int) -> Bool { @unknown_at == at or @has_unknown_origin(at) }
+
+fn Case.is_held(self) -> Bool { @positions().any(at => @holds(at)) }
+
+// The same case with nothing to hold it, since a held parcel gets no advice.
+fn Case.cleared(self) -> Case {
+  case = Case { ..self, unknown_at: none, stray_at: none }
+  if case.is_held() { Case { ..case, origin: :north } } else { case }
+}
+
+// The same case, with none of the fields for origins in its files.
+fn Case.without_origins(self) -> Case {
+  var case = Case {
+    ..self,
+    stray_at: none,
+    origin: none,
+    always_lists_countries: false,
+    preferences: [none, none, none],
+    surcharges: [none, none],
+  }
+
+  case.first.origin = none
+  for edit other in case.others {
+    if edit other is some(item) { item.origin = none }
+  }
+
+  case
+}
 
 // The steps that the amount due is made of have to be whole units of the currency.
 fn Case.is_payable(self) -> Bool {
@@ -144,10 +219,10 @@ fn Case.convert(self, cents: Int, currency: Currency) -> Int {
 fn Case.home_postage(self) -> Int { @convert(@postage, @postage_currency) }
 
 // The value that a threshold is tested on, as a numerator and a denominator.
-fn Case.tested(self, relief: Relief) -> (Int, Int) {
+fn Case.tested(self, threshold: Threshold) -> (Int, Int) {
   var amounts = @items().map(item => (Int(item.value), @currency))
-  if relief.tests_postage { amounts.push((@postage, @postage_currency)) }
-  if not relief.tests_exactly {
+  if threshold.tests_postage { amounts.push((@postage, @postage_currency)) }
+  if not threshold.tests_exactly {
     return (amounts.sum(((cents, currency)) => @convert(cents, currency)), 1)
   }
 
@@ -158,19 +233,29 @@ fn Case.tested(self, relief: Relief) -> (Int, Int) {
   (sum, common)
 }
 
-fn Case.limit(self, relief: Relief) -> Int {
-  (value, over) = @tested(relief)
-  max(value / over / cent + relief.nudge, 0) * cent
+fn Case.limit(self, threshold: Threshold) -> Int {
+  (value, over) = @tested(threshold)
+  max(value / over / cent + threshold.nudge, 0) * cent
+}
+
+fn Case.meets(self, threshold: Threshold) -> Bool {
+  (value, over) = @tested(threshold)
+  value < @limit(threshold) * over
+    or (threshold.limit_is_included and value == @limit(threshold) * over)
 }
 
 fn Case.grants(self, relief: Relief) -> Bool {
-  if relief.gifts_only and not @is_gift { return false }
-  (value, over) = @tested(relief)
-  value < @limit(relief) * over or (relief.limit_is_included and value == @limit(relief) * over)
+  (@is_gift or not relief.gifts_only) and @meets(relief.threshold)
 }
 
-fn Relief.waived(self) -> List<Text> {
-  chosen([("duty", @waives_duty), ("Excise", @waives_excise), ("VAT", @waives_vat)])
+fn Case.waived(self, relief: Relief) -> List<Text> {
+  chosen([
+    ("duty", relief.waives_duty),
+    ("Excise", relief.waives_excise),
+    ("VAT", relief.waives_vat),
+    ("Extra0", relief.waives_surcharge[0] and @surcharges[0] is not none),
+    ("Extra1", relief.waives_surcharge[1] and @surcharges[1] is not none),
+  ])
 }
 
 fn chosen(choices: [(Str, Bool)]) -> List<Text> {
@@ -179,7 +264,7 @@ fn chosen(choices: [(Str, Bool)]) -> List<Text> {
 
 fn Case.waives(self, charge: Str, kind: Kind) -> Bool {
   @exemptions().any(
-    relief => @grants(relief) and relief.waived().has(charge) and not relief.except.has(some(kind))
+    relief => @grants(relief) and @waived(relief).has(charge) and not relief.except.has(some(kind))
   )
 }
 
@@ -208,8 +293,6 @@ data Working {
   share: Int,
   customs: Int,
   charged_weight: Int,
-  by_value: Int,
-  by_weight: Int,
   duty: Int,
   excise_base: Int = 0,
   excise: Int = 0,
@@ -226,17 +309,72 @@ fn Levy.base(self, item: Working) -> Int {
     + Int(@on_duty) * item.duty
 }
 
-fn Case.working(self, item: Goods, share: Int, weight: Int) -> Working {
+fn Kind.duty(self) -> Duty {
+  Duty { percent: @percent, cents_per_kg: @cents_per_kg, is_sum: @combine == "sum" }
+}
+
+fn Entry.duty(self) -> Duty {
+  match self {
+    :by_value(percent) => Duty { percent, cents_per_kg: 0, is_sum: true }
+    :by_weight(cents_per_kg) => Duty { percent: 0, cents_per_kg, is_sum: true }
+    :both(percent, cents_per_kg, is_sum) => Duty { percent, cents_per_kg, is_sum }
+  }
+}
+
+fn Duty.combine(self) -> Str {
+  if @is_sum { "sum" } else { "greater" }
+}
+
+// The duty that these terms give the item, if they cover it.
+fn Case.duty_under(self, terms: Terms?, at: Int) -> Duty? {
+  given = try terms
+  if not given.origins().has(try @origin_of(at)) { return none }
+  (try given.entries[Int(@items()[at].kind)]).duty()
+}
+
+fn Terms.origins(self) -> List<Text> {
+  if @only_from is some(country) { [country.name] } else { ["north", "south"] }
+}
+
+fn Case.is_open(self, preference: Preference, at: Int) -> Bool {
+  @items()[at].has_proof or (preference.without_proof is some(threshold) and @meets(threshold))
+}
+
+// What a duty comes to by value, by weight, and in all.
+fn Case.duty_parts(self, duty: Duty, customs: Int, charged_weight: Int) -> (Int, Int, Int) {
+  by_value = @duty.apply(customs * duty.percent, 100)
+  by_weight = @duty.apply(charged_weight * duty.cents_per_kg, 100)
+  (by_value, by_weight, if duty.is_sum { by_value + by_weight } else { max(by_value, by_weight) })
+}
+
+fn Case.item_duty(self, at: Int, customs: Int, charged_weight: Int) -> Int {
+  kind = @items()[at].kind
+  var choices: List<Duty> = [kind.duty()], extras = List<Duty>()
+  for slot in @preferences {
+    preference = slot else continue
+    if @duty_under(preference.terms, at) is some(duty) and @is_open(preference, at) {
+      choices.push(duty)
+    }
+  }
+
+  for i, terms in @surcharges {
+    if @duty_under(terms, at) is some(duty) and not @waives("Extra{i}", kind) { extras.push(duty) }
+  }
+
+  lowest = choices.map(duty => @duty_parts(duty, customs, charged_weight).2).sorted()[0]
+  extra = extras.sum(duty => @duty_parts(duty, customs, charged_weight).2)
+  if @waives("duty", kind) { extra } else { lowest + extra }
+}
+
+fn Case.working(self, at: Int, share: Int, weight: Int) -> Working {
+  item = @items()[at]
   kind = item.kind
   goods = @convert(item.value, @currency)
   customs = rounded(@customs, goods + if @includes_postage { share } else { 0 })
   charged_weight = rounded(@weight, weight)
-  by_value = @duty.apply(customs * kind.percent, 100)
-  by_weight = @duty.apply(charged_weight * kind.cents_per_kg, 100)
-  var duty = if kind is :shoes { max(by_value, by_weight) } else { by_value + by_weight }
-  if @waives("duty", kind) { duty = 0 }
+  duty = @item_duty(at, customs, charged_weight)
 
-  var found = Working { goods, share, customs, charged_weight, by_value, by_weight, duty }
+  var found = Working { goods, share, customs, charged_weight, duty }
   found.excise_base = @excise.base(found)
   if not @waives("Excise", kind) {
     found.excise = @excise.stage.apply(found.excise_base * kind.excise, 100)
@@ -248,9 +386,8 @@ fn Case.working(self, item: Goods, share: Int, weight: Int) -> Working {
 }
 
 fn Case.workings(self, weights: [Int]) -> List<Working> {
-  items = @items()
   shares = @shares(weights)
-  List.filled_by(items.size, at => @working(items[at], shares[at], weights[at]))
+  List.filled_by(shares.size, at => @working(at, shares[at], weights[at]))
 }
 
 fn Case.amount_due(self, weights: [Int]) -> Int {
@@ -307,12 +444,18 @@ fn Levy.json(self, on_excise: Bool) -> Text {
   "'on': {json_names(on)}, 'rounding': {@stage.json()}"
 }
 
+fn Case.threshold_json(self, threshold: Threshold) -> Text {
+  """
+    'tested_on': '{scope(threshold.tests_postage)}',
+    'figures': '{if threshold.tests_exactly { "exact" } else { "converted" }}',
+    '{if threshold.limit_is_included { "at_most" } else { "below" }}': {decimal(@limit(threshold))}
+    """
+}
+
 fn Case.relief_json(self, relief: Relief) -> Text {
   """
-    <'name': 'Relief', 'gifts_only': {relief.gifts_only}, 'tested_on': '{scope(relief.tests_postage)}',
-    'figures': '{if relief.tests_exactly { "exact" } else { "converted" }}',
-    '{if relief.limit_is_included { "at_most" } else { "below" }}': {decimal(@limit(relief))},
-    'waives': {json_names(relief.waived())},
+    <'name': 'Relief', 'gifts_only': {relief.gifts_only}, {@threshold_json(relief.threshold)},
+    'waives': {json_names(@waived(relief))},
     'except': {json_names(relief.except.filter_map(kind => kind).map(kind => "{kind.name}"))}>
     """
 }
@@ -332,8 +475,50 @@ fn Case.rules_json(self) -> Text {
         {@excise.json(false)}>,
       <'name': 'VAT', 'percent': 20, 'by_category': <'books': 0, 'coffee': 7>,
         {@vat.json(@vat_is_on_excise)}>],
-    'exemptions': [{@exemptions().map(relief => @relief_json(relief)).join(",")}]>
+    'exemptions': [{@exemptions().map(relief => @relief_json(relief)).join(",")}]
+    {@origin_rules_json()}>
     """)
+}
+
+fn Entry.json(self, kind: Kind) -> Text {
+  percent = "'percent': {@duty().percent}"
+  per_kg = "'per_kg': {decimal(@duty().cents_per_kg * cent)}"
+  rates = match self {
+    :by_value(_) => percent
+    :by_weight(_) => per_kg
+    :both(_, _, _) => "{percent}, {per_kg}, 'combine': '{@duty().combine()}'"
+  }
+
+  "<'category': '{kind.name}', {rates}>"
+}
+
+fn Terms.json(self) -> Text {
+  tariff = Kind.all.filter_map(kind => @entries[Int(kind)].map(entry => entry.json(kind)))
+  "'origins': {json_names(@origins())}, 'tariff': [{tariff.join(",")}]"
+}
+
+fn Case.origin_rules_json(self) -> Text {
+  if not @lists_countries() { return "" }
+  var preferences = List<Text>(), surcharges = List<Text>()
+  for i, slot in @preferences {
+    preference = slot else continue
+    threshold =
+      preference.without_proof.map(given => ", 'without_proof': <{@threshold_json(given)}>")
+    preferences.push("<'name': 'Pact{i}', {preference.terms.json()}{threshold else ""}>")
+  }
+
+  for i, slot in @surcharges {
+    if slot is some(terms) { surcharges.push("<'name': 'Extra{i}', {terms.json()}>") }
+  }
+
+  """
+    , 'countries': ['North', 'South'], 'preferences': [{preferences.join(",")}],
+    'surcharges': [{surcharges.join(",")}]
+    """
+}
+
+fn origin_field(origin: Country?) -> Text {
+  if origin is some(country) { ", 'origin': '{country.name}'" } else { "" }
 }
 
 fn Case.category(self, at: Int) -> Text {
@@ -349,14 +534,22 @@ fn Case.parcel_json(self, weighed: [Int?]) -> Text {
     }
 
     scales = if weighed[at] is some(weight) { ", 'weighed': '{decimal(weight)} kg'" } else { "" }
+    origin = if @stray_at == at { ", 'origin': 'atlantis'" } else { origin_field(item.origin) }
+    proved = if item.has_proof and @origin_of(at) is not none {
+      ", 'origin_proved': true"
+    } else {
+      ""
+    }
+
     items.push(
-      "<'description': 'x', 'category': '{@category(at)}', 'value': {decimal(item.value * cent)}, 'weight': '{stated}'{scales}>"
+      "<'description': 'x', 'category': '{@category(at)}', 'value': {decimal(item.value * cent)}, 'weight': '{stated}'{scales}{origin}{proved}>"
     )
   }
 
   as_json("""
     <'gift': {@is_gift}, 'currency': '{@currency.name}', 'items': [{items.join(",")}],
-    'postage': {decimal(@postage * cent)}, 'postage_currency': '{@postage_currency.name}'>
+    'postage': {decimal(@postage * cent)}, 'postage_currency': '{@postage_currency.name}'
+    {origin_field(@origin)}>
     """)
 }
 
@@ -405,18 +598,22 @@ fn Case.conversion_text(self, cents: Int, currency: Currency, converted: Int) ->
 
 fn Case.verdict(self, relief: Relief) -> Text {
   if relief.gifts_only and not @is_gift { return "not granted, as the parcel isn't a gift" }
-  (value, over) = @tested(relief)
+  @threshold_verdict(relief.threshold)
+}
+
+fn Case.threshold_verdict(self, threshold: Threshold) -> Text {
+  (value, over) = @tested(threshold)
   shown = if value % over == 0 { @amount(value / over) } else { decimal(value / over, 6) + "..." }
-  (answer, comparison) = match (@grants(relief), relief.limit_is_included) {
+  (answer, comparison) = match (@meets(threshold), threshold.limit_is_included) {
     (true, true) => ("granted", "at most")
     (true, false) => ("granted", "below")
     (false, true) => ("not granted", "above")
     (false, false) => ("not granted", "not below")
   }
 
-  figures = if relief.tests_exactly { "exact" } else { "converted" }
-  of = if relief.tests_postage { "goods and postage" } else { "goods" }
-  "{answer}, as the {figures} value of {of}, {shown}, is {comparison} {@amount(@limit(relief))}"
+  figures = if threshold.tests_exactly { "exact" } else { "converted" }
+  of = if threshold.tests_postage { "goods and postage" } else { "goods" }
+  "{answer}, as the {figures} value of {of}, {shown}, is {comparison} {@amount(@limit(threshold))}"
 }
 
 fn Case.heading(self) -> List<Text> {
@@ -429,7 +626,23 @@ fn Case.heading(self) -> List<Text> {
     "Postage: {@conversion_text(@postage, @postage_currency, @home_postage())}, spread by {measure}",
   ]
 
-  lines + @exemptions().map(relief => "Exemption \"Relief\": {@verdict(relief)}")
+  lines
+    + @exemptions().map(relief => "Exemption \"Relief\": {@verdict(relief)}")
+    + @preference_verdicts()
+}
+
+fn Case.preference_verdicts(self) -> List<Text> {
+  workings = @workings(@middles())
+  rows = @positions().flat_map(at => @item_rows(at, workings[at]))
+  var lines = List<Text>()
+  for i, preference in @preferences {
+    if preference?.without_proof is some(threshold)
+        and rows.any(row => row.starts_with("Pact{i}")) {
+      lines.push("Preference \"Pact{i}\" without proof: {@threshold_verdict(threshold)}")
+    }
+  }
+
+  lines
 }
 
 fn Case.item_rows(self, at: Int, figures: Working) -> List<Text> {
@@ -437,17 +650,19 @@ fn Case.item_rows(self, at: Int, figures: Working) -> List<Text> {
   range = @range(item)
   about = if range[0] < range[2] { "about " } else { "" }
   declared = if @currency is :home { "" } else { "{foreign(item.value)} {@currency.name} " }
-  rows: List<Text> = [
-    "{at + 1}. x ({@category(at)}, {about}{decimal(range[1])} kg)",
+  from = if @origin_of(at) is some(origin) { "from {origin}, " } else { "" }
+  var rows: List<Text> = [
+    "{at + 1}. x ({@category(at)}, {from}{about}{decimal(range[1])} kg)",
     "Goods {declared}{@amount(figures.goods)}",
     "Postage share {@amount(figures.share)}",
   ]
 
   if @unknown_at == at { return rows + ["Duty and taxes unknown category held"] }
+  if @has_unknown_origin(at) { return rows + ["Duty and taxes unknown origin held"] }
   kind = item.kind
+  rows.push("Customs value {@amount(figures.customs)}")
+  rows.append(@duty_rows(at, figures))
   rows + [
-    "Customs value {@amount(figures.customs)}",
-    @charge_row("Duty", kind, @duty_text(kind, figures), figures.duty),
     @charge_row("Excise", kind, "{kind.excise}% of {@amount(figures.excise_base)}", figures.excise),
     @charge_row("VAT", kind, "{kind.vat}% of {@amount(figures.vat_base)}", figures.vat),
     "Item's charges {@amount(figures.total())}",
@@ -455,18 +670,53 @@ fn Case.item_rows(self, at: Int, figures: Working) -> List<Text> {
 }
 
 fn Case.charge_row(self, label: Str, kind: Kind, working: Str, charge: Int) -> Text {
-  is_waived = @waives(label.replace("Duty", "duty"), kind)
+  is_waived = @waives(label, kind)
   "{label} {if is_waived { "exempt" } else { working }} {@amount(charge)}"
 }
 
-fn Case.duty_text(self, kind: Kind, figures: Working) -> Text {
-  by_value = "{kind.percent}% of {@amount(figures.customs)}"
-  by_weight = "{decimal(figures.charged_weight)} kg at {@amount(kind.cents_per_kg * cent)}"
-  match kind {
-    :books | :clothes => by_value
-    :coffee => by_weight
-    :shoes | :tobacco => "{kind.combine} of {@amount(figures.by_value)} ({by_value}) and {@amount(figures.by_weight)} ({by_weight})"
+fn Case.duty_rows(self, at: Int, figures: Working) -> List<Text> {
+  kind = @items()[at].kind
+  var rows = List<Text>()
+  for i, slot in @preferences {
+    preference = slot else continue
+    if @duty_under(preference.terms, at) is some(duty) and not @waives("duty", kind) {
+      text = if @is_open(preference, at) {
+        @duty_text(duty, figures)
+      } else {
+        "no proof of origin refused"
+      }
+
+      rows.push("Pact{i} {text}")
+    }
   }
+
+  exempt = "exempt {@amount(0)}"
+  for i, terms in @surcharges {
+    duty = @duty_under(terms, at) else continue
+    rows.push(
+      "Extra{i} {if @waives("Extra{i}", kind) { exempt } else { @duty_text(duty, figures) }}"
+    )
+  }
+
+  general = if @waives("duty", kind) { exempt } else { @duty_text(kind.duty(), figures) }
+  if rows.is_empty() { return ["Duty {general}"] }
+  rows.insert(0, "General duty {general}")
+  rows + ["Duty {@amount(figures.duty)}"]
+}
+
+// A duty's working, and its amount.
+fn Case.duty_text(self, duty: Duty, figures: Working) -> Text {
+  (on_value, on_weight, charge) = @duty_parts(duty, figures.customs, figures.charged_weight)
+  by_value = "{duty.percent}% of {@amount(figures.customs)}"
+  by_weight = "{decimal(figures.charged_weight)} kg at {@amount(duty.cents_per_kg * cent)}"
+  working = match (duty.percent, duty.cents_per_kg) {
+    (_, 0) => by_value
+    (0, _) => by_weight
+    else =>
+      "{duty.combine()} of {@amount(on_value)} ({by_value}) and {@amount(on_weight)} ({by_weight})"
+  }
+
+  "{working} {@amount(charge)}"
 }
 
 fn Case.total_rows(self, workings: [Working]) -> List<Text> {
@@ -509,9 +759,7 @@ fn Case.advice_on(self, sheet: Str) -> Advice? {
   (_, notice) = sheet.cut_text("WEIGH THESE ITEMS.")
   text = try notice
   Advice {
-    picked: List
-      .filled_by(@items().size, at => Int(at))
-      .filter(at => text.contains("  {at + 1}. x")),
+    picked: @positions().filter(at => text.contains("  {at + 1}. x")),
     least: amounts_after("at least", text)[0],
     most: amounts_after("at most", text)[0],
   }
@@ -541,17 +789,31 @@ fn Case.weighing_notice(self, advice: Advice) -> List<Text> {
   lines
 }
 
+fn Case.held_notice(self) -> List<Text> {
+  var lines = List<Text>()
+  if @unknown_at is some(at) and at < @items().size {
+    lines.push("HELD FOR REVIEW. No amount is assessed until every category is in the tariff.")
+    lines.push("{at + 1}. x: \"toys\" isn't in the tariff")
+  }
+
+  for i, at in @positions().filter(each => @has_unknown_origin(each) and @unknown_at != each) {
+    if i == 0 {
+      lines.push("HELD FOR REVIEW. No amount is assessed until these origins are known.")
+    }
+
+    fault = if @stray_at == at { `"atlantis" isn't a listed country` } else { "no origin is given" }
+    lines.push("{at + 1}. x: {fault}")
+  }
+
+  lines
+}
+
 fn Case.expected_lines(self, advice: Advice?) -> List<Text> {
   workings = @workings(@middles())
   var lines = @heading()
   for at, figures in workings { lines.append(@item_rows(at, figures)) }
 
-  if @unknown_at is some(at) and @is_held() {
-    lines.push("HELD FOR REVIEW. No amount is assessed until every category is in the tariff.")
-    lines.push("{at + 1}. x: \"toys\" isn't in the tariff")
-    return lines
-  }
-
+  if @is_held() { return lines + @held_notice() }
   lines.append(@total_rows(workings))
   if advice is some(given) { return lines + @weighing_notice(given) }
   lines.push("Amount due: {@amount(@amount_due(@middles()))} home")
@@ -571,7 +833,7 @@ test "rules are refused just when an amount due might not be payable" (drawn: Ca
 }
 
 test "every line of the worksheet matches the model's" (drawn: Case) {
-  case = drawn.made_payable()
+  case = each(drawn, drawn.cleared(), drawn.without_origins()).made_payable()
   sheet = case.worksheet(List.filled(case.items().size, none))
   lines =
     sheet.lines().filter(line => not line.is_empty()).map(line => line.words().list().join(" "))
@@ -579,7 +841,7 @@ test "every line of the worksheet matches the model's" (drawn: Case) {
 }
 
 test "an item that matters alone is picked out, and one whose weight is known isn't" (drawn: Case) {
-  case = Case { ..drawn.made_payable(), unknown_at: none }
+  case = each(drawn, drawn.without_origins()).made_payable().cleared()
   picked = case.advice_on(case.worksheet(List.filled(case.items().size, none)))?.picked else []
   for at, item in case.items() {
     if case.matters_alone(at) { expect picked.has(at) }
@@ -588,7 +850,7 @@ test "an item that matters alone is picked out, and one whose weight is known is
 }
 
 test "the shares and the amount match the model's" (drawn: Case) {
-  case = drawn.made_payable()
+  case = each(drawn, drawn.without_origins()).made_payable()
   middles = case.middles()
   sheet = case.worksheet(List.filled(middles.size, none))
   expect amounts_after("Postage share", sheet) == case.shares(middles)
@@ -606,7 +868,7 @@ test "weighing what's picked out settles the amount, inside the range that was p
   drawn: Case,
   pick: u16,
 ) {
-  case = Case { ..drawn.made_payable(), unknown_at: none }  // A held parcel gets no advice.
+  case = each(drawn, drawn.without_origins()).made_payable().cleared()
   count = case.items().size
   sheet = case.worksheet(List.filled(count, none))
   advice = case.advice_on(sheet)

@@ -164,8 +164,18 @@ pub fn trials(lot: Lot, advice: Advice) -> List<Trial> {
   claim if succeeds {
     every trial in result {
       trial.at < lot.lines.size
-        and trial.if_lightest == due_with(lot, trial.at, lot.lines[trial.at].weight.least)
-        and trial.if_heaviest == due_with(lot, trial.at, lot.lines[trial.at].weight.most)
+        and trial.if_lightest == due_with(
+          lot,
+          lot.bill(lot.likely_weights()),
+          trial.at,
+          lot.lines[trial.at].weight.least,
+        )
+        and trial.if_heaviest == due_with(
+          lot,
+          lot.bill(lot.likely_weights()),
+          trial.at,
+          lot.lines[trial.at].weight.most,
+        )
     }
   }
 
@@ -179,19 +189,23 @@ pub fn trials(lot: Lot, advice: Advice) -> List<Trial> {
     }
   }
 
+  stated = lot.bill(lot.likely_weights())
   var found = List<Trial>()
   for at, line in lot.lines {
     if not advice.to_weigh[at] { continue }
-    if_lightest = due_with(lot, at, line.weight.least)
-    if_heaviest = due_with(lot, at, line.weight.most)
+    if_lightest = due_with(lot, stated, at, line.weight.least)
+    if_heaviest = due_with(lot, stated, at, line.weight.most)
     found.push(Trial { at, if_lightest, if_heaviest })
   }
 
   found.sorted_by(trial => -(trial.if_heaviest - trial.if_lightest).units.abs())
 }
 
-fn due_with(lot: Lot, at: Size, mass: Mass) -> Amount {
+// What's due if one item has this weight. Most shares stay as they were in `stated`, and those
+// items aren't charged again, since each may have many duties to work out.
+fn due_with(lot: Lot, stated: Bill, at: Size, mass: Mass) -> Amount {
   require at < lot.lines.size
+  proved require lot.could_owe(stated)
   claim if succeeds { lot.due_rounding.may_give(result) }
   claim if succeeds {
     result == lot.bill(lot.lines.map(line => line.weight.likely).with_item_at(at, mass)).due
@@ -199,5 +213,18 @@ fn due_with(lot: Lot, at: Size, mass: Mass) -> Amount {
 
   var weights = lot.likely_weights()
   weights[at] = mass
-  lot.bill(weights).due
+  shares = lot.sharing.shares(weights)
+  var sum: Amount = 0
+  for i, line in lot.lines {
+    known = stated.charges[i]
+    total = if known.postage == shares[i] and known.weight == weights[i] {
+      known.total
+    } else {
+      line.schedule.charge(line.goods, shares[i], weights[i]).total
+    }
+
+    sum = money.add(sum, total)
+  }
+
+  lot.due_rounding.round(sum)
 }

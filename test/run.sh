@@ -54,3 +54,21 @@ if [ -w /dev/full ]; then
   [ "$code" = 1 ] || { echo "expected exit code 1 for lost output, but got $code"; exit 1; }
   grep -qF 'the worksheet was lost' out
 fi
+
+# These rules add preferences and a surcharge. The duty is 5% of the postage and the goods, less
+# what's rounded down, and 2.70 to 3.30 on each item's weight.
+general=$(sed '$d' rules.json)
+cat > rules.json <<END
+$general,
+  "countries": ["LK"],
+  "preferences": [
+    {"name": "Near", "origins": ["LK"], "tariff": [{"category": "tea", "percent": 5}]},
+    {"name": "Far", "origins": ["LK"], "tariff": [{"category": "tea", "percent": 8}]}
+  ],
+  "surcharges": [{"name": "Extra", "origins": ["LK"], "tariff": [{"category": "tea", "per_kg": 3}]}]
+}
+END
+
+proved='"category": "tea", "weight": "1 kg", "origin": "LK", "origin_proved": true'
+parcel "$proved" 5000 | expect 3 'Provisional amount: 17550.00 EUR'
+parcel "$proved" 20 9000000000000 | expect 3 'at least 450000000063.80, and at most 450000000076.00.'

@@ -164,3 +164,50 @@ test "with any duties, the range for two items is within a thousandth of the pos
   expect dues.any(due => (advice.least - due).abs() <= margin)
   expect max(light.due, heavy.due) <= advice.most <= max(light.due, heavy.due) + margin
 }
+
+test "duties that can't be the lowest add no doubt, however large the postage" (
+  rates: [Rate; 3],
+  grams: [(Grams, Grams); 2],
+  paid: Large,
+) {
+  // Both items pay the lower of two rates, one as its general duty and one as a preference.
+  duties = rates.map(rate => Duty { percent: Percentage(rate) })
+  never_lowest = Duty { per_kg: (paid.amount() + 101) * 10 }
+  one = with_origin(line_between(rates[0], grams[0]), [duties[1], never_lowest], [duties[2]])
+  other = with_origin(line_between(rates[1], grams[1]), [never_lowest, duties[0]], [duties[2]])
+  advice = advise(posted_by_weight([one, other], paid.amount()))
+
+  // That's a cent for each item's duty, and one for its surcharge.
+  expect advice.most - advice.least <= cents(4)
+}
+
+test "if either duty could be the lowest, the range is within a thousandth of the postage in doubt" (
+  rates: [Rate; 2],
+  grams: (Grams, Grams),
+  paid: Large,
+  weight_rate: Rate,
+) {
+  one = line_between(rates[0], grams)
+  by_weight = cents(paid.amount().units / 2_000_000 * weight_rate)
+  other = with_origin(line_between(rates[1], (1000, 1000)), [Duty { per_kg: by_weight }])
+  lot = posted_by_weight([one, other], paid.amount())
+  light = lot.bill([one.weight.least, 1])
+  heavy = lot.bill([one.weight.most, 1])
+  in_doubt = (heavy.charges[0].postage - light.charges[0].postage) * 2
+  margin = in_doubt.div(1000, :up) + cents(4)
+
+  // Apart from its roundings, the amount is concave in the share. So it's least at an end, and
+  // greatest at an end or where the two duties meet.
+  var most = max(light.due, heavy.due)
+  if rates[1] > 0 {
+    meeting = (by_weight * 100).div(rates[1], :down) - other.goods
+    share = meeting.clamp(heavy.charges[1].postage, light.charges[1].postage)
+    whole_share = cents(share.units / 10_000)
+    most =
+      max(most, lot.bill_with([paid.amount() - whole_share, whole_share], lot.likely_weights()).due)
+  }
+
+  advice = advise(lot)
+  expect min(light.due, heavy.due) - margin <= advice.least <= min(light.due, heavy.due)
+  expect most <= advice.most <= most + margin
+}

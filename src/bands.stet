@@ -83,20 +83,45 @@ fn Working.before_taxes(line: Line, shares: Span) -> Working {
 
 // The lowest of the general duty and the preferences, with the surcharges added.
 fn Band.of_duties(schedule: Schedule, value: Band, kg: Band) -> Band {
+  claim if succeeds {
+    result.holds_duties(schedule, schedule.preferences.size, schedule.surcharges.size, value, kg)
+  }
+
   rounding = schedule.stages.duty
   var band = Band.of_duty(schedule.duty, rounding, value, kg)
-  for duty in schedule.preferences { band = band.lesser(Band.of_duty(duty, rounding, value, kg)) }
-  for duty in schedule.surcharges { band = band.add(Band.of_duty(duty, rounding, value, kg)) }
+  for at, duty in schedule.preferences {
+    invariant band.holds_duties(schedule, at, 0, value, kg)
+
+    preference = Band.of_duty(duty, rounding, value, kg)
+    lesser = band.lesser(preference)
+    proof holds_next_preference(lesser, band, preference, schedule, at, value, kg)
+    band = lesser
+  }
+
+  for at, duty in schedule.surcharges {
+    invariant band.holds_duties(schedule, schedule.preferences.size, at, value, kg)
+
+    surcharge = Band.of_duty(duty, rounding, value, kg)
+    sum = band.add(surcharge)
+    proof holds_next_surcharge(sum, band, surcharge, schedule, at, value, kg)
+    band = sum
+  }
+
   band
 }
 
 fn Band.of_duty(duty: Duty, rounding: Rounding, value: Band, kg: Band) -> Band {
+  claim if succeeds { result.holds_duty(duty, rounding, value, kg) }
+
   by_value = value.scale(rounding, duty.percent.units, money.whole)
   by_weight = kg.scale(rounding, duty.per_kg.units, Money(1).units)
-  match duty.combine {
+  band = match duty.combine {
     :greater => by_value.greater(by_weight)
     :sum => by_value.add(by_weight)
   }
+
+  proof holds_both_parts(band, by_value, by_weight, duty, rounding, value, kg)
+  band
 }
 
 fn Working.add_tax(edit self, tax: Tax) {
@@ -170,6 +195,8 @@ fn Band.greater(self, other: Band) -> Band {
 
 // Either upper line is above the lesser figure, so this keeps the one that's lower in the middle.
 fn Band.lesser(self, other: Band) -> Band {
+  claim result.holds_lesser(self, other)
+
   Band {
     below: Edge {
       first: min(@below.first, other.below.first),

@@ -5,6 +5,7 @@ import ./billing { Bill, Lot }
 import ./parcel { Parcel }
 import ./postage
 import ./rules { Rules }
+import ./valuation { Threshold }
 import ./weighing { Advice, Trial, agree_on }
 
 part proofs/reassessment
@@ -18,6 +19,8 @@ pub spec fn is_reweighed(weighed: Parcel, stated: Parcel) -> Bool {
     and weighed.items.size == stated.items.size
     and every i, item in stated.items {
       weighed.items[i].category == item.category
+        and weighed.items[i].origin == item.origin
+        and weighed.items[i].is_origin_proved == item.is_origin_proved
         and weighed.items[i].value == item.value
         and item.weight.least <= weighed.items[i].weight.likely <= item.weight.most
     }

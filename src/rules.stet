@@ -230,7 +230,7 @@ pub spec fn Rules.prescribes(
   needs_no_proof: [Bool],
 ) -> Bool {
   category = item.category
-  @tariff.has(category)
+  not @holds(item, granted)
     and schedule.stages == @stages
     and schedule.duty
       == if any_waives(granted, :duty, category) { Duty {} } else { @tariff[category] }

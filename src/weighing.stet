@@ -149,6 +149,20 @@ pub spec fn Advice.is_listed_by(self, trials: [Trial]) -> Bool {
     }
 }
 
+// True if the parcel's bill comes to `due` when one item has this weight, and the others are as
+// stated.
+pub spec fn is_due_with(due: Amount, lot: Lot, at: Int, mass: Mass) -> Bool {
+  0 <= at < lot.lines.size and every bill: Bill {
+    if is_bill_at(bill, lot, lot.lines.map(line => line.weight.likely).with_item_at(at, mass)) {
+      bill.due == due
+    }
+  }
+}
+
+pub spec fn is_bill_at(bill: Bill, lot: Lot, weights: [Mass]) -> Bool {
+  lot.could_owe(bill) and bill.weights() == weights
+}
+
 // Returns a trial for each item that's picked out, with the widest difference first.
 pub fn trials(lot: Lot, advice: Advice) -> List<Trial> {
   require advice.to_weigh.size == lot.lines.size
@@ -164,18 +178,8 @@ pub fn trials(lot: Lot, advice: Advice) -> List<Trial> {
   claim if succeeds {
     every trial in result {
       trial.at < lot.lines.size
-        and trial.if_lightest == due_with(
-          lot,
-          lot.bill(lot.likely_weights()),
-          trial.at,
-          lot.lines[trial.at].weight.least,
-        )
-        and trial.if_heaviest == due_with(
-          lot,
-          lot.bill(lot.likely_weights()),
-          trial.at,
-          lot.lines[trial.at].weight.most,
-        )
+        and is_due_with(trial.if_lightest, lot, trial.at, lot.lines[trial.at].weight.least)
+        and is_due_with(trial.if_heaviest, lot, trial.at, lot.lines[trial.at].weight.most)
     }
   }
 
@@ -207,23 +211,24 @@ fn due_with(lot: Lot, stated: Bill, at: Size, mass: Mass) -> Amount {
   require at < lot.lines.size
   proved require lot.could_owe(stated)
   claim if succeeds { lot.due_rounding.may_give(result) }
-  claim if succeeds {
-    result == lot.bill(lot.lines.map(line => line.weight.likely).with_item_at(at, mass)).due
-  }
+  claim if succeeds { is_due_with(result, lot, at, mass) }
 
   var weights = lot.likely_weights()
   weights[at] = mass
   shares = lot.sharing.shares(weights)
   var sum: Amount = 0
   for i, line in lot.lines {
-    known = stated.charges[i]
-    total = if known.postage == shares[i] and known.weight == weights[i] {
-      known.total
-    } else {
-      line.schedule.charge(line.goods, shares[i], weights[i]).total
-    }
+    invariant is_sum_of_first(sum.units, lot, weights, i)
 
-    sum = money.add(sum, total)
+    known = stated.charges[i]
+    if known.postage == shares[i] and known.weight == weights[i] {
+      proof sums_one_more(sum.units, lot, shares, weights, i, known)
+      sum = money.add(sum, known.total)
+    } else {
+      owed = line.schedule.charge(line.goods, shares[i], weights[i])
+      proof sums_one_more(sum.units, lot, shares, weights, i, owed)
+      sum = money.add(sum, owed.total)
+    }
   }
 
   lot.due_rounding.round(sum)

@@ -62,6 +62,60 @@ spec fn Band.holds_greater(self, one: Band, other: Band) -> Bool {
   }
 }
 
+spec fn Band.holds_lesser(self, one: Band, other: Band) -> Bool {
+  every place: Place {
+    every a: Int {
+      every b: Int {
+        if one.holds(a, place) and other.holds(b, place) { @holds(min(a, b), place) }
+      }
+    }
+  }
+}
+
+spec fn Band.holds_duty(self, duty: Duty, rounding: Rounding, values: Band, kgs: Band) -> Bool {
+  every place: Place {
+    every value: Amount {
+      every kg: Amount {
+        if values.holds(value.units, place) and kgs.holds(kg.units, place) {
+          @holds(duty.owed(rounding, value, kg), place)
+        }
+      }
+    }
+  }
+}
+
+// The duty that comes of just so many of the preferences, and of the surcharges.
+spec fn duty_so_far(
+  schedule: Schedule,
+  preferences: Int,
+  surcharges: Int,
+  value: Amount,
+  kg: Amount,
+) -> Int {
+  if not (0 <= surcharges <= schedule.surcharges.size) { return 0 }
+  schedule.lowest_duty(preferences, value, kg)
+    + schedule.surcharges[..surcharges].sum(duty => duty.owed(schedule.stages.duty, value, kg))
+}
+
+spec fn Band.holds_duties(
+  self,
+  schedule: Schedule,
+  preferences: Int,
+  surcharges: Int,
+  values: Band,
+  kgs: Band,
+) -> Bool {
+  every place: Place {
+    every value: Amount {
+      every kg: Amount {
+        if values.holds(value.units, place) and kgs.holds(kg.units, place) {
+          @holds(duty_so_far(schedule, preferences, surcharges, value, kg), place)
+        }
+      }
+    }
+  }
+}
+
 spec fn Band.holds_scaled(self, band: Band, rounding: Rounding, times: Int, over: Int) -> Bool {
   every place: Place {
     every figure: Int {
@@ -75,6 +129,97 @@ spec fn Band.holds_scaled(self, band: Band, rounding: Rounding, times: Int, over
 spec fn Edge.is_scaled(self, edge: Edge, times: Int, shift: Int, over: Int) -> Bool {
   0 <= edge.first * times + shift - @first * over < over
     and 0 <= edge.last * times + shift - @last * over < over
+}
+
+proof fn holds_both_parts(
+  band: Band,
+  by_value: Band,
+  by_weight: Band,
+  duty: Duty,
+  rounding: Rounding,
+  values: Band,
+  kgs: Band,
+) {
+  require by_value.holds_scaled(values, rounding, duty.percent.units, money.whole)
+  require by_weight.holds_scaled(kgs, rounding, duty.per_kg.units, 1_000_000)
+  require if duty.combine is :sum {
+    band.holds_sums(by_value, by_weight)
+  } else {
+    band.holds_greater(by_value, by_weight)
+  }
+
+  claim band.holds_duty(duty, rounding, values, kgs)
+
+  prove every place: Place {
+    every value: Amount {
+      every kg: Amount {
+        if values.holds(value.units, place) and kgs.holds(kg.units, place) {
+          band.holds(duty.owed(rounding, value, kg), place)
+        }
+      }
+    }
+  } by {
+    held_figure_fits(by_value, rounding.of(value.units * duty.percent.units, money.whole), place)
+    held_figure_fits(by_weight, rounding.of(kg.units * duty.per_kg.units, 1_000_000), place)
+  }
+}
+
+proof fn holds_next_preference(
+  after: Band,
+  before: Band,
+  own: Band,
+  schedule: Schedule,
+  at: Int,
+  values: Band,
+  kgs: Band,
+) {
+  require 0 <= at < schedule.preferences.size, before.holds_duties(schedule, at, 0, values, kgs)
+  require own.holds_duty(schedule.preferences[at], schedule.stages.duty, values, kgs)
+  require after.holds_lesser(before, own)
+  claim after.holds_duties(schedule, at + 1, 0, values, kgs)
+
+  prove every place: Place {
+    every value: Amount {
+      every kg: Amount {
+        if values.holds(value.units, place) and kgs.holds(kg.units, place) {
+          after.holds(duty_so_far(schedule, at + 1, 0, value, kg), place)
+        }
+      }
+    }
+  } by {
+    held_figure_fits(before, duty_so_far(schedule, at, 0, value, kg), place)
+    held_figure_fits(own, schedule.preferences[at].owed(schedule.stages.duty, value, kg), place)
+  }
+}
+
+proof fn holds_next_surcharge(
+  after: Band,
+  before: Band,
+  own: Band,
+  schedule: Schedule,
+  at: Int,
+  values: Band,
+  kgs: Band,
+) {
+  require 0 <= at < schedule.surcharges.size
+  require before.holds_duties(schedule, schedule.preferences.size, at, values, kgs)
+  require own.holds_duty(schedule.surcharges[at], schedule.stages.duty, values, kgs)
+  require after.holds_sums(before, own)
+  claim after.holds_duties(schedule, schedule.preferences.size, at + 1, values, kgs)
+
+  all = schedule.preferences.size
+  prove every place: Place {
+    every value: Amount {
+      every kg: Amount {
+        if values.holds(value.units, place) and kgs.holds(kg.units, place) {
+          after.holds(duty_so_far(schedule, all, at + 1, value, kg), place)
+        }
+      }
+    }
+  } by {
+    held_figure_fits(before, duty_so_far(schedule, all, at, value, kg), place)
+    held_figure_fits(own, schedule.surcharges[at].owed(schedule.stages.duty, value, kg), place)
+  }
 }
 
 proof fn holds_next_tax(after: Working, before: Working, tax: Tax, base: Band, charged: Band) {

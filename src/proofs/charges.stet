@@ -12,20 +12,50 @@ proof fn duty_keeps_order(schedule: Schedule, less: Charges, more: Charges) {
   stages = schedule.stages
   money.rounding_keeps_order(stages.weight, less.weight.units, more.weight.units, 1)
 
+  lowest_keeps_order(schedule, less, more, schedule.preferences.size)
+  prove every duty in schedule.surcharges {
+    duty.owed(stages.duty, less.customs_value, less.charged_kg)
+      <= duty.owed(stages.duty, more.customs_value, more.charged_kg)
+  } by {
+    one_duty_keeps_order(duty, stages.duty, less, more)
+  }
+}
+
+proof fn lowest_keeps_order(schedule: Schedule, less: Charges, more: Charges, count: Int) {
+  require less.charged_kg <= more.charged_kg, 0 <= count <= schedule.preferences.size
+  require less.customs_value <= more.customs_value
+    or (schedule.duty.percent == 0 and every duty in schedule.preferences { duty.percent == 0 })
+  claim schedule.lowest_duty(count, less.customs_value, less.charged_kg)
+    <= schedule.lowest_duty(count, more.customs_value, more.charged_kg)
+
+  if count == 0 {
+    one_duty_keeps_order(schedule.duty, schedule.stages.duty, less, more)
+  } else {
+    lowest_keeps_order(schedule, less, more, count - 1)
+    one_duty_keeps_order(schedule.preferences[count - 1], schedule.stages.duty, less, more)
+  }
+}
+
+proof fn one_duty_keeps_order(duty: Duty, rounding: Rounding, less: Charges, more: Charges) {
+  require less.charged_kg <= more.charged_kg
+  require less.customs_value <= more.customs_value or duty.percent == 0
+  claim duty.owed(rounding, less.customs_value, less.charged_kg)
+    <= duty.owed(rounding, more.customs_value, more.charged_kg)
+
   // The duty by weight keeps its order, and so does the duty by value.
   scaling_keeps_order(
-    stages.duty,
+    rounding,
     less.charged_kg.units,
     more.charged_kg.units,
-    schedule.duty.per_kg.units,
+    duty.per_kg.units,
     1_000_000,
   )
 
   scaling_keeps_order(
-    stages.duty,
+    rounding,
     less.customs_value.units,
     more.customs_value.units,
-    schedule.duty.percent.units,
+    duty.percent.units,
     100_000_000,
   )
 }

@@ -17,7 +17,7 @@ proof fn first_lot_could_owe(rules: Rules, stated: Parcel, weighed: Parcel) {
     same_exemptions(rules, stated, weighed)
     prove first.postage == second.postage
     prove first.goods == second.goods
-    prove first.schedules == second.schedules
+    same_schedules(rules, stated, first, weighed, second)
     if second.outcome is :billed(other_lot, bill, _, _) {
       prove bill.weights() == weighed.items.map(item => item.weight.likely)
       prove bill.shares() == second.shares
@@ -44,6 +44,45 @@ proof fn same_exemptions(rules: Rules, stated: Parcel, weighed: Parcel) {
 
   prove every each in rules.exemptions {
     assessment.qualifies(stated, each) == assessment.qualifies(weighed, each)
+  } by {
+    same_verdict(stated, weighed, each.threshold)
+  }
+}
+
+proof fn same_verdict(stated: Parcel, weighed: Parcel, threshold: Threshold) {
+  require is_reweighed(weighed, stated)
+  claim stated.meets(threshold) == weighed.meets(threshold)
+
+  rate = stated.currency.rate
+  prove stated.items.sum(item => item.value.units) == weighed.items.sum(item => item.value.units)
+  prove stated.items.sum(item => rate.converted(item.value))
+    == weighed.items.sum(item => rate.converted(item.value))
+}
+
+proof fn same_schedules(
+  rules: Rules,
+  stated: Parcel,
+  first: Assessment,
+  weighed: Parcel,
+  second: Assessment,
+) {
+  require is_reweighed(weighed, stated), first.granted == second.granted
+  require assessment.are_thresholds_met(first.needs_no_proof, rules, stated)
+  require assessment.are_thresholds_met(second.needs_no_proof, rules, weighed)
+  require first.has_items_of(rules, stated), second.has_items_of(rules, weighed)
+  claim first.schedules == second.schedules
+
+  prove every i in 0..rules.preferences.size {
+    first.needs_no_proof[i] == second.needs_no_proof[i]
+  } by {
+    if rules.preferences[i].without_proof is some(threshold) {
+      same_verdict(stated, weighed, threshold)
+    }
+  }
+
+  prove first.needs_no_proof == second.needs_no_proof
+  prove every i in 0..stated.items.size { first.schedules[i] == second.schedules[i] } by {
+    prove stated.items[i].profile() == weighed.items[i].profile()
   }
 }
 

@@ -79,3 +79,36 @@ proof fn weights_decide_due(lot: Lot, one: Bill, other: Bill) {
     charges.more_never_owes_less(lot.lines[i].schedule, other.charges[i], one.charges[i])
   }
 }
+
+// True if the first `count` items owe this much between them, at these weights.
+spec fn is_sum_of_first(sum: Int, lot: Lot, weights: [Mass], count: Int) -> Bool {
+  0 <= count <= lot.lines.size and every bill: Bill {
+    if is_bill_at(bill, lot, weights) { bill.charges[..count].sum(each => each.total.units) == sum }
+  }
+}
+
+proof fn sums_one_more(
+  sum: Int,
+  lot: Lot,
+  shares: [Amount],
+  weights: [Mass],
+  at: Int,
+  owed: Charges,
+) {
+  require is_sum_of_first(sum, lot, weights, at), at < lot.lines.size
+  require weights.size == lot.lines.size, lot.sharing.may_give(shares, weights)
+  require lot.lines[at].gives(owed, shares[at], weights[at])
+  claim is_sum_of_first(sum + owed.total.units, lot, weights, at + 1)
+
+  prove every bill: Bill {
+    if is_bill_at(bill, lot, weights) { bill.charges[at].total == owed.total }
+  } by {
+    if lot.sharing is :by_weight(spread) {
+      postage.spread_is_unique(spread, bill.shares(), shares, weights.map(mass => mass.units))
+    }
+
+    prove bill.shares()[at] == shares[at]
+    charges.more_never_owes_less(lot.lines[at].schedule, bill.charges[at], owed)
+    charges.more_never_owes_less(lot.lines[at].schedule, owed, bill.charges[at])
+  }
+}

@@ -53,8 +53,11 @@ pub data DutyCharge { by_value: Amount, by_weight: Amount, amount: Amount }
 
 // True if each figure follows from the earlier ones, as the rules prescribe.
 pub spec fn Schedule.gives(self, charges: Charges) -> Bool {
-  @gives_duty(charges)
-    and charges.taxes.size == @taxes.size
+  @gives_duty(charges) and @gives_taxes(charges)
+}
+
+pub spec fn Schedule.gives_taxes(self, charges: Charges) -> Bool {
+  charges.taxes.size == @taxes.size
     and every i in 0..@taxes.size {
       charges.taxes[i].units == @taxes[i].owed(charges, charges.taxes[..i])
     }
@@ -216,6 +219,32 @@ pub proof fn more_never_owes_less(schedule: Schedule, less: Charges, more: Charg
   claim less.total <= more.total
 
   duty_keeps_order(schedule, less, more)
+  taxes_keep_order(schedule, less, more, schedule.taxes.size)
+  sums_keep_order(less.taxes, more.taxes)
+}
+
+// True if this is the other schedule, but for any more preferences that it has.
+pub spec fn Schedule.has_choices_of(self, other: Schedule) -> Bool {
+  @stages == other.stages
+    and @duty == other.duty
+    and @surcharges == other.surcharges
+    and @taxes == other.taxes
+    and every duty in other.preferences { @preferences.has(duty) }
+}
+
+// An item never owes more for having more preferences, whatever the taxes are on.
+pub proof fn choice_never_costs_more(
+  schedule: Schedule,
+  less: Charges,
+  other: Schedule,
+  more: Charges,
+) {
+  require schedule.has_choices_of(other), schedule.gives(less), other.gives(more)
+  require less.goods == more.goods, less.weight == more.weight, less.postage == more.postage
+  claim less.total <= more.total
+
+  lowest_is_least(schedule, schedule.preferences.size, less.customs_value, less.charged_kg)
+  lowest_is_least(other, other.preferences.size, more.customs_value, more.charged_kg)
   taxes_keep_order(schedule, less, more, schedule.taxes.size)
   sums_keep_order(less.taxes, more.taxes)
 }

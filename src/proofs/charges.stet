@@ -67,7 +67,7 @@ proof fn scaling_keeps_order(rounding: Rounding, less: Int, more: Int, times: In
 
 // By induction on the taxes, since each can only be on earlier ones.
 proof fn taxes_keep_order(schedule: Schedule, less: Charges, more: Charges, count: Int) {
-  require schedule.gives(less), schedule.gives(more), 0 <= count <= schedule.taxes.size
+  require schedule.gives_taxes(less), schedule.gives_taxes(more), 0 <= count <= schedule.taxes.size
   require less.goods == more.goods, less.duty <= more.duty
   require less.postage <= more.postage or not schedule.charges_postage()
   require if less.postage <= more.postage or not schedule.stages.includes_postage {
@@ -98,4 +98,17 @@ proof fn tax_keeps_order(
 proof fn sums_keep_order(less: [Amount], more: [Amount]) {
   require less.size == more.size, every i in 0..less.size { less[i] <= more[i] }
   claim less.sum(amount => amount.units) <= more.sum(amount => amount.units)
+}
+
+proof fn lowest_is_least(schedule: Schedule, count: Int, value: Amount, kg: Amount) {
+  require 0 <= count <= schedule.preferences.size
+
+  spec rounding = schedule.stages.duty
+  spec lowest = schedule.lowest_duty(count, value, kg)
+  claim lowest <= schedule.duty.owed(rounding, value, kg)
+  claim every i in 0..count { lowest <= schedule.preferences[i].owed(rounding, value, kg) }
+  claim lowest == schedule.duty.owed(rounding, value, kg)
+    or any i in 0..count { lowest == schedule.preferences[i].owed(rounding, value, kg) }
+
+  if count > 0 { lowest_is_least(schedule, count - 1, value, kg) }
 }

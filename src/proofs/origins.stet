@@ -1,0 +1,154 @@
+part of origins
+
+spec fn opens(rules: Rules, at: Int, duty: Duty, item: Profile, needs_no_proof: [Bool]) -> Bool {
+  0 <= at < rules.preferences.size <= needs_no_proof.size
+    and rules.preferences[at].terms.covers(item)
+    and rules.preferences[at].terms.tariff[item.category] == duty
+    and (item.is_proved or needs_no_proof[at])
+}
+
+proof fn lists_open_ones(rules: Rules, count: Int, item: Profile, needs_no_proof: [Bool]) {
+  require 0 <= count <= rules.preferences.size, needs_no_proof.size == rules.preferences.size
+  claim every duty: Duty {
+    rules.preferences_open(count, item, needs_no_proof).has(duty)
+      == any i in 0..count { opens(rules, i, duty, item, needs_no_proof) }
+  }
+
+  if count > 0 { lists_open_ones(rules, count - 1, item, needs_no_proof) }
+}
+
+proof fn open_ones_are_earned(
+  rules: Rules,
+  parcel: Parcel,
+  item: Item,
+  profile: Profile,
+  verdicts: [Bool],
+) {
+  require profile == item.profile()
+  require assessment.are_thresholds_met(verdicts, rules, parcel)
+  claim every duty in rules.preferences_open(rules.preferences.size, profile, verdicts) {
+    any preference in rules.preferences { is_earned(duty, preference, item, parcel) }
+  } by {
+    lists_open_ones(rules, rules.preferences.size, profile, verdicts)
+    prove any i in 0..rules.preferences.size { opens(rules, i, duty, profile, verdicts) }
+    prove every i, preference in rules.preferences {
+      if opens(rules, i, duty, profile, verdicts) { is_earned(duty, preference, item, parcel) }
+    }
+  }
+}
+
+proof fn lists_surcharge(
+  rules: Rules,
+  count: Int,
+  item: Profile,
+  granted: [Exemption],
+  which: Size,
+) {
+  require which < count <= rules.surcharges.size
+  claim if rules.surcharges[which].covers(item)
+      and not any_waives(granted, :surcharge(which), item.category) {
+    rules.surcharges_owed(count, item, granted).has(rules.surcharges[which].tariff[item.category])
+  }
+
+  if which < count - 1 { lists_surcharge(rules, count - 1, item, granted, which) }
+}
+
+proof fn same_shares(
+  rules: Rules,
+  first: Assessment,
+  fewer: Rules,
+  second: Assessment,
+  parcel: Parcel,
+) {
+  require has_fewer_preferences(fewer, rules), first.postage.paid == second.postage.paid
+  require first.spreads_postage(rules, parcel), second.spreads_postage(fewer, parcel)
+  claim first.shares == second.shares
+
+  prove first.postage == second.postage
+
+  measures = match rules.spread_postage_by {
+    :value => assessment.value_measures(parcel)
+    :weight => parcel.items.map(item => item.weight.likely.units)
+  }
+
+  postage.spread_is_unique(first.postage, first.shares, second.shares, measures)
+}
+
+proof fn stays_open(
+  rules: Rules,
+  verdicts: [Bool],
+  fewer: Rules,
+  fewer_verdicts: [Bool],
+  parcel: Parcel,
+  item: Profile,
+) {
+  require has_fewer_preferences(fewer, rules)
+  require assessment.are_thresholds_met(verdicts, rules, parcel)
+  require assessment.are_thresholds_met(fewer_verdicts, fewer, parcel)
+  claim every duty in fewer.preferences_open(fewer.preferences.size, item, fewer_verdicts) {
+    rules.preferences_open(rules.preferences.size, item, verdicts).has(duty)
+  } by {
+    lists_open_ones(rules, rules.preferences.size, item, verdicts)
+    lists_open_ones(fewer, fewer.preferences.size, item, fewer_verdicts)
+    prove any i in 0..fewer.preferences.size { opens(fewer, i, duty, item, fewer_verdicts) }
+    prove any i in 0..rules.preferences.size { opens(rules, i, duty, item, verdicts) }
+  }
+}
+
+spec fn has_more_choice(lot: Lot, other: Lot) -> Bool {
+  lot.lines.size == other.lines.size
+    and lot.due_rounding == other.due_rounding
+    and every i, line in lot.lines {
+      line.goods == other.lines[i].goods and line.schedule.has_choices_of(other.lines[i].schedule)
+    }
+}
+
+proof fn lines_have_more_choice(
+  rules: Rules,
+  first: Assessment,
+  lot: Lot,
+  fewer: Rules,
+  second: Assessment,
+  other: Lot,
+  parcel: Parcel,
+) {
+  require has_fewer_preferences(fewer, rules), first.granted == second.granted
+  require assessment.are_thresholds_met(first.needs_no_proof, rules, parcel)
+  require assessment.are_thresholds_met(second.needs_no_proof, fewer, parcel)
+  require first.has_items_of(rules, parcel), first.is_made_into(lot, rules, parcel)
+  require second.has_items_of(fewer, parcel), second.is_made_into(other, fewer, parcel)
+  claim has_more_choice(lot, other)
+
+  prove every i, line in lot.lines { line.schedule.has_choices_of(other.lines[i].schedule) } by {
+    item = parcel.items[i].profile()
+    prove rules.prescribes(line.schedule, item, first.granted, first.needs_no_proof)
+    prove fewer.prescribes(other.lines[i].schedule, item, first.granted, second.needs_no_proof)
+    stays_open(rules, first.needs_no_proof, fewer, second.needs_no_proof, parcel, item)
+  }
+}
+
+proof fn bill_is_no_higher(
+  lot: Lot,
+  bill: Bill,
+  other_lot: Lot,
+  other: Bill,
+  shares: [Amount],
+  weights: [Mass],
+) {
+  require has_more_choice(lot, other_lot)
+  require lot.gives(bill, shares, weights), other_lot.gives(other, shares, weights)
+  claim bill.due <= other.due
+
+  prove every i in 0..lot.lines.size { bill.charges[i].total <= other.charges[i].total } by {
+    charges.choice_never_costs_more(
+      lot.lines[i].schedule,
+      bill.charges[i],
+      other_lot.lines[i].schedule,
+      other.charges[i],
+    )
+  }
+
+  prove bill.sum <= other.sum
+
+  money.rounding_keeps_order(lot.due_rounding, bill.sum.units, other.sum.units, 1)
+}

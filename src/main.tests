@@ -900,3 +900,38 @@ test "duties by origin, with postage by weight" with scenarios {
       == CommandResult { exit_code: 0, stdout }
   })
 }
+
+// `fields` are any more of the item's, each with a comma before it.
+fn shirt_worth(value: Int, fields: Str = "") -> Text {
+  shirt = item("Shirt", "clothing", value, `"weighed": "1 kg"` + fields)
+  `{"currency": "EUR", "postage": 10, "items": [` + shirt + "]}"
+}
+
+test "each preference has its own threshold, and its own verdict" with scenarios {
+  threshold =
+    `"without_proof": {"tested_on": "goods_and_postage", "figures": "converted", "below": 210}`
+  rules = samples.origin_rules.replace(`["VN"]`, `["VN"], ` + threshold)
+  with_tool(() => {
+    sheet = run_by_origin(shirt_worth(200, `, "origin": "VN"`), rules).stdout
+    expect sheet.contains("""
+      Preference "Pacific pact" without proof: granted, as the exact value of goods, 200.00, is at most 500.00
+      Preference "GSP" without proof: not granted, as the converted value of goods and postage, 210.00, is not below 210.00
+      """)
+    expect sheet.contains("""
+        Pacific pact    4% of 210.00           8.40
+        GSP             no proof of origin  refused
+        Duty                                   8.40
+      """)
+  })
+}
+
+test "a surcharge that's waived but for a category still holds and charges it" with scenarios {
+  rules = samples.origin_rules.replace(`["tobacco"]`, `["clothing"]`)
+  from_china = shirt_worth(40, `, "origin": "CN"`)
+  with_tool(() => {
+    expect run_by_origin(shirt_worth(40)).exit_code == 0
+    expect run_by_origin(from_china).stdout.ends_with("Amount due: 10.00 EUR\n")
+    expect run_by_origin(shirt_worth(40), rules).exit_code == 4
+    expect run_by_origin(from_china, rules).stdout.ends_with("Amount due: 23.20 EUR\n")
+  })
+}

@@ -165,10 +165,9 @@ fn Worksheet.shown_duty(self, preference: Preference, item: Profile) -> Duty? {
   preference.terms.duty_for(item)
 }
 
+// No preference covers an item that's held, since its origins and categories are all known ones.
 fn Worksheet.has_row(self, preference: Preference) -> Bool {
-  @parcel.items.any(
-    item => @hold(item) is none and @shown_duty(preference, item.profile()) is not none
-  )
+  @parcel.items.any(item => @shown_duty(preference, item.profile()) is not none)
 }
 
 fn Worksheet.surcharge_rows(self, item: Profile, charges: Charges) -> List<List<Text>> {

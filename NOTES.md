@@ -37,8 +37,8 @@ None.
 - An item's value and weight are for its whole line. Every item needs a weight.
 - Duty and taxes are rounded for each item, and a duty's two parts are rounded before they're combined.
 - Every exemption that's met applies. A waived charge counts as 0 in the base of a later tax.
-- An item that's held, for its category or its origin, still takes its share of postage, and counts toward
-  thresholds. A held parcel shows the other items' charges, with no totals or advice on weighing.
+- An item that's held, for its category or its origin, still takes its share of postage, and counts
+  toward thresholds. A held parcel shows the other items' charges, with no totals or advice on weighing.
 - A currency with no exchange rate, or an item with no `category` field, is an error in the input, and
   not a hold.
 - Categories, currencies, taxes, countries, preferences and surcharges match whatever their case and

@@ -25,7 +25,7 @@ reads the parcel from standard input:
 | 1 | The worksheet couldn't be written |
 | 2 | The command line or a file was refused |
 | 3 | The amount is provisional, and some items should be weighed |
-| 4 | The parcel is held for review, as a category isn't in the tariff |
+| 4 | The parcel is held for review, as a category isn't in the tariff or an origin isn't known |
 
 ## The rules file
 Start from [examples/rules.json](examples/rules.json), whose rates are made up. Numbers are exact,
@@ -41,7 +41,10 @@ and can have up to six places. Fields marked ? are optional.
 | `rounding` | The stages `conversion`, `customs_value`?, `weight_kg`?, `duty` and `amount_due`?. Each rounds `to` a step, with the `mode` `down`, `up`, `half_up`, `half_down` or `half_even`. A stage that's left out doesn't round |
 | `tariff` | For each `category`, a `percent` of the customs value, an amount `per_kg`, or both with `combine`, which is `greater` or `sum` |
 | `taxes`? | In order, each with a `name`, a `percent`, other percents `by_category`?, its own `rounding`, and what it's `on`: any of `goods`, `postage`, `customs_value`, `duty` and earlier taxes |
-| `exemptions`? | Each has a `name`, and `waives` any of `duty` and the taxes, `except`? for some categories, and perhaps for `gifts_only`?. It applies if the whole parcel's value is `at_most` or `below` a limit in your currency. That value is `tested_on` `goods` or `goods_and_postage`, with `figures` that are `exact` (never rounded) or `converted` (each rounded at the conversion stage) |
+| `exemptions`? | Each has a `name`, and `waives` any of `duty`, the taxes and the surcharges, `except`? for some categories, and perhaps for `gifts_only`?. It applies if the whole parcel's value is `at_most` or `below` a limit in your currency. That value is `tested_on` `goods` or `goods_and_postage`, with `figures` that are `exact` (never rounded) or `converted` (each rounded at the conversion stage) |
+| `countries`? | The origins that you know |
+| `preferences`? | Each has a `name`, its `origins` and a `tariff` like the general one. `without_proof`? is a threshold, with `tested_on`, `figures`, and `at_most` or `below`, as for an exemption |
+| `surcharges`? | Each has a `name`, its `origins` and a `tariff` |
 
 The amount due has to be one that can be paid. So the step of `amount_due` must be a whole number of
 your currency's smallest unit, and then other steps may be finer. With no `amount_due` stage, the steps
@@ -60,6 +63,35 @@ A figure in grams such as `1.200 g` is refused in any of these, since its point 
 That's one to three digits, the first not 0, then a point and exactly three digits. Write `1200 g`, or
 else `1.2 g` or `1.2000 g`.
 
+## Duty by origin
+A parcel may have an `origin`, and an item its own, which wins. An item that has an origin either way
+may have `"origin_proved": true`.
+
+    tmp/main examples/origin_rules.json examples/origin_parcel.json
+
+Under [those rules](examples/origin_rules.json), [a Japanese jacket](examples/origin_parcel.json) owes
+104.15, where the general duty would make it 144.50:
+
+    1. Silk jacket (clothing, from JP, about 0.8 kg)
+      Goods                             400.00
+      Postage share                      20.00
+      Customs value                     420.00
+      General duty    12% of 420.00      50.40
+      Pacific pact    4% of 420.00       16.80
+      Duty                               16.80
+
+- A preference or a surcharge covers an item whose origin and category it lists. A preference is open
+  if the origin is proved, or the whole parcel meets its `without_proof`.
+- An item's `duty` is the lowest of its general duty and its open preferences' duties, plus every
+  surcharge that covers it. Each is rounded by itself. No tax can be `on` a surcharge alone.
+- Waiving `duty` waives the general duty and sets preferences aside. A surcharge is only waived by its
+  own name.
+- A parcel is held if an item's origin isn't in `countries`, unless you list none. It's also held if an
+  item has no origin, and a surcharge that isn't waived for it lists its category.
+- A preference or a surcharge is refused if it has an empty list, an origin outside `countries`, a
+  category that's repeated or outside the general tariff, or the name of another one, a tax or a tax's
+  base. So is a repeat in `countries`.
+
 ## What's proved, and what's tested
 The proofs start from the rules and the parcel as they were read, and end at the figures that the
 worksheet is given. These are proved for every parcel that gets a worksheet:
@@ -68,10 +100,15 @@ worksheet is given. These are proved for every parcel that gets a worksheet:
   units go to the largest remainders, and to the earlier item in a tie. A smaller item never gets more.
 - An exemption is granted just when its threshold is met, on the exact or converted value that it
   names, with goods and postage each at their own rate, and the parcel is a gift if it has to be.
-- A parcel is held, with no amount due, just when one of its categories isn't in the tariff.
+- A parcel is held, with no amount due, just when one of its categories isn't in the tariff, or an
+  origin is unlisted or missing as described above. So no item escapes a surcharge by either.
 - Each item is charged on its own value and weight, at its category's duty and tax rates, with the
   taxes in your order. A charge is waived just when a granted exemption names it and doesn't except
   that category.
+- An item's duty is the lowest of its general duty and its open preferences' duties, plus the surcharges
+  that cover it and aren't waived. A preference is open just when it covers the item, and the origin is
+  proved or the preference's own threshold is met.
+- A preference never raises the amount due: with any of them struck from the rules, it's no lower.
 - An item's customs value, duty and taxes follow in order, each rounded as prescribed, and the amount
   due is the rounded sum for all items.
 - Every amount due is a whole number of your currency's smallest unit, whether it's final, provisional,
@@ -91,7 +128,8 @@ These are only tested:
   that the taxes keep their order, standard percent and rounding, that none is on a later one, and that
   a tolerance gives the right range.
 - That the sum of the charges is left as it is when there's no `amount_due` stage.
-- Printing the worksheet, and adding up its totals of goods, duty and each tax.
+- Printing the worksheet, with its rows for the general duty, preferences and surcharges and its reason
+  for each hold, and adding up its totals of goods, duty and each tax.
 - That a valid parcel gets a worksheet at all. Figures are checked at run time, and one above about 9.2
   trillion is refused, even if it's only reached at the end of a weight's range.
 - That the run after you weigh the listed items calls its amount final.
@@ -111,13 +149,15 @@ shares if at most 20,000 units are in doubt, which is 200.00 in a currency of tw
 - A parcel of up to 20 items gets its advice within a second, at any size of postage. Each end of its
   range can have a margin. At most, that's the duty and taxes on a thousandth of the postage in doubt,
   with any rounding steps that so much could tip. For 4,800.00 in doubt and 34.4% in all, it's about 1.65.
-- The margin is usually far less. Unless an item has a `greater` duty in which either part could win,
-  it's also at most about one step of each of the items' roundings, with the duty and taxes on that
-  step. That doesn't grow with the postage, but it too can tip the `amount_due` stage by a step.
+- The margin is usually far less. Unless an item has a `greater` duty in which either part could win
+  (even one that isn't its lowest), or more than one duty that could be the lowest, it's also at most
+  about one step of each of the items' roundings, with the duty and taxes on that step. That doesn't
+  grow with the postage, but it too can tip the `amount_due` stage by a step.
 - A larger parcel's range has every share at its least, or at its greatest, and can be far too wide.
 
 It's proved that the range is wide enough, and never wider than that last kind. Its margins are only
 tested, and the time was measured by hand.
 
-A parcel of 5,000 items that all need weighing takes about five seconds, and the time grows with the
-square of that number.
+A parcel of 5,000 items that all need weighing takes up to about five seconds, and the time grows with
+the square of that number. The count of duties only matters if postage goes by weight, and is so large
+that one item's weight moves every share. Then four on every item take five seconds, and 22 take 15.

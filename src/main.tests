@@ -935,3 +935,11 @@ test "a surcharge that's waived but for a category still holds and charges it" w
     expect run_by_origin(from_china, rules).stdout.ends_with("Amount due: 23.20 EUR\n")
   })
 }
+
+test "the example with origins" with scenarios {
+  with_tool(() => {
+    jacket = samples.origin_parcel.utf8_lossy()
+    expect run_by_origin(jacket).stdout.contains("\nAmount due: 104.15 EUR\n")
+    expect run_by_origin(jacket, samples.rules).stdout.contains("\nAmount due: 144.50 EUR\n")
+  })
+}

@@ -18,6 +18,10 @@ pub data Item {
 }
 
 pub fn Item.profile(self) -> Profile {
+  // The code and its claims both start from this, so it has claims of its own.
+  claim result.category == key(@category) and result.is_proved == @is_origin_proved
+  claim if @origin is some(origin) { result.origin == key(origin) } else { result.origin is none }
+
   Profile {
     category: key(@category),
     origin: @origin.map(origin => key(origin)),

@@ -90,6 +90,7 @@ fn Band.of_duties(schedule: Schedule, value: Band, kg: Band) -> Band {
   rounding = schedule.stages.duty
   var band = Band.of_duty(schedule.duty, rounding, value, kg)
   for at, duty in schedule.preferences {
+    // The band has the lowest duty so far.
     invariant band.holds_duties(schedule, at, 0, value, kg)
 
     preference = Band.of_duty(duty, rounding, value, kg)
@@ -99,6 +100,7 @@ fn Band.of_duties(schedule: Schedule, value: Band, kg: Band) -> Band {
   }
 
   for at, duty in schedule.surcharges {
+    // It has the lowest of all, and the surcharges so far.
     invariant band.holds_duties(schedule, schedule.preferences.size, at, value, kg)
 
     surcharge = Band.of_duty(duty, rounding, value, kg)

@@ -127,6 +127,7 @@ pub proof fn encloses_bill(
     encloses_line(bounds, lot, bill, shares, weights, i)
   }
 
+  // The sums are in the same order as the items' totals.
   totals_keep_order(bounds.low.charges, bill.charges)
   totals_keep_order(bill.charges, bounds.high.charges)
 

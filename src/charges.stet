@@ -246,5 +246,4 @@ pub proof fn choice_never_costs_more(
   lowest_is_least(schedule, schedule.preferences.size, less.customs_value, less.charged_kg)
   lowest_is_least(other, other.preferences.size, more.customs_value, more.charged_kg)
   taxes_keep_order(schedule, less, more, schedule.taxes.size)
-  sums_keep_order(less.taxes, more.taxes)
 }

@@ -32,9 +32,6 @@ pub proof fn preferences_never_raise(rules: Rules, fewer: Rules, parcel: Parcel)
 
   if assess(rules, parcel) returns first and assess(fewer, parcel) returns second {
     same_shares(rules, first, fewer, second, parcel)
-    prove every item in parcel.items {
-      rules.holds(item.profile(), first.granted) == fewer.holds(item.profile(), second.granted)
-    }
 
     if first.outcome is :billed(lot, bill, _, _)
         and second.outcome is :billed(other_lot, other, _, _) {

@@ -153,8 +153,6 @@ fn Rules.preference_duties(
   if is_waived(:duty, item.category, granted) { return [] }
   var duties = List<Duty>()
   for at, preference in @preferences {
-    invariant duties == @preferences_open(at, item, needs_no_proof)
-
     duty = preference.terms.duty_for(item) else continue
     if is_open(item, needs_no_proof[at]) { duties.push(duty) }
   }
@@ -187,8 +185,6 @@ fn Rules.surcharge_duties(self, item: Profile, granted: [Exemption]) -> List<Dut
 
   var duties = List<Duty>()
   for at, surcharge in @surcharges {
-    invariant duties == @surcharges_owed(at, item, granted)
-
     duty = surcharge.duty_for(item) else continue
     if not is_waived(:surcharge(at), item.category, granted) { duties.push(duty) }
   }

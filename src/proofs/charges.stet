@@ -42,7 +42,7 @@ proof fn one_duty_keeps_order(duty: Duty, rounding: Rounding, less: Charges, mor
   claim duty.owed(rounding, less.customs_value, less.charged_kg)
     <= duty.owed(rounding, more.customs_value, more.charged_kg)
 
-  // The duty by weight keeps its order, and so does the duty by value.
+  // The duty by weight keeps its order.
   scaling_keeps_order(
     rounding,
     less.charged_kg.units,
@@ -51,6 +51,7 @@ proof fn one_duty_keeps_order(duty: Duty, rounding: Rounding, less: Charges, mor
     1_000_000,
   )
 
+  // So does the duty by value.
   scaling_keeps_order(
     rounding,
     less.customs_value.units,
@@ -79,6 +80,8 @@ proof fn taxes_keep_order(schedule: Schedule, less: Charges, more: Charges, coun
   if count > 0 {
     last = count - 1
     taxes_keep_order(schedule, less, more, last)
+
+    // All that the last tax is on is now in order.
     tax_keeps_order(schedule.taxes[last], less, less.taxes[..last], more, more.taxes[..last])
   }
 }

@@ -31,9 +31,6 @@ proof fn open_ones_are_earned(
   } by {
     lists_open_ones(rules, rules.preferences.size, profile, verdicts)
     prove any i in 0..rules.preferences.size { opens(rules, i, duty, profile, verdicts) }
-    prove every i, preference in rules.preferences {
-      if opens(rules, i, duty, profile, verdicts) { is_earned(duty, preference, item, parcel) }
-    }
   }
 }
 
@@ -90,8 +87,6 @@ proof fn stays_open(
   } by {
     lists_open_ones(rules, rules.preferences.size, item, verdicts)
     lists_open_ones(fewer, fewer.preferences.size, item, fewer_verdicts)
-    prove any i in 0..fewer.preferences.size { opens(fewer, i, duty, item, fewer_verdicts) }
-    prove any i in 0..rules.preferences.size { opens(rules, i, duty, item, verdicts) }
   }
 }
 
@@ -121,8 +116,6 @@ proof fn lines_have_more_choice(
 
   prove every i, line in lot.lines { line.schedule.has_choices_of(other.lines[i].schedule) } by {
     item = parcel.items[i].profile()
-    prove rules.prescribes(line.schedule, item, first.granted, first.needs_no_proof)
-    prove fewer.prescribes(other.lines[i].schedule, item, first.granted, second.needs_no_proof)
     stays_open(rules, first.needs_no_proof, fewer, second.needs_no_proof, parcel, item)
   }
 }
@@ -147,8 +140,4 @@ proof fn bill_is_no_higher(
       other.charges[i],
     )
   }
-
-  prove bill.sum <= other.sum
-
-  money.rounding_keeps_order(lot.due_rounding, bill.sum.units, other.sum.units, 1)
 }

@@ -44,19 +44,12 @@ proof fn same_exemptions(rules: Rules, stated: Parcel, weighed: Parcel) {
 
   prove every each in rules.exemptions {
     assessment.qualifies(stated, each) == assessment.qualifies(weighed, each)
-  } by {
-    same_verdict(stated, weighed, each.threshold)
   }
 }
 
 proof fn same_verdict(stated: Parcel, weighed: Parcel, threshold: Threshold) {
   require is_reweighed(weighed, stated)
   claim stated.meets(threshold) == weighed.meets(threshold)
-
-  rate = stated.currency.rate
-  prove stated.items.sum(item => item.value.units) == weighed.items.sum(item => item.value.units)
-  prove stated.items.sum(item => rate.converted(item.value))
-    == weighed.items.sum(item => rate.converted(item.value))
 }
 
 proof fn same_schedules(
@@ -78,11 +71,6 @@ proof fn same_schedules(
     if rules.preferences[i].without_proof is some(threshold) {
       same_verdict(stated, weighed, threshold)
     }
-  }
-
-  prove first.needs_no_proof == second.needs_no_proof
-  prove every i in 0..stated.items.size { first.schedules[i] == second.schedules[i] } by {
-    prove stated.items[i].profile() == weighed.items[i].profile()
   }
 }
 

@@ -107,7 +107,6 @@ proof fn sums_one_more(
       postage.spread_is_unique(spread, bill.shares(), shares, weights.map(mass => mass.units))
     }
 
-    prove bill.shares()[at] == shares[at]
     charges.more_never_owes_less(lot.lines[at].schedule, bill.charges[at], owed)
     charges.more_never_owes_less(lot.lines[at].schedule, owed, bill.charges[at])
   }

@@ -1,7 +1,10 @@
 # Notes
 
 ## Open questions about the spec
-None.
+- Should a parcel be released unweighed if it's below `least_to_collect` at its stated weights, but
+  could reach it on the scales? The ticket releases any amount below it as final, which here would
+  break rules 5 and 6. So for now such a parcel is provisional at 0.00, with its "Not collected" row,
+  items to weigh and exit code 3. Releasing it would need an exception to those two rules.
 
 ## Rules that must always hold
 1. The postage shares add up exactly to the postage paid.
@@ -20,6 +23,9 @@ None.
 11. An item with no origin, or one I don't know, never escapes a surcharge: its parcel is held, with no
     amount due.
 12. Rules 5 and 6 hold whichever duty turns out lowest on the scales.
+13. Nobody is asked to pay an amount that's above 0 and below my least amount. That goes for every
+    amount due in rule 9, and for what's due if a listed item is lightest or heaviest.
+14. The least amount never raises what's due, and never changes an item's own duty or taxes.
 
 ## Other rules
 - The rules file has to say whether postage is spread by value or by weight. There's no default.
@@ -55,3 +61,5 @@ None.
   written, so "1.5 to 1800 g" starts at 1.5 g.
 - An item's `weight` isn't read once it has `weighed`, so one such as "about 2 lb" can stay in the file.
 - The worksheet rounds nothing for display. An exact value with more than six places ends in "...".
+- `least_to_collect` needn't be a whole number of the currency's smallest unit, as it's never paid.
+- Charges that round to 0 at the `amount_due` stage already owe nothing, so get no "Not collected" row.

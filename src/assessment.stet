@@ -116,7 +116,13 @@ pub fn assess(rules: Rules, parcel: Parcel) -> Assessment {
   schedules = parcel.items.map(item => rules.schedule(item.profile(), granted, needs_no_proof))
 
   outcome: Outcome = if lines_of(parcel, goods, schedules) is some(lines) {
-    lot = Lot { lines, sharing, due_rounding: rules.due_rounding }
+    lot = Lot {
+      lines,
+      sharing,
+      due_rounding: rules.due_rounding,
+      least_to_collect: rules.least_to_collect,
+    }
+
     advice = weighing.advise(lot)
     bill = lot.bill(weights)
     trials = weighing.trials(lot, advice)

@@ -10,10 +10,15 @@ pub type Sharing = fixed(List<Amount>) | by_weight(Postage)
 pub data Line { goods: Amount, weight: Weight, schedule: Schedule }
 
 // A parcel whose categories are all known. Only its weights are still open.
-pub data Lot { lines: List<Line>, sharing: Sharing, due_rounding: Rounding }
-  where lines.size > 0 and (sharing is not :fixed(shares) or shares.size == lines.size)
+pub data Lot {
+  lines: List<Line>,
+  sharing: Sharing,
+  due_rounding: Rounding,
+  least_to_collect: Amount,
+} where lines.size > 0 and (sharing is not :fixed(shares) or shares.size == lines.size)
 
-pub data Bill { charges: List<Charges>, sum: Amount, due: Amount }
+// `rounded` is the sum after the last stage. That's what is due, unless it's too little to collect.
+pub data Bill { charges: List<Charges>, sum: Amount, rounded: Amount, due: Amount }
 
 pub spec fn Bill.weights(self) -> [Mass] { @charges.map(each => each.weight) }
 
@@ -100,5 +105,11 @@ pub fn Lot.bill_with(self, shares: [Amount], weights: [Mass]) -> Bill {
     charges.push(owed)
   }
 
-  Bill { charges, sum, due: @due_rounding.round(sum) }
+  Bill { charges, sum, rounded: @due_rounding.round(sum), due: @due_on(sum) }
+}
+
+// The amount due, if the items' charges come to `sum`.
+pub fn Lot.due_on(self, sum: Amount) -> Amount {
+  rounded = @due_rounding.round(sum)
+  if rounded < @least_to_collect { 0 } else { rounded }
 }

@@ -19,11 +19,16 @@ pub fn line(duty: Duty, least: Mass, most: Mass) -> Line {
 }
 
 pub fn post_free(lines: List<Line>, due_rounding: Rounding = money.unrounded) -> Lot {
-  Lot { lines, sharing: :fixed(List.filled(lines.size, 0)), due_rounding }
+  Lot { lines, sharing: :fixed(List.filled(lines.size, 0)), due_rounding, least_to_collect: 0 }
 }
 
 pub fn posted_by_weight(lines: List<Line>, paid: Amount) -> Lot {
-  Lot { lines, sharing: :by_weight(Postage(paid, 0.01)), due_rounding: money.unrounded }
+  Lot {
+    lines,
+    sharing: :by_weight(Postage(paid, 0.01)),
+    due_rounding: money.unrounded,
+    least_to_collect: 0,
+  }
 }
 
 pub fn with_origin(

@@ -61,7 +61,7 @@ pub fn due_span(lot: Lot, limits: Bounds) -> Span {
     }
   }
 
-  due = Span { least: lot.due_rounding.round(sum.least), most: lot.due_rounding.round(sum.most) }
+  due = Span { least: lot.due_on(sum.least), most: lot.due_on(sum.most) }
   proof last_stage_keeps_span(lot, sum, due)
   proof money.rounding_keeps_order(lot.due_rounding, limits.low.sum.units, sum.least.units, 1)
   proof money.rounding_keeps_order(lot.due_rounding, sum.most.units, limits.high.sum.units, 1)

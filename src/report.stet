@@ -207,11 +207,19 @@ fn Worksheet.totals(self, bill: Bill) -> Section {
   }
 
   rows.push(@row("All charges", "", bill.sum))
-  if bill.due != bill.sum {
+  if bill.rounded != bill.sum {
     rounding = @rules.due_rounding
     rows.push(
-      @row("Rounded", "{rounding.mode.name.replace("_", " ")}, to {@amount(rounding.to)}", bill.due)
+      @row(
+        "Rounded",
+        "{rounding.mode.name.replace("_", " ")}, to {@amount(rounding.to)}",
+        bill.rounded,
+      )
     )
+  }
+
+  if bill.due != bill.rounded {
+    rows.push(@row("Not collected", "below {@amount(@rules.least_to_collect)}", bill.due))
   }
 
   Section { title: "Totals", rows }

@@ -16,6 +16,7 @@ pub data Rules {
   weight_tolerance: Tolerance,
   stages: Stages,
   due_rounding: Rounding,
+  least_to_collect: Amount,
   tariff: Map<NameKey, Duty>,
   taxes: List<TaxRule>,
   exemptions: List<Exemption>,

@@ -19,6 +19,7 @@ data RulesFile is Json {
   customs_value: Scope,
   weight_tolerance_percent: Tolerance,
   rounding: RoundingEntry,
+  least_to_collect: Amount = 0,
   tariff: List<TariffEntry>,
   taxes: List<TaxEntry> = [],
   exemptions: List<ExemptionEntry> = [],
@@ -96,6 +97,7 @@ pub fn read(source: [u8]) -> Rules {
       duty: file.rounding.duty,
     },
     due_rounding: file.due_rounding(),
+    least_to_collect: file.least_to_collect,
     tariff,
     taxes,
     exemptions,

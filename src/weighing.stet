@@ -231,5 +231,5 @@ fn due_with(lot: Lot, stated: Bill, at: Size, mass: Mass) -> Amount {
     }
   }
 
-  lot.due_rounding.round(sum)
+  lot.due_on(sum)
 }

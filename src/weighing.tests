@@ -2,7 +2,7 @@ import ./billing { Line }
 import ./charges { Duty }
 import ./lots { line, post_free, posted_by_weight, with_origin }
 import ./money { Money, Percentage, Rounding }
-import ./weight { Kilograms }
+import ./weight { Kilograms, Weight }
 
 const per_kg = Duty { per_kg: 2 }
 const by_value = Duty { percent: 10 }
@@ -67,6 +67,32 @@ test "a free item matters if it moves postage onto a preference or a surcharge" 
   general = line(per_kg, 9, 9)
   other = each(with_origin(general, [by_value]), with_origin(general, [], [by_value]))
   expect advise(posted_by_weight([line(Duty {}, 1, 2), other], 10)).to_weigh == [true, false]
+}
+
+test "two items can reach the least amount together, though neither does alone" {
+  lot = Lot { ..post_free([line(per_kg, 1, 2), line(per_kg, 1, 2)]), least_to_collect: 8 }
+  expect advise(lot) == Advice { least: 0, most: 8, to_weigh: [true, true] }
+  expect trials(lot, advise(lot)).all(trial => trial.if_lightest == 0 and trial.if_heaviest == 0)
+  expect advise(Lot { ..lot, least_to_collect: 8.000001 })
+    == Advice { least: 0, most: 0, to_weigh: [false, false] }
+}
+
+test "nothing needs weighing if only shares that don't add up would reach the least amount" {
+  // The most that can be due is 22.00, and it's 22.66 with both shares at their greatest.
+  shared = posted_by_weight([line(by_value, 1, 2), line(by_value, 1, 2)], 20)
+  lot = Lot { ..shared, least_to_collect: 22.5 }
+  expect Bounds.of(lot).high.due == 22.66
+  expect advise(lot) == Advice { least: 0, most: 0, to_weigh: [false, false] }
+}
+
+test "the items are in order of the difference that they make to what's collected" {
+  // The first item moves the charges further, but only the second can take them below the least.
+  lopsided = Line { ..line(per_kg, 1, 3), weight: Weight { least: 1, likely: 3, most: 3 } }
+  lot = Lot { ..post_free([line(per_kg, 1, 4), lopsided]), least_to_collect: 8 }
+  expect trials(lot, advise(lot)) == [
+    Trial { at: 1, if_lightest: 0, if_heaviest: 11 },
+    Trial { at: 0, if_lightest: 8, if_heaviest: 14 },
+  ]
 }
 
 type Cents = Int where 0 <= it <= 4000

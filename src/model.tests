@@ -78,6 +78,11 @@ data Relief {
   except: [Kind?; 2],
 } where waives_duty or waives_excise or waives_vat or waives_surcharge.has(true)
 
+// The least amount to collect is within a millionth of what the parcel comes to, with every item at
+// its lightest, its middle or its heaviest.
+data Least { near: Point, nudge: Nudge }
+type Point = lightest | middle | heaviest
+
 data Case {
   first: Goods,
   others: [Goods?; 3],
@@ -98,6 +103,7 @@ data Case {
   weight: Stage?,
   duty: Stage,
   due: Stage?,
+  least: Least?,
   excise: Levy,
   vat: Levy,
   vat_is_on_excise: Bool,
@@ -166,6 +172,9 @@ fn Case.without_origins(self) -> Case {
 
   case
 }
+
+// The same case with no least amount, since a parcel that stays below one gets no advice.
+fn Case.without_least(self) -> Case { Case { ..self, least: none } }
 
 // The steps that the amount due is made of have to be whole units of the currency.
 fn Case.is_payable(self) -> Bool {
@@ -390,8 +399,20 @@ fn Case.workings(self, weights: [Int]) -> List<Working> {
   List.filled_by(shares.size, at => @working(at, shares[at], weights[at]))
 }
 
-fn Case.amount_due(self, weights: [Int]) -> Int {
+fn Case.comes_to(self, weights: [Int]) -> Int {
   rounded(@due, @workings(weights).sum(item => item.total()))
+}
+
+fn Case.least_to_collect(self) -> Int {
+  least = @least else return 0
+  max(@comes_to(@items().map(item => @range(item)[Int(least.near)])) + least.nudge, 0)
+}
+
+fn Case.is_trifling(self, amount: Int) -> Bool { 0 < amount < @least_to_collect() }
+
+fn Case.amount_due(self, weights: [Int]) -> Int {
+  amount = @comes_to(weights)
+  if @is_trifling(amount) { 0 } else { amount }
 }
 
 // Writes millionths with at least this many places.
@@ -461,6 +482,7 @@ fn Case.relief_json(self, relief: Relief) -> Text {
 }
 
 fn Case.rules_json(self) -> Text {
+  least = if @least is none { "" } else { ", 'least_to_collect': {decimal(@least_to_collect())}" }
   as_json("""
     <'currency': 'home', 'places': {@places}, 'weight_tolerance_percent': {@tolerance},
     'exchange_rates': [{@rates[0].json(:first)}, {@rates[1].json(:second)}],
@@ -476,7 +498,7 @@ fn Case.rules_json(self) -> Text {
       <'name': 'VAT', 'percent': 20, 'by_category': <'books': 0, 'coffee': 7>,
         {@vat.json(@vat_is_on_excise)}>],
     'exemptions': [{@exemptions().map(relief => @relief_json(relief)).join(",")}]
-    {@origin_rules_json()}>
+    {least}{@origin_rules_json()}>
     """)
 }
 
@@ -734,6 +756,10 @@ fn Case.total_rows(self, workings: [Working]) -> List<Text> {
     rows.push("Rounded {mode}, to {@amount(stage.step.millionths)} {@amount(stage.apply(sum))}")
   }
 
+  if @is_trifling(rounded(@due, sum)) {
+    rows.push("Not collected below {@amount(@least_to_collect())} {@amount(0)}")
+  }
+
   rows
 }
 
@@ -833,7 +859,8 @@ test "rules are refused just when an amount due might not be payable" (drawn: Ca
 }
 
 test "every line of the worksheet matches the model's" (drawn: Case) {
-  case = each(drawn, drawn.cleared(), drawn.without_origins()).made_payable()
+  case = each(drawn, drawn.cleared(), drawn.cleared().without_least(), drawn.without_origins())
+    .made_payable()
   sheet = case.worksheet(List.filled(case.items().size, none))
   lines =
     sheet.lines().filter(line => not line.is_empty()).map(line => line.words().list().join(" "))
@@ -841,7 +868,7 @@ test "every line of the worksheet matches the model's" (drawn: Case) {
 }
 
 test "an item that matters alone is picked out, and one whose weight is known isn't" (drawn: Case) {
-  case = each(drawn, drawn.without_origins()).made_payable().cleared()
+  case = each(drawn, drawn.without_least(), drawn.without_origins()).made_payable().cleared()
   picked = case.advice_on(case.worksheet(List.filled(case.items().size, none)))?.picked else []
   for at, item in case.items() {
     if case.matters_alone(at) { expect picked.has(at) }
@@ -850,7 +877,7 @@ test "an item that matters alone is picked out, and one whose weight is known is
 }
 
 test "the shares and the amount match the model's" (drawn: Case) {
-  case = each(drawn, drawn.without_origins()).made_payable()
+  case = each(drawn, drawn.without_least(), drawn.without_origins()).made_payable()
   middles = case.middles()
   sheet = case.worksheet(List.filled(middles.size, none))
   expect amounts_after("Postage share", sheet) == case.shares(middles)
@@ -868,7 +895,7 @@ test "weighing what's picked out settles the amount, inside the range that was p
   drawn: Case,
   pick: u16,
 ) {
-  case = each(drawn, drawn.without_origins()).made_payable().cleared()
+  case = each(drawn, drawn.without_least(), drawn.without_origins()).made_payable().cleared()
   count = case.items().size
   sheet = case.worksheet(List.filled(count, none))
   advice = case.advice_on(sheet)
@@ -888,5 +915,22 @@ test "weighing what's picked out settles the amount, inside the range that was p
     }
   } else {
     expect dues.min() == dues.max()
+  }
+}
+
+test "the least amount turns each trifle in the advice to 0, and sends nobody else to the scales" (
+  drawn: Case,
+  least: Least,
+) {
+  plain = drawn.made_payable().cleared().without_least()
+  case = Case { ..plain, least }
+  unweighed: List<Int?> = List.filled(case.items().size, none)
+  advice = case.advice_on(case.worksheet(unweighed))
+  if plain.advice_on(plain.worksheet(unweighed)) is some(before)
+      and before.most >= case.least_to_collect() {
+    expect advice
+      == Advice { ..before, least: if case.is_trifling(before.least) { 0 } else { before.least } }
+  } else {
+    expect advice is none
   }
 }

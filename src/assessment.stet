@@ -88,6 +88,16 @@ pub fn assess(rules: Rules, parcel: Parcel) -> Assessment {
       }
   }
 
+  // None of them is a trifle.
+  claim if succeeds and result.outcome is :billed(_, bill, advice, trials) {
+    not rules.is_trifle(bill.due)
+      and not rules.is_trifle(advice.least)
+      and not rules.is_trifle(advice.most)
+      and every trial in trials {
+        not rules.is_trifle(trial.if_lightest) and not rules.is_trifle(trial.if_heaviest)
+      }
+  }
+
   // A held parcel has the charges of just those items that aren't held themselves.
   claim if succeeds and result.outcome is :held(charges) {
     are_known_charges(charges, parcel, result.goods, result.shares, result.schedules)
@@ -147,10 +157,11 @@ pub spec fn Assessment.has_items_of(self, rules: Rules, parcel: Parcel) -> Bool 
 }
 
 // True if the lot has the parcel's own goods, weights, rates and postage, and the rules' last
-// stage.
+// stage and least amount.
 pub spec fn Assessment.is_made_into(self, lot: Lot, rules: Rules, parcel: Parcel) -> Bool {
   are_lines_of(lot.lines, parcel, @goods, @schedules)
     and lot.due_rounding == rules.due_rounding
+    and lot.least_to_collect == rules.least_to_collect
     and match lot.sharing {
       :fixed(shares) => rules.spread_postage_by is :value and shares == @shares
       :by_weight(postage) => rules.spread_postage_by is :weight and postage == @postage

@@ -56,7 +56,7 @@ pub fn Lot.bill(self, weights: [Mass]) -> Bill {
   require weights.size == @lines.size
   claim if succeeds { @gives(result, @sharing.shares(weights), weights) }
   claim if succeeds { result.weights() == weights }
-  claim if succeeds { @due_rounding.may_give(result.due) }
+  claim if succeeds { @may_ask(result.due) }
   claim if succeeds and @allows(weights) { @could_owe(result) }
 
   @bill_with(@sharing.shares(weights), weights)
@@ -69,14 +69,16 @@ pub spec fn Lot.could_owe(self, bill: Bill) -> Bool {
     and @gives(bill, bill.shares(), bill.weights())
 }
 
-// True if the bill has each line's charges for these shares and weights, and is their rounded sum.
+// True if the bill has each line's charges for these shares and weights, and what's due on their
+// sum.
 pub spec fn Lot.gives(self, bill: Bill, shares: [Amount], weights: [Mass]) -> Bool {
   bill.charges.size == @lines.size
     and shares.size == @lines.size
     and weights.size == @lines.size
     and every i in 0..@lines.size { @lines[i].gives(bill.charges[i], shares[i], weights[i]) }
     and bill.sum.units == bill.charges.sum(each => each.total.units)
-    and bill.due.units == @due_rounding.of(bill.sum.units, 1)
+    and bill.rounded.units == @due_rounding.of(bill.sum.units, 1)
+    and bill.due.units == @collects(bill.sum)
 }
 
 pub spec fn Line.gives(self, charges: Charges, share: Amount, mass: Mass) -> Bool {
@@ -110,6 +112,28 @@ pub fn Lot.bill_with(self, shares: [Amount], weights: [Mass]) -> Bill {
 
 // The amount due, if the items' charges come to `sum`.
 pub fn Lot.due_on(self, sum: Amount) -> Amount {
+  claim if succeeds { result.units == @collects(sum) }
+  claim if succeeds { @may_ask(result) }
+
   rounded = @due_rounding.round(sum)
   if rounded < @least_to_collect { 0 } else { rounded }
+}
+
+// The rounded sum is collected in full, unless it's a trifle. This is in millionths.
+pub spec fn Lot.collects(self, sum: Amount) -> Int {
+  rounded = @due_rounding.of(sum.units, 1)
+  if 0 < rounded < @least_to_collect.units { 0 } else { rounded }
+}
+
+// True if the amount is in the last stage's steps, and is nothing or enough to collect.
+pub spec fn Lot.may_ask(self, amount: Amount) -> Bool {
+  @due_rounding.may_give(amount) and (amount == 0 or amount >= @least_to_collect)
+}
+
+// More charges never leave less due, so a range for their sum gives one for the amount due.
+pub proof fn due_keeps_order(lot: Lot, less: Amount, more: Amount) {
+  require less <= more
+  claim lot.collects(less) <= lot.collects(more)
+
+  money.rounding_keeps_order(lot.due_rounding, less.units, more.units, 1)
 }

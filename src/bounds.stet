@@ -131,9 +131,9 @@ pub proof fn encloses_bill(
   totals_keep_order(bounds.low.charges, bill.charges)
   totals_keep_order(bill.charges, bounds.high.charges)
 
-  // The last rounding can't put the three sums out of order.
-  money.rounding_keeps_order(lot.due_rounding, bounds.low.sum.units, bill.sum.units, 1)
+  // Neither the last rounding nor the least amount can put the three sums out of order.
+  billing.due_keeps_order(lot, bounds.low.sum, bill.sum)
 
   // The same goes for the upper end.
-  money.rounding_keeps_order(lot.due_rounding, bill.sum.units, bounds.high.sum.units, 1)
+  billing.due_keeps_order(lot, bill.sum, bounds.high.sum)
 }

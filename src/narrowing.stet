@@ -37,9 +37,7 @@ pub fn due_span(lot: Lot, limits: Bounds) -> Span {
     limits.low.due <= result.least and result.most <= limits.high.due
   }
 
-  claim if succeeds {
-    lot.due_rounding.may_give(result.least) and lot.due_rounding.may_give(result.most)
-  }
+  claim if succeeds { lot.may_ask(result.least) and lot.may_ask(result.most) }
 
   claim if succeeds and lot.sharing is :fixed(_) {
     result.least == limits.low.due and result.most == limits.high.due
@@ -63,8 +61,8 @@ pub fn due_span(lot: Lot, limits: Bounds) -> Span {
 
   due = Span { least: lot.due_on(sum.least), most: lot.due_on(sum.most) }
   proof last_stage_keeps_span(lot, sum, due)
-  proof money.rounding_keeps_order(lot.due_rounding, limits.low.sum.units, sum.least.units, 1)
-  proof money.rounding_keeps_order(lot.due_rounding, sum.most.units, limits.high.sum.units, 1)
+  proof billing.due_keeps_order(lot, limits.low.sum, sum.least)
+  proof billing.due_keeps_order(lot, sum.most, limits.high.sum)
   due
 }
 

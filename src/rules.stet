@@ -67,6 +67,9 @@ pub spec fn Rules.can_pay(self, amount: Money) -> Bool {
   amount.units % millionths_per_unit(@places) == 0
 }
 
+// True if the amount is above 0, and too little to collect.
+pub spec fn Rules.is_trifle(self, amount: Money) -> Bool { 0 < amount < @least_to_collect }
+
 pub proof fn last_stage_is_payable(rules: Rules) {
   claim every amount: Amount {
     if rules.due_rounding.may_give(amount) { rules.can_pay(amount) }

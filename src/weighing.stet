@@ -22,9 +22,7 @@ pub fn advise(lot: Lot) -> Advice {
   claim if succeeds { result.to_weigh.size == lot.lines.size }
   claim if succeeds { result.encloses(lot) }
   claim if succeeds { result.settles(lot) }
-  claim if succeeds {
-    lot.due_rounding.may_give(result.least) and lot.due_rounding.may_give(result.most)
-  }
+  claim if succeeds { lot.may_ask(result.least) and lot.may_ask(result.most) }
 
   // Nobody is sent to weigh an item whose weight is known, or when the range is a single amount.
   claim if succeeds {
@@ -189,7 +187,7 @@ pub fn trials(lot: Lot, advice: Advice) -> List<Trial> {
 
   claim if succeeds {
     every trial in result {
-      lot.due_rounding.may_give(trial.if_lightest) and lot.due_rounding.may_give(trial.if_heaviest)
+      lot.may_ask(trial.if_lightest) and lot.may_ask(trial.if_heaviest)
     }
   }
 
@@ -210,7 +208,7 @@ pub fn trials(lot: Lot, advice: Advice) -> List<Trial> {
 fn due_with(lot: Lot, stated: Bill, at: Size, mass: Mass) -> Amount {
   require at < lot.lines.size
   proved require lot.could_owe(stated)
-  claim if succeeds { lot.due_rounding.may_give(result) }
+  claim if succeeds { lot.may_ask(result) }
   claim if succeeds { is_due_with(result, lot, at, mass) }
 
   var weights = lot.likely_weights()

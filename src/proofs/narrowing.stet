@@ -10,17 +10,17 @@ proof fn bounds_enclose_sum(lot: Lot, limits: Bounds, sum: Span) {
 }
 
 proof fn last_stage_keeps_span(lot: Lot, sum: Span, due: Span) {
-  require due.least.units == lot.due_rounding.of(sum.least.units, 1)
-  require due.most.units == lot.due_rounding.of(sum.most.units, 1)
+  require due.least.units == lot.collects(sum.least)
+  require due.most.units == lot.collects(sum.most)
   require sum.has_sums_of(lot)
   claim every bill: Bill {
     if lot.could_owe(bill) { due.least <= bill.due <= due.most }
   } by {
-    // The last rounding can't take a sum below the lower end.
-    money.rounding_keeps_order(lot.due_rounding, sum.least.units, bill.sum.units, 1)
+    // Neither the last rounding nor the least amount can take a sum below the lower end.
+    billing.due_keeps_order(lot, sum.least, bill.sum)
 
     // The same goes for the upper end.
-    money.rounding_keeps_order(lot.due_rounding, bill.sum.units, sum.most.units, 1)
+    billing.due_keeps_order(lot, bill.sum, sum.most)
   }
 }
 

@@ -93,6 +93,7 @@ proof fn stays_open(
 spec fn has_more_choice(lot: Lot, other: Lot) -> Bool {
   lot.lines.size == other.lines.size
     and lot.due_rounding == other.due_rounding
+    and lot.least_to_collect == other.least_to_collect
     and every i, line in lot.lines {
       line.goods == other.lines[i].goods and line.schedule.has_choices_of(other.lines[i].schedule)
     }

@@ -216,6 +216,29 @@ pub spec fn Assessment.spreads_postage(self, rules: Rules, parcel: Parcel) -> Bo
   }
 }
 
+// Rules that spread the postage in the same way give the same shares, whatever else differs.
+pub proof fn same_shares(
+  rules: Rules,
+  first: Assessment,
+  other: Rules,
+  second: Assessment,
+  parcel: Parcel,
+) {
+  require rules.places == other.places, rules.spread_postage_by == other.spread_postage_by
+  require first.postage.paid == second.postage.paid
+  require first.spreads_postage(rules, parcel), second.spreads_postage(other, parcel)
+  claim first.shares == second.shares
+
+  prove first.postage == second.postage
+
+  measures = match rules.spread_postage_by {
+    :value => value_measures(parcel)
+    :weight => parcel.items.map(item => item.weight.likely.units)
+  }
+
+  postage.spread_is_unique(first.postage, first.shares, second.shares, measures)
+}
+
 // If nothing has a value, the items share equally.
 pub spec fn value_measures(parcel: Parcel) -> [Int] {
   if parcel.items.all(item => item.value == 0) {

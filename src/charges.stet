@@ -223,6 +223,16 @@ pub proof fn more_never_owes_less(schedule: Schedule, less: Charges, more: Charg
   sums_keep_order(less.taxes, more.taxes)
 }
 
+// An item's goods, postage and weight decide all of its working.
+pub proof fn figures_decide_charges(schedule: Schedule, one: Charges, other: Charges) {
+  require schedule.gives(one), schedule.gives(other)
+  require one.goods == other.goods, one.postage == other.postage, one.weight == other.weight
+  claim one == other
+
+  taxes_keep_order(schedule, one, other, schedule.taxes.size)
+  taxes_keep_order(schedule, other, one, schedule.taxes.size)
+}
+
 // True if this is the other schedule, but for any more preferences that it has.
 pub spec fn Schedule.has_choices_of(self, other: Schedule) -> Bool {
   @stages == other.stages

@@ -6,7 +6,6 @@ import ./charges { Duty, Schedule }
 import ./money { Amount }
 import ./names { key }
 import ./parcel { Item, Parcel }
-import ./postage
 import ./rules { Exemption, Preference, Profile, Rules, any_waives }
 import ./weight { Mass }
 
@@ -31,7 +30,7 @@ pub proof fn preferences_never_raise(rules: Rules, fewer: Rules, parcel: Parcel)
   }
 
   if assess(rules, parcel) returns first and assess(fewer, parcel) returns second {
-    same_shares(rules, first, fewer, second, parcel)
+    assessment.same_shares(rules, first, fewer, second, parcel)
 
     if first.outcome is :billed(lot, bill, _, _)
         and second.outcome is :billed(other_lot, other, _, _) {

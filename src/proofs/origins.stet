@@ -50,27 +50,6 @@ proof fn lists_surcharge(
   if which < count - 1 { lists_surcharge(rules, count - 1, item, granted, which) }
 }
 
-proof fn same_shares(
-  rules: Rules,
-  first: Assessment,
-  fewer: Rules,
-  second: Assessment,
-  parcel: Parcel,
-) {
-  require has_fewer_preferences(fewer, rules), first.postage.paid == second.postage.paid
-  require first.spreads_postage(rules, parcel), second.spreads_postage(fewer, parcel)
-  claim first.shares == second.shares
-
-  prove first.postage == second.postage
-
-  measures = match rules.spread_postage_by {
-    :value => assessment.value_measures(parcel)
-    :weight => parcel.items.map(item => item.weight.likely.units)
-  }
-
-  postage.spread_is_unique(first.postage, first.shares, second.shares, measures)
-}
-
 proof fn stays_open(
   rules: Rules,
   verdicts: [Bool],

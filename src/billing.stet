@@ -134,6 +134,4 @@ pub spec fn Lot.may_ask(self, amount: Amount) -> Bool {
 pub proof fn due_keeps_order(lot: Lot, less: Amount, more: Amount) {
   require less <= more
   claim lot.collects(less) <= lot.collects(more)
-
-  money.rounding_keeps_order(lot.due_rounding, less.units, more.units, 1)
 }

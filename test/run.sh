@@ -72,3 +72,10 @@ END
 proved='"category": "tea", "weight": "1 kg", "origin": "LK", "origin_proved": true'
 parcel "$proved" 5000 | expect 3 'Provisional amount: 17550.00 EUR'
 parcel "$proved" 20 9000000000000 | expect 3 'at least 450000000063.80, and at most 450000000076.00.'
+
+# These items come to 3,550.00 as stated, and to about 3,850.00 at their heaviest.
+by_origin=$(sed '$d' rules.json)
+echo "$by_origin"', "least_to_collect": 3600}' > rules.json
+parcel "$proved" 1000 | expect 3 'Provisional amount: 0.00 EUR'
+echo "$by_origin"', "least_to_collect": 4000}' > rules.json
+parcel "$proved" 1000 | expect 0 'Amount due: 0.00 EUR'

@@ -39,6 +39,7 @@ and can have up to six places. Fields marked ? are optional.
 | `customs_value` | `goods` or `goods_and_postage` |
 | `weight_tolerance_percent` | How far the true weight may be from a stated one, as a percent of what's stated |
 | `rounding` | The stages `conversion`, `customs_value`?, `weight_kg`?, `duty` and `amount_due`?. Each rounds `to` a step, with the `mode` `down`, `up`, `half_up`, `half_down` or `half_even`. A stage that's left out doesn't round |
+| `least_to_collect`? | The least amount that you collect, in your currency (0 unless you say). It can't be negative |
 | `tariff` | For each `category`, a `percent` of the customs value, an amount `per_kg`, or both with `combine`, which is `greater` or `sum` |
 | `taxes`? | In order, each with a `name`, a `percent`, other percents `by_category`?, its own `rounding`, and what it's `on`: any of `goods`, `postage`, `customs_value`, `duty` and earlier taxes |
 | `exemptions`? | Each has a `name`, and `waives` any of `duty`, the taxes and the surcharges, `except`? for some categories, and perhaps for `gifts_only`?. It applies if the whole parcel's value is `at_most` or `below` a limit in your currency. That value is `tested_on` `goods` or `goods_and_postage`, with `figures` that are `exact` (never rounded) or `converted` (each rounded at the conversion stage) |
@@ -92,6 +93,24 @@ Under [those rules](examples/origin_rules.json), [a Japanese jacket](examples/or
   category that's repeated or outside the general tariff, or the name of another one, a tax or a tax's
   base. So is a repeat in `countries`.
 
+## Amounts too small to collect
+With `"least_to_collect": 5`, a parcel that comes to less than 5.00 is released with nothing to pay.
+The working still shows what was forgone:
+
+      All charges                        0.87
+      Rounded         half up, to 0.05   0.85
+      Not collected   below 5.00         0.00
+
+    Amount due: 0.00 EUR
+
+- It's compared with the whole parcel's amount after the `amount_due` stage. An amount that reaches it
+  is collected in full, and a parcel that already owes nothing gets no such row.
+- The advice on weighing is about what you'd collect. Nothing needs weighing if the whole range is
+  below your least amount. An end of the range that's below it is shown as 0.00, and so is an amount
+  due if an item is lightest or heaviest.
+- A parcel that's below it as stated, but whose range reaches it, isn't released until it's weighed.
+  It has the row and a provisional amount of 0.00, and the exit code is 3.
+
 ## What's proved, and what's tested
 The proofs start from the rules and the parcel as they were read, and end at the figures that the
 worksheet is given. These are proved for every parcel that gets a worksheet:
@@ -110,9 +129,12 @@ worksheet is given. These are proved for every parcel that gets a worksheet:
   proved or the preference's own threshold is met.
 - A preference never raises the amount due: with any of them struck from the rules, it's no lower.
 - An item's customs value, duty and taxes follow in order, each rounded as prescribed, and the amount
-  due is the rounded sum for all items.
+  due is the rounded sum for all items, or 0 if that's below your least amount.
+- The least amount never raises the amount due, and changes neither an item's charges nor whether the
+  parcel is held. What would be due without it is collected in full if it reaches that amount.
 - Every amount due is a whole number of your currency's smallest unit, whether it's final, provisional,
-  an end of the range or what's due if a listed item is lightest or heaviest.
+  an end of the range or what's due if a listed item is lightest or heaviest. None of those is above 0
+  and below your least amount.
 - If the parcel is assessed again with any weights within the stated ranges, the amount due is within
   the range that was given, and an amount that was called final stays the same. Once the items that
   are listed have been weighed, the others can't change it.
@@ -129,9 +151,11 @@ These are only tested:
   a tolerance gives the right range.
 - That the sum of the charges is left as it is when there's no `amount_due` stage.
 - Printing the worksheet, with its rows for the general duty, preferences and surcharges and its reason
-  for each hold, and adding up its totals of goods, duty and each tax.
+  for each hold, its "Not collected" row, and adding up its totals of goods, duty and each tax.
 - That a valid parcel gets a worksheet at all. Figures are checked at run time, and one above about 9.2
   trillion is refused, even if it's only reached at the end of a weight's range.
+- That a parcel with postage by weight is released unweighed if its whole range is below your least
+  amount.
 - That the run after you weigh the listed items calls its amount final.
 
 The tests compare every line of the worksheet with an independent model, on generated rules and parcels
@@ -154,6 +178,9 @@ shares if at most 20,000 units are in doubt, which is 200.00 in a currency of tw
   about one step of each of the items' roundings, with the duty and taxes on that step. That doesn't
   grow with the postage, but it too can tip the `amount_due` stage by a step.
 - A larger parcel's range has every share at its least, or at its greatest, and can be far too wide.
+
+If a range that's too wide reaches your least amount, you can be sent to weigh a parcel that owes
+nothing at any weight. If it dips below that amount, it starts at 0.00.
 
 It's proved that the range is wide enough, and never wider than that last kind. Its margins are only
 tested, and the time was measured by hand.

@@ -154,8 +154,7 @@ These are only tested:
   for each hold, its "Not collected" row, and adding up its totals of goods, duty and each tax.
 - That a valid parcel gets a worksheet at all. Figures are checked at run time, and one above about 9.2
   trillion is refused, even if it's only reached at the end of a weight's range.
-- That a parcel with postage by weight is released unweighed if its whole range is below your least
-  amount.
+- That the least amount adds no item to weigh, and only changes an end of the range that's below it.
 - That the run after you weigh the listed items calls its amount final.
 
 The tests compare every line of the worksheet with an independent model, on generated rules and parcels

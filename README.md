@@ -112,48 +112,61 @@ The working still shows what was forgone:
   It has the row and a provisional amount of 0.00, and the exit code is 3.
 
 ## What's proved, and what's tested
-The proofs start from the rules and the parcel as they were read, and end at the figures that the
-worksheet is given. These are proved for every parcel that gets a worksheet:
-- The postage shares add up exactly to the postage in your currency, and are the ones that are charged.
-- They go by the measure that your rules name, and each is within a unit of its exact part. Spare
-  units go to the largest remainders, and to the earlier item in a tie. A smaller item never gets more.
-- An exemption is granted just when its threshold is met, on the exact or converted value that it
-  names, with goods and postage each at their own rate, and the parcel is a gift if it has to be.
+The proofs cover the calculation, from the rules and the parcel as they were read to the figures that are
+to be printed. These are proved for every parcel that gets a worksheet.
+
+Postage:
+- The shares add up exactly to the postage in your currency, and are the ones that are charged.
+- They go by value or by weight, as your rules say, and each is within a cent (or your currency's
+  smallest unit) of its exact part. Spare units go to the largest remainders, and to the earlier item in
+  a tie. An item never gets more than one that's larger by that measure.
+
+Duty and taxes:
+- An exemption is granted just when its threshold is met, and the parcel is a gift if it has to be. A
+  threshold is tested on the exact or converted value that it names, with goods and postage each at
+  their own exchange rate.
 - A parcel is held, with no amount due, just when one of its categories isn't in the tariff, or an
-  origin is unlisted or missing as described above. So no item escapes a surcharge by either.
-- Each item is charged on its own value and weight, at its category's duty and tax rates, with the
-  taxes in your order. A charge is waived just when a granted exemption names it and doesn't except
-  that category.
+  origin is unlisted or missing as described above. So no item escapes a surcharge for want of a known
+  origin.
+- Each item is charged on its own value and weight, at its category's duty and tax rates. A charge is
+  waived just when a granted exemption names it and doesn't except that category.
 - An item's duty is the lowest of its general duty and its open preferences' duties, plus the surcharges
   that cover it and aren't waived. A preference is open just when it covers the item, and the origin is
   proved or the preference's own threshold is met.
-- A preference never raises the amount due: with any of them struck from the rules, it's no lower.
-- An item's customs value, duty and taxes follow in order, each rounded as prescribed, and the amount
-  due is the rounded sum for all items, or 0 if that's below your least amount.
-- The least amount never raises the amount due, and changes neither an item's charges nor whether the
-  parcel is held. What would be due without it is collected in full if it reaches that amount.
-- Every amount due is a whole number of your currency's smallest unit, whether it's final, provisional,
-  an end of the range or what's due if a listed item is lightest or heaviest. None of those is above 0
-  and below your least amount.
-- If the parcel is assessed again with any weights within the stated ranges, the amount due is within
-  the range that was given, and an amount that was called final stays the same. Once the items that
-  are listed have been weighed, the others can't change it.
-- An item whose weight is known is never listed. The amounts due if a listed item is lightest or
-  heaviest are what the parcel would then owe, and the widest difference comes first.
+- A preference never raises the amount due.
+- An item's customs value, duty and taxes are worked out in that order, with the taxes in your order,
+  and each is rounded as you prescribe.
+
+The amount due:
+- It's the rounded sum of all of the items' charges, or 0 if that's below your least amount.
+- The least amount never raises it, and changes neither an item's charges nor whether the parcel is
+  held. An amount that reaches your least amount is collected in full.
+- It's a whole number of your currency's smallest unit, and is never above 0 and below your least
+  amount. That also goes for every amount in the advice on weighing.
+
+The advice on weighing:
+- Whatever the scales show, within the stated ranges, the amount due stays in the range that was given,
+  and an amount that was called final stays the same. Once the listed items have been weighed, the
+  others can't change it.
+- An item whose weight is known is never listed, and nothing is listed if the range is a single amount.
+- "Due if lightest" and "Due if heaviest" are what the parcel would then owe, with the other items as
+  stated. The item with the widest difference comes first.
 - With postage spread by value, both ends of the range can really be due, and an item is only listed
   if its own charges can change.
-- The exit codes 0, 3 and 4 mean that the output was written, and that the assessment was final,
-  provisional or held.
 
 These are only tested:
-- Reading the two files and refusing bad ones, and matching names. Of the reading, it's only proved
-  that the taxes keep their order, standard percent and rounding, that none is on a later one, and that
-  a tolerance gives the right range.
+- Reading the two files, refusing bad ones, and matching names. Two parts of that are proved: the taxes
+  keep their order, standard percent and rounding, with none on a later one, and your tolerance gives
+  the right range of weights.
 - That the sum of the charges is left as it is when there's no `amount_due` stage.
-- Printing the worksheet, with its rows for the general duty, preferences and surcharges and its reason
-  for each hold, its "Not collected" row, and adding up its totals of goods, duty and each tax.
+- Printing the worksheet. That includes its rows for the general duty, preferences and surcharges, its
+  reason for each hold, its "Not collected" row, its `*` marks, and its totals of goods, duty and each tax.
 - That a valid parcel gets a worksheet at all. Figures are checked at run time, and one above about 9.2
   trillion is refused, even if it's only reached at the end of a weight's range.
+- That a wrong command line, a file that can't be read or a figure that's too large gives exit code 2.
+  Apart from those and `--help`, it's proved that the codes 0, 3 and 4 are only chosen once the output
+  has been written, and for an assessment that's final, provisional or held.
+- That the range isn't needlessly wide when postage is spread by weight, as described below.
 - That the least amount adds no item to weigh, and only changes an end of the range that's below it.
 - That the run after you weigh the listed items calls its amount final.
 
@@ -181,8 +194,8 @@ shares if at most 20,000 units are in doubt, which is 200.00 in a currency of tw
 If a range that's too wide reaches your least amount, you can be sent to weigh a parcel that owes
 nothing at any weight. If it dips below that amount, it starts at 0.00.
 
-It's proved that the range is wide enough, and never wider than that last kind. Its margins are only
-tested, and the time was measured by hand.
+It's proved that the range is wide enough. How narrow it is with postage by weight is only tested, and
+the time was measured by hand.
 
 A parcel of 5,000 items that all need weighing takes up to about five seconds, and the time grows with
 the square of that number. The count of duties only matters if postage goes by weight, and is so large

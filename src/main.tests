@@ -1295,3 +1295,26 @@ test "a parcel that could fall below the least amount has a range from nothing" 
       """)
   })
 }
+
+fn kimono_in_yen(value: Str, postage: Str) -> Text {
+  """
+    \{"currency": "JPY", "postage": {postage}, "items": [
+      \{"description": "Kimono", "category": "clothing", "value": {value}, "weight": "1 kg"}]}
+    """
+}
+
+test "a value or postage whose point may mark thousands is refused" with scenarios {
+  with_tool(() => {
+    expect run_command("rules -", input: kimono_in_yen("60.000", "3000")) == refusal(
+      "in the parcel: item 1: the point in 60.000 JPY may mark thousands. "
+        + `Write 60000 or 60.0000 for "Kimono"`
+    )
+    expect run_command("rules -", input: kimono_in_yen("60000", "3.000")) == refusal(
+      "in the parcel: postage: the point in 3.000 JPY may mark thousands. Write 3000 or 3.0000"
+    )
+    expect run_command("rules -", input: kimono_in_yen("60000", "3000")).stdout
+      .contains("\nAmount due: 134.65 EUR\n")
+    expect run_command("rules -", input: kimono_in_yen("60.0000", "3.0000")).stdout
+      .contains("\nAmount due: 0.10 EUR\n")
+  })
+}

@@ -6,7 +6,11 @@ fn example_with(from: Str, to: Str) -> Parcel {
 }
 
 fn complaint(from: Str, to: Str) -> Text {
-  _ = example_with(from, to) catch e { return e.message }
+  complaint_about(samples.parcel.replace(from, to), rules_file.read(samples.rules))
+}
+
+fn complaint_about(source: [u8], rules: Rules) -> Text {
+  _ = read(source, rules) catch e { return e.message }
   "nothing"
 }
 
@@ -87,6 +91,66 @@ test "a weight is read as written, unless it's also how a whole number of grams 
         milligrams = (whole * 1000 + thousandths) * if slot.is_grams { 1 } else { 1000 }
         expect [found.least, found.likely, found.most].any(mass => mass.units == milligrams)
       }
+    }
+  }
+}
+
+// Each way that JSON can hold a figure, and the name of its field.
+type Spelling = bare | quoted | escaped
+
+fn Spelling.field(self, name: Str, figure: Str) -> Text {
+  match self {
+    :bare => "\"{name}\":  {figure} "
+    :quoted => "\"{name}\":\"{figure}\""
+    :escaped => "\"{name}\": \"{figure}\"".replace("a", `\u0061`).replace(".", `\u002e`)
+  }
+}
+
+// Each amount in the example's parcel, and the place that a complaint gives for it.
+table Price | field: Str | figure: Str | place: Str {
+  postage   | "postage"  | "38.50"     | "postage"
+  jumper    | "value"    | "89.00"     | "item 1"
+  boots     | "value"    | "74.99"     | "item 2"
+  coffee    | "value"    | "18.00"     | "item 3"
+  cookbook  | "value"    | "24.95"     | "item 4"
+}
+
+table Coin | written: Str | is_home: Bool {
+  euro     | "EUR"        | true
+  small    | " eur"       | true
+  yen      | "JPY"        | false
+}
+
+test "an amount is read as written, unless it's also how a whole number is written" (
+  whole: Whole,
+  thousandths: Thousandths?,
+  spelling: Spelling,
+  price: Price,
+  goods_coin: Coin,
+  postage_coin: Coin?,
+) {
+  places = each(0, 2, 3, 6)
+  rules = rules_file.read(
+    samples.rules.replace(`"EUR"`, "\"EUR\", \"places\": {places}").replace("0.05", "1")
+  )
+  var currencies = "\"{goods_coin.written}\""
+  if postage_coin is some(own) { currencies.add(", \"postage_currency\": \"{own.written}\"") }
+  coin = if price is :postage { postage_coin else goods_coin } else { goods_coin }
+
+  plain = "{whole}.{(thousandths else 0).zero_pad(3)}"
+  for figure in [plain, "{plain}0", "{plain[..plain.size - 1]}"] {
+    without_point = figure.replace(".", "").to_int() else panic("the rest are digits")
+    is_grouped = figure == without_point.with_commas().replace(",", ".")
+    source = samples.parcel
+      .replace(`"USD"`, currencies)
+      .replace("\"{price.field}\": {price.figure}", spelling.field(price.field, figure))
+    if is_grouped and not (coin.is_home and places >= 3) {
+      expect complaint_about(source, rules)
+        .starts_with("{price.place}: the point in {figure} {coin.written} may mark thousands.")
+    } else {
+      parcel = read(source, rules)
+      found = if price is :postage { parcel.postage } else { parcel.items[Int(price) - 1].value }
+      expect money.Money.read(figure) == found
     }
   }
 }

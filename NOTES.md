@@ -15,7 +15,8 @@
 6. Whatever the scales show, within the stated ranges, the amount due stays in the range I was told,
    at any size of postage.
 7. A file that's malformed or contradicts itself is refused, and so is a figure too large to hold.
-8. A weight in grams whose point could mark thousands is never assessed.
+8. A weight in grams, a value or a postage whose point could mark thousands is never assessed. The one
+   exception is money in my own currency, when that has three places or more.
 9. Every amount due that I'm shown, whether final, provisional or an end of a range, is a whole number
    of my currency's smallest unit.
 10. A preference never raises the amount due, and is never given without proof of origin unless its

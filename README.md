@@ -64,6 +64,11 @@ A figure in grams such as `1.200 g` is refused in any of these, since its point 
 That's one to three digits, the first not 0, then a point and exactly three digits. Write `1200 g`, or
 else `1.2 g` or `1.2000 g`.
 
+A `value` or `postage` of that form, such as `60.000`, is refused too, in quotes or not. Write `60000`,
+or else `60.0000`. Any other figure is read as a decimal, such as `12.3450`, `0.125` or `1200.500`, and
+so is a `60.000` that some other program has shortened to `60.0`. Nor is a thousands point caught in
+your own currency if your `places` is 3 or more, or anywhere in the rules.
+
 ## Duty by origin
 A parcel may have an `origin`, and an item its own, which wins. An item that has an origin either way
 may have `"origin_proved": true`.

@@ -10,3 +10,12 @@ pub fn invalid(message: Str) -> Invalid { Invalid { message } }
 pub fn decode<T: Json + Owned>(source: [u8]) -> T {
   json.decode_strict<T>(source) catch e { fail invalid("{e}") }
 }
+
+// True of a figure such as "1.200", which is 1.2 to some senders and 1200 to others.
+pub fn may_mark_thousands(figure: Str) -> Bool {
+  (before, some(after)) = figure.cut('.') else return false
+  1 <= before.size <= 3
+    and before[0] != '0'
+    and after.size == 3
+    and (before + after).bytes.all(byte => byte.is_digit())
+}

@@ -1,6 +1,6 @@
 // A parcel's declaration, and the reader of its file.
 import json { Json }
-import ./input { invalid }
+import ./input { invalid, may_mark_thousands }
 import ./money { Amount }
 import ./names { Name, key }
 import ./rules { Profile, Rules }
@@ -125,7 +125,7 @@ pub fn read(source: [u8], rules: Rules) -> Parcel {
   }
 
   if items.is_empty() { fail invalid("the parcel has no items") }
-  Parcel {
+  parcel = Parcel {
     reference: file.reference,
     is_gift: file.gift,
     currency: find_currency(file.currency, rules),
@@ -133,6 +133,39 @@ pub fn read(source: [u8], rules: Rules) -> Parcel {
     postage_currency: find_currency(file.postage_currency else file.currency, rules),
     postage: file.postage,
   }
+
+  parcel.check_points(source, rules) catch json.Error(e) { fail invalid("{e}") }
+  parcel
+}
+
+// A decoded amount has lost its spelling, so this looks at the file again.
+fn Parcel.check_points(self, source: [u8], rules: Rules) {
+  written = json.parse(source)
+  for at, entry in written.at("items").items() {
+    figure = unclear_figure(entry.at("value"), @currency, rules) else continue
+    fail invalid(
+      "item {at + 1}: {point_complaint(figure, @currency)} for \"{@items[at].description}\""
+    )
+  }
+
+  if unclear_figure(written.at("postage"), @postage_currency, rules) is some(figure) {
+    fail invalid("postage: {point_complaint(figure, @postage_currency)}")
+  }
+}
+
+// The amount as it was written, if its point may mark thousands. Three places are only expected of
+// the home currency, since another's places aren't known.
+fn unclear_figure(amount: json.Node, currency: Currency, rules: Rules) -> Text? {
+  if rules.places >= 3 and rules.is_home(currency.name) { return none }
+  match amount.value() {
+    :number(figure) | :text(figure) if may_mark_thousands(figure) => figure
+    else => none
+  }
+}
+
+fn point_complaint(figure: Str, currency: Currency) -> Text {
+  "the point in {figure} {currency.name} may mark thousands. "
+    + "Write {figure.replace(".", "")} or {figure}0"
 }
 
 // What the scales showed replaces what was stated, even if it's outside the stated range.

@@ -155,6 +155,15 @@ test "an amount is read as written, unless it's also how a whole number is writt
   }
 }
 
+test "other points in an amount are decimal, and so is every point in the rules" {
+  expect example_with("89.00", "12.3450").items[0].value == 12.345
+  expect example_with("89.00", "0.125").items[0].value == 0.125
+  expect example_with("38.50", "1200.500").postage == 1200.5
+
+  rules = rules_file.read(samples.rules.replace("1.0842", "1.084"))
+  expect read(samples.parcel, rules).currency.rate.foreign == 1.084
+}
+
 test "an item's own origin wins over the parcel's, even if it's blank" {
   source = samples.parcel
     .replace(`"postage"`, `"origin": "JP", "postage"`)

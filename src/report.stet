@@ -6,7 +6,6 @@ import ./billing { Bill }
 import ./charges { Charges, Duty, DutyCharge, Schedule }
 import ./figures { kilograms, percent }
 import ./money { Amount }
-import ./names { key }
 import ./parcel { Currency, Item, Parcel }
 import ./rules { Exemption, Hold, Levy, Preference, Profile, Rules, is_open, is_waived }
 import ./valuation { Threshold }
@@ -56,7 +55,7 @@ fn Worksheet.heading(self) -> Text {
 
 fn Worksheet.conversion(self, declared: Amount, currency: Currency, converted: Amount) -> Text {
   home = "{@amount(converted)} {@rules.currency}"
-  if @is_home(currency) { return home }
+  if @rules.is_home(currency.name) { return home }
   rate = "{figures.foreign(currency.rate.foreign)} {currency.name} = {figures.foreign(currency.rate.home)} {@rules.currency}"
   "{figures.foreign(declared)} {currency.name} is {home} ({rate})"
 }
@@ -83,7 +82,7 @@ fn Worksheet.threshold_verdict(self, threshold: Threshold, is_granted: Bool) -> 
 
 fn Worksheet.item(self, at: Size) -> Section {
   item = @parcel.items[at]
-  declared = if @is_home(@parcel.currency) {
+  declared = if @rules.is_home(@parcel.currency.name) {
     ""
   } else {
     "{figures.foreign(item.value)} {@parcel.currency.name}"
@@ -290,10 +289,6 @@ fn Worksheet.row(self, label: Str, working: Str, value: Amount) -> List<Text> {
 }
 
 fn Worksheet.amount(self, value: Amount) -> Text { figures.amount(value, @rules.places) }
-
-fn Worksheet.is_home(self, currency: Currency) -> Bool {
-  key(currency.name) == key(@rules.currency)
-}
 
 // The sections share one table, so that their amounts line up.
 fn aligned(sections: [Section]) -> Text {

@@ -1,7 +1,7 @@
 // The officer's rules, and the rates that they give an item.
 import ./charges { Duty, Schedule, Stages, Tax }
 import ./money { Amount, Money, Percent, PositiveAmount, Rounding }
-import ./names { Name, NameKey }
+import ./names { Name, NameKey, key }
 import ./valuation { Rate, Threshold }
 import ./weight { Tolerance }
 
@@ -51,6 +51,8 @@ pub data Profile { category: NameKey, origin: NameKey? = none, is_proved: Bool =
 
 // Why an item can't be assessed.
 pub type Hold = unknown_category | unlisted_origin | no_origin
+
+pub fn Rules.is_home(self, currency: Name) -> Bool { key(currency) == key(@currency) }
 
 pub fn smallest_unit(places: Places) -> PositiveAmount {
   claim result.units == millionths_per_unit(places)

@@ -1,4 +1,5 @@
 // Weights as people state them, and the range that a rough one stands for.
+import ./input { may_mark_thousands }
 import ./money { Percent }
 
 // A weight is a whole number of milligrams.
@@ -53,14 +54,6 @@ pub fn read_mass(text: Str) -> Mass? {
   if unit is :g and may_mark_thousands(unsigned) { fail UnclearPoint { figure: unsigned } }
   if number.units % unit.per_kilogram != 0 { return none }
   Mass.of(Kilograms.units(number.units / unit.per_kilogram))
-}
-
-fn may_mark_thousands(figure: Str) -> Bool {
-  (before, some(after)) = figure.cut('.') else return false
-  1 <= before.size <= 3
-    and before[0] != '0'
-    and after.size == 3
-    and (before + after).bytes.all(byte => byte.is_digit())
 }
 
 // "kg" has to come first, since it ends with "g" too.

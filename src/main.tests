@@ -1318,3 +1318,18 @@ test "a value or postage whose point may mark thousands is refused" with scenari
       .contains("\nAmount due: 0.10 EUR\n")
   })
 }
+
+fn run_cigars(weights: Str) -> CommandResult {
+  run_command("rules -", input: in_euros("20", [item("Cigars", "tobacco", 60, weights)]))
+}
+
+test "a slip at the scales is refused, until the stated weight is removed" with scenarios {
+  (weighed, due) = each(("1.2 g", "60.40"), ("1200 kg", "100852.00"))
+  with_tool(() => {
+    expect run_cigars("\"weight\": \"1.2 kg\", \"weighed\": \"{weighed}\"") == refusal(
+      "in the parcel: item 1: \"Cigars\" weighed {weighed}, which is too far from the stated 1.2 kg. "
+        + "Correct weighed, or remove weight if the scales are right"
+    )
+    expect run_cigars("\"weighed\": \"{weighed}\"").stdout.ends_with("\nAmount due: {due} EUR\n")
+  })
+}

@@ -170,6 +170,18 @@ fn point_complaint(figure: Str, currency: Currency) -> Text {
 
 // What the scales showed replaces what was stated, even if it's outside the stated range.
 fn ItemEntry.read_weight(self, tolerance: Tolerance, place: Str) -> Weight {
+  // If both can be read, a weighing is taken just when it's within a factor of ten of the range.
+  claim if @weighed is some(shown)
+      and weight.read_mass(shown) returns some(mass)
+      and @weight is some(declared)
+      and weight.read_stated(declared, tolerance) returns some(range) {
+    if range.least.units <= 10 * mass.units and mass.units <= 10 * range.most.units {
+      succeeds and result == Weight { least: mass, likely: mass, most: mass }
+    } else {
+      fails
+    }
+  }
+
   if @weighed is some(text) {
     mass = weight.read_mass(text)
       else fail invalid("{place}: weighed must be like \"1.234 kg\" or \"350 g\"")

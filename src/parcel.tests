@@ -37,6 +37,39 @@ test "the stated weight of an item that's been weighed isn't read" {
   expect parcel.items[0].weight == Weight.exact(0.901)
 }
 
+fn weights(stated: Str, weighed: Str) -> Text { "\"{stated}\", \"weighed\": \"{weighed}\"" }
+
+type Grams = Int where 1 <= it <= 100_000
+type WholePercent = Int where 0 <= it <= 99
+
+test "a weighing is believed just when it's within a factor of ten of the stated range" (
+  grams: Grams,
+  more: Grams?,
+  tolerance: WholePercent,
+  drawn: weight.Mass,
+) {
+  rules = rules_file.read(samples.rules.replace(`_percent": 10`, "_percent\": {tolerance}"))
+
+  // The ends are in milligrams. The tolerance is only for a single figure.
+  (stated, bottom, top) = if more is some(extra) {
+    ("{grams} to {grams + extra} g", grams * 1000, (grams + extra) * 1000)
+  } else {
+    ("{grams} g", grams * 10 * (100 - tolerance), grams * 10 * (100 + tolerance))
+  }
+
+  for milligrams in [drawn.units, bottom / 10 - 1, bottom / 10, top * 10, top * 10 + 1] {
+    mass = weight.Mass.of(weight.Kilograms.units(milligrams)) else continue
+    source = samples.parcel.replace(`"450 g"`, weights(stated, "{mass} kg"))
+    if bottom / 10 <= milligrams <= top * 10 {
+      expect read(source, rules).items[2].weight == Weight.exact(mass)
+    } else {
+      expect complaint_about(source, rules).starts_with(
+        "item 3: \"Coffee beans\" weighed {mass} kg, which is too far from the stated {stated}."
+      )
+    }
+  }
+}
+
 test "a field that's given twice is refused" {
   expect complaint(`"postage"`, `"postage": 1, "postage"`) == `"postage": appears twice`
 }

@@ -27,6 +27,8 @@
 13. Nobody is asked to pay an amount that's above 0 and below my least amount. That goes for every
     amount due in rule 9, and for what's due if a listed item is lightest or heaviest.
 14. The least amount never raises what's due, and never changes an item's own duty or taxes.
+15. A weighing that's over ten times the top of its item's stated range, or under a tenth of its
+    bottom, is never assessed.
 
 ## Other rules
 - The rules file has to say whether postage is spread by value or by weight. There's no default.
@@ -57,10 +59,9 @@
 - An origin outside `countries` holds even an exempt parcel.
 - An exemption can't name a preference in `waives`.
 - A preference's verdict without proof is shown even if all of the items that it covers have proof.
-- A weighing is believed even if it's outside the stated range. Weights are whole milligrams.
+- Weights are whole milligrams, and so are the ends of the range that a weighing is compared with.
 - "+1.200 g" is refused as "1.200 g" is. Any other weight that only looks like a slip is read as
   written, so "1.5 to 1800 g" starts at 1.5 g.
-- An item's `weight` isn't read once it has `weighed`, so one such as "about 2 lb" can stay in the file.
 - The worksheet rounds nothing for display. An exact value with more than six places ends in "...".
 - `least_to_collect` needn't be a whole number of the currency's smallest unit, as it's never paid.
 - Charges that round to 0 at the `amount_due` stage already owe nothing, so get no "Not collected" row.

@@ -69,6 +69,11 @@ or else `60.0000`. Any other figure is read as a decimal, such as `12.3450`, `0.
 so is a `60.000` that some other program has shortened to `60.0`. Nor is a thousands point caught in
 your own currency if your `places` is 3 or more, or anywhere in the rules.
 
+A `weighed` is refused as a slip if it's more than ten times the top of the item's stated range, or less
+than a tenth of its bottom. A rough weight's range includes your tolerance, so at 10%, `"1 kg"` allows
+90 g to 11 kg. If the scales are right, remove `weight`. A smaller slip isn't caught. Nor is any slip if
+`weight` is missing or would be refused by itself, as `"about 2 lb"` and `"1.200 g"` would.
+
 ## Duty by origin
 A parcel may have an `origin`, and an item its own, which wins. An item that has an origin either way
 may have `"origin_proved": true`.

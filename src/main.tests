@@ -275,7 +275,7 @@ test "grams whose point may mark thousands are refused" with scenarios {
   })
 }
 
-test "other points are decimal, and a stated weight isn't read beside a weighing" with scenarios {
+test "other points are decimal, and an unclear weight can stay beside a weighing" with scenarios {
   rules = rupee_rules.replace(`"weight"`, `"value"`).replace(`"places": 2`, `"places": 0`)
   items = [
     item("Sample", "café", 10, `"weighed": "0.250 g"`),

@@ -5,7 +5,7 @@ import ./money { Amount }
 import ./names { Name, key }
 import ./rules { Profile, Rules }
 import ./valuation { Rate, Threshold, Values }
-import ./weight { Tolerance, UnclearPoint, Weight }
+import ./weight { Mass, Tolerance, UnclearPoint, Weight }
 
 // The value and the weight are for the whole line, however many articles it has.
 pub data Item {
@@ -168,7 +168,8 @@ fn point_complaint(figure: Str, currency: Currency) -> Text {
     + "Write {figure.replace(".", "")} or {figure}0"
 }
 
-// What the scales showed replaces what was stated, even if it's outside the stated range.
+// What the scales showed replaces what was stated, even outside the stated range, unless it's a
+// slip.
 fn ItemEntry.read_weight(self, tolerance: Tolerance, place: Str) -> Weight {
   // If both can be read, a weighing is taken just when it's within a factor of ten of the range.
   claim if @weighed is some(shown)
@@ -185,12 +186,25 @@ fn ItemEntry.read_weight(self, tolerance: Tolerance, place: Str) -> Weight {
   if @weighed is some(text) {
     mass = weight.read_mass(text)
       else fail invalid("{place}: weighed must be like \"1.234 kg\" or \"350 g\"")
+    if @weight is some(stated) and is_slip(mass, stated, tolerance) {
+      fail invalid(
+        "{place}: \"{@description}\" weighed {text}, which is too far from the stated {stated}. "
+          + "Correct weighed, or remove weight if the scales are right"
+      )
+    }
+
     return Weight.exact(mass)
   }
 
   text = @weight else fail invalid("{place}: it needs weight or weighed")
   weight.read_stated(text, tolerance)
     else fail invalid("{place}: weight must be like \"1.2 kg\" or \"400 to 600 g\"")
+}
+
+// A stated weight that would be refused by itself says nothing against the scales.
+fn is_slip(weighed: Mass, stated: Str, tolerance: Tolerance) -> Bool {
+  range = weight.read_stated(stated, tolerance) catch UnclearPoint { .. } { none }
+  range is some(known) and known.is_far_from(weighed)
 }
 
 fn find_currency(name: Name, rules: Rules) -> Currency {

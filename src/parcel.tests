@@ -32,12 +32,18 @@ test "a weighing replaces the stated weight" {
   expect parcel.items[3].weight == Weight { least: 0.9, likely: 1, most: 1.1 }
 }
 
-test "the stated weight of an item that's been weighed isn't read" {
-  parcel = example_with(`"600 g"`, `"about 2 lb", "weighed": "901 g"`)
+fn weights(stated: Str, weighed: Str) -> Text { "\"{stated}\", \"weighed\": \"{weighed}\"" }
+
+test "a weighing is believed if the stated weight would be refused by itself" {
+  stated = each("about 2 lb", "", "0 g", "1.200 g", "1 to 2.000 g", "6 to 4 g", "9000000000000 kg")
+  parcel = example_with(`"600 g"`, weights(stated, "901 g"))
   expect parcel.items[0].weight == Weight.exact(0.901)
 }
 
-fn weights(stated: Str, weighed: Str) -> Text { "\"{stated}\", \"weighed\": \"{weighed}\"" }
+test "weights are compared even if ten times either is too large to hold" {
+  parcel = example_with(`"600 g"`, weights("1000000000000 kg", "9000000000000 kg"))
+  expect parcel.items[0].weight == Weight.exact(9_000_000_000_000)
+}
 
 type Grams = Int where 1 <= it <= 100_000
 type WholePercent = Int where 0 <= it <= 99

@@ -16,6 +16,11 @@ pub fn Weight.exact(mass: Mass) -> Weight { Weight { least: mass, likely: mass, 
 
 pub fn Weight.is_rough(self) -> Bool { @least < @most }
 
+// True if the mass is over ten times the top of this range, or under a tenth of its bottom.
+pub fn Weight.is_far_from(self, mass: Mass) -> Bool {
+  mass.units > i128(@most.units) * 10 or i128(mass.units) * 10 < @least.units
+}
+
 pub spec fn Weight.allows(self, mass: Kilograms) -> Bool { @least <= mass <= @most }
 
 // Returns none if the heavier end is too large to hold.

@@ -1333,3 +1333,17 @@ test "a slip at the scales is refused, until the stated weight is removed" with 
     expect run_cigars("\"weighed\": \"{weighed}\"").stdout.ends_with("\nAmount due: {due} EUR\n")
   })
 }
+
+test "a tax on what the customs value already has is refused" with scenarios {
+  (extra, twice) = each(
+    (`"postage"`, "the postage"),
+    (`" Goods"`, "the goods"),
+    (`"postage", "goods"`, "the goods and the postage"),
+  )
+  with_tool(() => {
+    write_file("rules", samples.rules.replace(`"Excise"]`, "\"Excise\", {extra}]"))
+    coat = item("Coat", "clothing", 400, `"weighed": "1 kg"`)
+    expect run_command("rules -", input: in_euros("20", [coat]))
+      == refusal("in the rules: tax \"VAT\": it counts {twice} twice, once within customs_value")
+  })
+}

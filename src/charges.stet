@@ -19,6 +19,22 @@ pub fn Tax.can_follow(self, count: Int) -> Bool {
   @on.all(base => base is not :tax(at) or at < count)
 }
 
+// True if the goods are in at most one of the figures that this tax is on, and so is the postage.
+pub spec fn Tax.counts_once(self, stages: Stages) -> Bool {
+  every i, one in @on {
+    every other in @on[..i] {
+      not (one.has_goods() and other.has_goods())
+        and not (one.has_postage(stages) and other.has_postage(stages))
+    }
+  }
+}
+
+spec fn Base.has_goods(self) -> Bool { self is :goods | :customs_value }
+
+spec fn Base.has_postage(self, stages: Stages) -> Bool {
+  self is :postage or (self is :customs_value and stages.includes_postage)
+}
+
 // The parts of the rules that are the same for every category.
 pub data Stages {
   includes_postage: Bool,  // Whether the customs value includes the item's share.

@@ -575,6 +575,12 @@ fn Case.parcel_json(self, weighed: [Int?]) -> Text {
     """)
 }
 
+// Why the rules are refused, which is empty if they aren't.
+fn Case.complaint(self) -> Text {
+  _ = rules_file.read(@rules_json()) catch e { return e.message }
+  ""
+}
+
 fn Case.worksheet(self, weighed: [Int?]) -> Text {
   rules = rules_file.read(@rules_json())
   declared = parcel.read(@parcel_json(weighed), rules)
@@ -852,10 +858,24 @@ fn Case.expected_lines(self, advice: Advice?) -> List<Text> {
 
 test "rules are refused just when an amount due might not be payable" (drawn: Case) {
   for case in [drawn, Case { ..drawn, due: none }] {
-    var complaint = ""
-    _ = rules_file.read(case.rules_json()) catch e { complaint = e.message }
+    complaint = case.complaint()
     expect if case.is_payable() { complaint == "" } else { complaint.contains("amount_due") }
   }
+}
+
+test "rules are refused just when a tax's base would grow faster than the goods or the postage" (
+  drawn: Case,
+) {
+  case = drawn.made_payable()
+  goods = Working { goods: 1, share: 0, customs: 1, charged_weight: 0, duty: 0 }
+  postage = Working { ..goods, goods: 0, share: 1, customs: Int(case.includes_postage) }
+  faults = [("Excise", case.excise), ("VAT", case.vat)].filter_map(((name, levy)) => {
+    twice = chosen([("the goods", levy.base(goods) > 1), ("the postage", levy.base(postage) > 1)])
+    if twice.is_empty() { return none }
+    some("tax \"{name}\": it counts {twice.join(" and ")} twice, once within customs_value")
+  })
+
+  expect case.complaint() == (faults.first() else "")
 }
 
 test "every line of the worksheet matches the model's" (drawn: Case) {

@@ -74,6 +74,10 @@ data ThresholdEntry { tested_on: Scope, figures: Figures, at_most: Amount?, belo
 type SomeNames = List<Name> where not it.is_empty(), "can't be empty"
 
 pub fn read(source: [u8]) -> Rules {
+  claim if succeeds {
+    every tax in result.taxes { tax.standard.counts_once(result.stages) }
+  }
+
   file = input.decode<RulesFile>(source)
   tariff = read_tariff(file.tariff, "tariff")
   taxes = read_taxes(file.taxes, tariff)

@@ -29,6 +29,7 @@
 14. The least amount never raises what's due, and never changes an item's own duty or taxes.
 15. A weighing that's over ten times the top of its item's stated range, or under a tenth of its
     bottom, is never assessed.
+16. No tax's base counts the goods or the postage twice.
 
 ## Other rules
 - The rules file has to say whether postage is spread by value or by weight. There's no default.

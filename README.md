@@ -51,6 +51,10 @@ The amount due has to be one that can be paid. So the step of `amount_due` must 
 your currency's smallest unit, and then other steps may be finer. With no `amount_due` stage, the steps
 of `duty` and of every tax must be. Rules that break this are refused, whatever the parcel.
 
+So are rules that would count something twice: a tax can't be on both `customs_value` and `goods`, nor on
+both `customs_value` and `postage` if the customs value includes postage. That goes for a tax of 0% too.
+It doesn't catch a tax that leaves something out, or one that's entered twice under different names.
+
 ## The parcel file
 See [examples/parcel.json](examples/parcel.json). It has a `currency`, `postage` and `items`, and may
 have a `reference`, a `postage_currency` and `"gift": true`. Each item has a `description`, a

@@ -194,6 +194,22 @@ fn Case.made_payable(self) -> Case {
   case
 }
 
+// The same case, with no tax on a part of the customs value as well as on the whole.
+fn Case.counted_once(self) -> Case {
+  Case {
+    ..self,
+    excise: @excise.counted_once(@includes_postage),
+    vat: @vat.counted_once(@includes_postage),
+  }
+}
+
+fn Levy.counted_once(self, includes_postage: Bool) -> Levy {
+  if not @on_customs_value { return self }
+  Levy { ..self, on_goods: false, on_postage: @on_postage and not includes_postage }
+}
+
+fn Case.made_valid(self) -> Case { @counted_once().made_payable() }
+
 // The lightest, the middle and the heaviest that an item could weigh.
 fn Case.range(self, item: Goods) -> List<Int> {
   (middle, margin) = match item.weight {
@@ -858,7 +874,7 @@ fn Case.expected_lines(self, advice: Advice?) -> List<Text> {
 
 test "rules are refused just when an amount due might not be payable" (drawn: Case) {
   for case in [drawn, Case { ..drawn, due: none }] {
-    complaint = case.complaint()
+    complaint = case.counted_once().complaint()
     expect if case.is_payable() { complaint == "" } else { complaint.contains("amount_due") }
   }
 }
@@ -880,7 +896,7 @@ test "rules are refused just when a tax's base would grow faster than the goods 
 
 test "every line of the worksheet matches the model's" (drawn: Case) {
   case = each(drawn, drawn.cleared(), drawn.cleared().without_least(), drawn.without_origins())
-    .made_payable()
+    .made_valid()
   sheet = case.worksheet(List.filled(case.items().size, none))
   lines =
     sheet.lines().filter(line => not line.is_empty()).map(line => line.words().list().join(" "))
@@ -888,7 +904,7 @@ test "every line of the worksheet matches the model's" (drawn: Case) {
 }
 
 test "an item that matters alone is picked out, and one whose weight is known isn't" (drawn: Case) {
-  case = each(drawn, drawn.without_least(), drawn.without_origins()).made_payable().cleared()
+  case = each(drawn, drawn.without_least(), drawn.without_origins()).made_valid().cleared()
   picked = case.advice_on(case.worksheet(List.filled(case.items().size, none)))?.picked else []
   for at, item in case.items() {
     if case.matters_alone(at) { expect picked.has(at) }
@@ -897,7 +913,7 @@ test "an item that matters alone is picked out, and one whose weight is known is
 }
 
 test "the shares and the amount match the model's" (drawn: Case) {
-  case = each(drawn, drawn.without_least(), drawn.without_origins()).made_payable()
+  case = each(drawn, drawn.without_least(), drawn.without_origins()).made_valid()
   middles = case.middles()
   sheet = case.worksheet(List.filled(middles.size, none))
   expect amounts_after("Postage share", sheet) == case.shares(middles)
@@ -915,7 +931,7 @@ test "weighing what's picked out settles the amount, inside the range that was p
   drawn: Case,
   pick: u16,
 ) {
-  case = each(drawn, drawn.without_least(), drawn.without_origins()).made_payable().cleared()
+  case = each(drawn, drawn.without_least(), drawn.without_origins()).made_valid().cleared()
   count = case.items().size
   sheet = case.worksheet(List.filled(count, none))
   advice = case.advice_on(sheet)
@@ -942,7 +958,7 @@ test "the least amount turns each trifle in the advice to 0, and sends nobody el
   drawn: Case,
   least: Least,
 ) {
-  plain = drawn.made_payable().cleared().without_least()
+  plain = drawn.made_valid().cleared().without_least()
   case = Case { ..plain, least }
   unweighed: List<Int?> = List.filled(case.items().size, none)
   advice = case.advice_on(case.worksheet(unweighed))

@@ -79,8 +79,15 @@ pub fn read(source: [u8]) -> Rules {
   }
 
   file = input.decode<RulesFile>(source)
+  stages = Stages {
+    includes_postage: file.customs_value is :goods_and_postage,
+    customs_value: file.rounding.customs_value,
+    weight: file.rounding.weight_kg,
+    duty: file.rounding.duty,
+  }
+
   tariff = read_tariff(file.tariff, "tariff")
-  taxes = read_taxes(file.taxes, tariff)
+  taxes = read_taxes(file.taxes, tariff, stages)
   countries = read_countries(file.countries)
   file.check_origin_names(taxes)
   preferences = file.preferences.map(entry => entry.preference(countries, tariff))
@@ -94,12 +101,7 @@ pub fn read(source: [u8]) -> Rules {
     rates: file.rates(),
     spread_postage_by: file.spread_postage_by,
     weight_tolerance: file.weight_tolerance_percent,
-    stages: Stages {
-      includes_postage: file.customs_value is :goods_and_postage,
-      customs_value: file.rounding.customs_value,
-      weight: file.rounding.weight_kg,
-      duty: file.rounding.duty,
-    },
+    stages,
     due_rounding: file.due_rounding(),
     least_to_collect: file.least_to_collect,
     tariff,
@@ -233,8 +235,11 @@ fn OriginEntry.origin_tariff(
   }
 }
 
-fn read_taxes(entries: [TaxEntry], tariff: Map<NameKey, Duty>) -> List<TaxRule> {
+fn read_taxes(entries: [TaxEntry], tariff: Map<NameKey, Duty>, stages: Stages) -> List<TaxRule> {
   claim if succeeds { are_read_in_order(result, entries) }
+  claim if succeeds {
+    every tax in result { tax.standard.counts_once(stages) }
+  }
 
   var taxes = List<TaxRule>()
   for at, entry in entries {
@@ -244,6 +249,7 @@ fn read_taxes(entries: [TaxEntry], tariff: Map<NameKey, Duty>) -> List<TaxRule> 
     var on = List<Base>()
     for name in entry.on {
       invariant every base in on { base is not :tax(earlier) or earlier < at }
+      invariant every i, base in on { not on[..i].has(base) }
 
       base = find_base(name, taxes) else fail invalid(
         "{place}: \"{name}\" isn't goods, postage, customs_value, duty or an earlier tax"
@@ -251,6 +257,10 @@ fn read_taxes(entries: [TaxEntry], tariff: Map<NameKey, Duty>) -> List<TaxRule> 
 
       if on.has(base) { fail invalid("{place}: \"{name}\" is listed twice") }
       on.push(base)
+    }
+
+    if counted_twice(on, stages) is some(parts) {
+      fail invalid("{place}: it counts {parts} twice, once within customs_value")
     }
 
     var by_category = Map<NameKey, Percent>()
@@ -265,6 +275,17 @@ fn read_taxes(entries: [TaxEntry], tariff: Map<NameKey, Duty>) -> List<TaxRule> 
   }
 
   taxes
+}
+
+// The parts of the customs value that a tax is also on by themselves, if there are any.
+fn counted_twice(on: [Base], stages: Stages) -> Text? {
+  if not on.has(:customs_value) { return none }
+  match (on.has(:goods), stages.includes_postage and on.has(:postage)) {
+    (true, true) => "the goods and the postage"
+    (true, false) => "the goods"
+    (false, true) => "the postage"
+    (false, false) => none
+  }
 }
 
 // True if the taxes keep the file's order, and none is on itself or a later one.

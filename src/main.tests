@@ -1347,3 +1347,71 @@ test "a tax on what the customs value already has is refused" with scenarios {
       == refusal("in the rules: tax \"VAT\": it counts {twice} twice, once within customs_value")
   })
 }
+
+fn turkish_and_greek_rules() -> List<u8> {
+  samples.origin_rules
+    .replace("CN", "Çin")
+    .replace("footwear", "ayakkabı")
+    .replace("books", "βιβλία")
+}
+
+fn from_china(postage: Str, items: [Text]) -> Text {
+  in_euros(postage, items).replace(`"items"`, `"origin": "ÇİN", "items"`)
+}
+
+fn turkish_boots() -> Text { item("Boots", "AYAKKABI", 400, `"weighed": "1 kg"`) }
+
+test "Turkish and Greek names match in capitals, and are shown as written" with scenarios {
+  items = [turkish_boots(), item("Atlas", "ΒΙΒΛΙΑ", 100, `"weighed": "2 kg"`)]
+  stdout = """
+    Parcel
+    Goods: 500.00 EUR
+    Postage: 25.00 EUR, spread by value
+    Exemption "Low value": not granted, as the exact value of goods, 500.00, is above 150.00
+    Exemption "Gift": not granted, as the parcel isn't a gift
+
+    1. Boots (AYAKKABI, from ÇİN, 1 kg)
+      Goods                                                                    400.00
+      Postage share                                                             20.00
+      Customs value                                                            420.00
+      General duty    greater of 33.60 (8% of 420.00) and 4.50 (1 kg at 4.50)   33.60
+      Anti-dumping    16.5% of 420.00                                           69.30
+      Safeguard       5% of 420.00                                              21.00
+      Duty                                                                     123.90
+      Excise          0% of 543.90                                               0.00
+      VAT             20% of 543.90                                            108.78
+      Item's charges                                                           232.68
+
+    2. Atlas (ΒΙΒΛΙΑ, from ÇİN, 2 kg)
+      Goods                                                                    100.00
+      Postage share                                                              5.00
+      Customs value                                                            105.00
+      Duty            0% of 105.00                                               0.00
+      Excise          0% of 105.00                                               0.00
+      VAT             5% of 105.00                                               5.25
+      Item's charges                                                             5.25
+
+    Totals
+      Duty                                                                     123.90
+      Excise                                                                     0.00
+      VAT                                                                      114.03
+      All charges                                                              237.93
+      Rounded         half up, to 0.05                                         237.95
+
+    Amount due: 237.95 EUR
+
+    """
+  with_tool(() => {
+    expect run_by_origin(from_china("25", items), turkish_and_greek_rules())
+      == CommandResult { exit_code: 0, stdout }
+  })
+}
+
+test "a country can't be listed again in Turkish capitals, to escape its surcharges"
+    with scenarios {
+  rules = turkish_and_greek_rules().replace(`"US", "VN"`, `"US", "VN", "ÇİN"`)
+  with_tool(() => {
+    expect run_by_origin(from_china("20", [turkish_boots()]), rules)
+      == refusal(`in the rules: countries: "ÇİN" is listed twice`)
+  })
+}

@@ -30,6 +30,7 @@
 15. A weighing that's over ten times the top of its item's stated range, or under a tenth of its
     bottom, is never assessed.
 16. No tax's base counts the goods or the postage twice.
+17. A name matches itself in capitals and in small letters, also as Turkish and Greek write them.
 
 ## Other rules
 - The rules file has to say whether postage is spread by value or by weight. There's no default.
@@ -51,8 +52,8 @@
   toward thresholds. A held parcel shows the other items' charges, with no totals or advice on weighing.
 - A currency with no exchange rate, or an item with no `category` field, is an error in the input, and
   not a hold.
-- Categories, currencies, taxes, countries, preferences and surcharges match whatever their case and
-  surrounding spaces.
+- A Greek letter's diaeresis and breathings are ignored in a name, as its accents are. An iota that's
+  written below a letter counts as an iota after it, so "ᾳ" matches "ΑΙ" and not "Α".
 - A blank origin is still an origin. It wins over the parcel's, and may have `origin_proved`.
 - `"origin_proved": false` is accepted on an item with no origin.
 - An empty `countries` is the same as none. A repeat in a preference's or surcharge's `origins` is

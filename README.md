@@ -78,6 +78,17 @@ than a tenth of its bottom. A rough weight's range includes your tolerance, so a
 90 g to 11 kg. If the scales are right, remove `weight`. A smaller slip isn't caught. Nor is any slip if
 `weight` is missing or would be refused by itself, as `"about 2 lb"` and `"1.200 g"` would.
 
+## Names
+Categories, currencies, taxes, countries, preferences and surcharges are matched, and checked for repeats,
+whatever their case and surrounding spaces. They're shown as they were written.
+
+- I, İ, i and ı are one letter, so "ÇİN" is "Çin", and "AYAKKABI" is "ayakkabı".
+- Accents on Greek letters are ignored, so "ΒΙΒΛΙΑ" is "βιβλία".
+- Two words that only differ in those ways, such as "kır" and "kir", can't name different things.
+- Other accents count, so "Cin" isn't "Çin". So do invisible characters, a Latin letter typed for a Greek
+  one that looks the same, and an accent typed beside its letter, as in "΄Α". If such a spelling holds a
+  parcel, correct the parcel. Added to `countries`, it would be a new country with no surcharges.
+
 ## Duty by origin
 A parcel may have an `origin`, and an item its own, which wins. An item that has an origin either way
 may have `"origin_proved": true`.

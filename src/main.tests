@@ -1415,3 +1415,67 @@ test "a country can't be listed again in Turkish capitals, to escape its surchar
       == refusal(`in the rules: countries: "ÇİN" is listed twice`)
   })
 }
+
+test "figures, weighings and a tax that only come near to being refused are assessed"
+    with scenarios {
+  rules = samples.rules
+    .replace(`"customs_value": "goods_and_postage"`, `"customs_value": "goods"`)
+    .replace(`"Excise"]`, `"Excise", "postage"]`)
+  declaration = """
+    \{"currency": "EUR", "postage": 20, "items": [
+      \{"description": "Beans", "category": "coffee", "value": 12.3450,
+        "weight": "1 kg", "weighed": "11 kg"},
+      \{"description": "Sample", "category": "coffee", "value": 0.125,
+        "weight": "1 kg", "weighed": "90 g"},
+      \{"description": "Coat", "category": "clothing", "value": 1200.500,
+        "weight": "about 2 lb", "weighed": "30 kg"}]}
+    """
+  stdout = """
+    Parcel
+    Goods: 1212.97 EUR
+    Postage: 20.00 EUR, spread by value
+    Exemption "Low value": not granted, as the exact value of goods, 1212.97, is above 150.00
+    Exemption "Gift": not granted, as the parcel isn't a gift
+
+    1. Beans (coffee, 11 kg)
+      Goods                              12.345
+      Postage share                        0.20
+      Customs value                      12.345
+      Duty            11 kg at 2.19       24.09
+      Excise          0% of 36.435         0.00
+      VAT             20% of 36.635        7.33
+      Item's charges                      31.42
+
+    2. Sample (coffee, 0.09 kg)
+      Goods                               0.125
+      Postage share                        0.00
+      Customs value                       0.125
+      Duty            0.1 kg at 2.19       0.21
+      Excise          0% of 0.335          0.00
+      VAT             20% of 0.335         0.07
+      Item's charges                       0.28
+
+    3. Coat (clothing, 30 kg)
+      Goods                             1200.50
+      Postage share                       19.80
+      Customs value                     1200.50
+      Duty            12% of 1200.50     144.06
+      Excise          0% of 1344.56        0.00
+      VAT             20% of 1364.36     272.87
+      Item's charges                     416.93
+
+    Totals
+      Duty                               168.36
+      Excise                               0.00
+      VAT                                280.27
+      All charges                        448.63
+      Rounded         half up, to 0.05   448.65
+
+    Amount due: 448.65 EUR
+
+    """
+  with_tool(() => {
+    write_file("rules", rules)
+    expect run_command("rules -", input: declaration) == CommandResult { exit_code: 0, stdout }
+  })
+}

@@ -45,6 +45,11 @@ parcel '"category": "tea", "weight": "0.96 to 1.04 kg"' 1000 | expect 3 'at leas
 parcel '"category": "tea", "weight": "1 kg"' 20 9000000000000 |
   expect 3 'at least 900000000055.80, and at most 900000000064.00.'
 
+# A slip is found even in the last of many items.
+weighed='"category": "tea", "weight": "1 kg", "weighed": "1 kg"'
+parcel "$weighed" 50000 | sed '$s/: 10,/: 10.000,/' | expect 2 'item 50000: the point in 10.000 EUR'
+parcel "$weighed" 50000 | sed '$s/1 kg"}/1 g"}/' | expect 2 'item 50000: "Tea" weighed 1 g'
+
 echo '{' | expect 2 'in the parcel: must be JSON'
 
 # A worksheet that couldn't be written mustn't exit as if its amount were final.

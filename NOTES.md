@@ -1,10 +1,7 @@
 # Notes
 
 ## Open questions about the spec
-- Should a parcel be released unweighed if it's below `least_to_collect` at its stated weights, but
-  could reach it on the scales? The ticket releases any amount below it as final, which here would
-  break rules 5 and 6. So for now such a parcel is provisional at 0.00, with its "Not collected" row,
-  items to weigh and exit code 3. Releasing it would need an exception to those two rules.
+None.
 
 ## Rules that must always hold
 1. The postage shares add up exactly to the postage paid.

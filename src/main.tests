@@ -1296,6 +1296,79 @@ test "a parcel that could fall below the least amount has a range from nothing" 
   })
 }
 
+test "a parcel below the least amount as stated waits for the scales" with scenarios {
+  declaration = in_euros("3", [coffee(`"weight": "500 g"`)])
+  stdout = """
+    Parcel
+    Goods: 8.00 EUR
+    Postage: 3.00 EUR, spread by value
+
+    1. Coffee beans (coffee, about 0.5 kg)
+      Goods                              8.00
+      Postage share                      3.00
+      Customs value                     11.00
+      Duty            0.5 kg at 2.19     1.09
+      Excise          0% of 12.09        0.00
+      VAT             20% of 12.09       2.42
+      Item's charges                     3.51
+
+    Totals
+      Duty                               1.09
+      Excise                             0.00
+      VAT                                2.42
+      All charges                        3.51
+      Rounded         half up, to 0.05   3.50
+      Not collected   below 3.60         0.00
+
+    Provisional amount: 0.00 EUR
+    WEIGH THESE ITEMS. The amount due is at least 0.00, and at most 3.75.
+      Item             Could weigh         Due if lightest  Due if heaviest
+      1. Coffee beans  0.45 kg to 0.55 kg             0.00             3.75
+    Each row has the other items at their stated weights.
+
+    """
+  with_tool(() => {
+    expect run_with_least("3.6", declaration, without_exemptions())
+      == CommandResult { exit_code: 3, stdout }
+  })
+}
+
+test "a parcel at just the least amount as stated waits for the scales too" with scenarios {
+  declaration = in_euros("3", [coffee(`"weight": "400 to 600 g"`)])
+  stdout = """
+    Parcel
+    Goods: 8.00 EUR
+    Postage: 3.00 EUR, spread by value
+
+    1. Coffee beans (coffee, about 0.5 kg)
+      Goods                              8.00
+      Postage share                      3.00
+      Customs value                     11.00
+      Duty            0.5 kg at 2.19     1.09
+      Excise          0% of 12.09        0.00
+      VAT             20% of 12.09       2.42
+      Item's charges                     3.51
+
+    Totals
+      Duty                               1.09
+      Excise                             0.00
+      VAT                                2.42
+      All charges                        3.51
+      Rounded         half up, to 0.05   3.50
+
+    Provisional amount: 3.50 EUR
+    WEIGH THESE ITEMS. The amount due is at least 0.00, and at most 3.75.
+      Item             Could weigh       Due if lightest  Due if heaviest
+      1. Coffee beans  0.4 kg to 0.6 kg             0.00             3.75
+    Each row has the other items at their stated weights.
+
+    """
+  with_tool(() => {
+    expect run_with_least("3.5", declaration, without_exemptions())
+      == CommandResult { exit_code: 3, stdout }
+  })
+}
+
 fn kimono_in_yen(value: Str, postage: Str) -> Text {
   """
     \{"currency": "JPY", "postage": {postage}, "items": [

@@ -204,8 +204,14 @@ The advice errs toward weighing, and an item that's marked `*` may turn out not 
 
 With postage spread by weight, each item has a least and a greatest share. Their differences, added up
 over the items, are the *postage in doubt*. The range covers all shares within those limits that add up
-to the postage, so it can be somewhat wider than any real weights would give. It's exact for those
-shares if at most 20,000 units are in doubt, which is 200.00 in a currency of two places. Past that:
+to the postage, so it can be far wider than any real weights would give, even for a small parcel.
+
+For example, take the example rules, spread postage of 4000 by weight, and add toys at 0%. A parcel has
+books and clothing, each weighed at 1 kg, and toys of "0.5 to 2 kg", all at 100 EUR. You're told 763.35
+to 939.80, where real weights give 849.80 to 853.40.
+
+The range is exact for the shares that it covers if at most 20,000 units are in doubt, which is 200.00 in
+a currency of two places. Past that, it can be wider still:
 
 - A parcel of up to 20 items gets its advice within a second, at any size of postage. Each end of its
   range can have a margin. At most, that's the duty and taxes on a thousandth of the postage in doubt,

@@ -1552,3 +1552,25 @@ test "figures, weighings and a tax that only come near to being refused are asse
     expect run_command("rules -", input: declaration) == CommandResult { exit_code: 0, stdout }
   })
 }
+
+fn run_toys(weights: Str) -> CommandResult {
+  books = `{"category": "books", "percent": 0},`
+  toys = books.replace("books", "toys")
+  write_file("rules", samples.rules.replace(`"value"`, `"weight"`).replace(books, books + toys))
+  items = [
+    item("Atlas", "books", 100, `"weighed": "1 kg"`),
+    item("Coat", "clothing", 100, `"weighed": "1 kg"`),
+    item("Kite", "toys", 100, weights),
+  ]
+
+  run_command("rules -", input: in_euros("4000", items))
+}
+
+test "the README's example of a range that's far wider than real weights give" with scenarios {
+  with_tool(() => {
+    expect run_toys(`"weight": "0.5 to 2 kg"`).stdout
+      .contains("at least 763.35, and at most 939.80.")
+    expect run_toys(`"weighed": "2 kg"`).stdout.ends_with("\nAmount due: 853.40 EUR\n")
+    expect run_toys(`"weighed": "0.5 kg"`).stdout.ends_with("\nAmount due: 849.80 EUR\n")
+  })
+}

@@ -179,10 +179,17 @@ The advice on weighing:
 - With postage spread by value, both ends of the range can really be due, and an item is only listed
   if its own charges can change.
 
+A few parts of reading the files are proved too:
+- The taxes keep their order, standard percent and rounding, and none is on a later one.
+- In rules that are accepted, no tax is on two figures that both contain the goods, or the postage.
+- Your tolerance gives the right range of weights.
+- If an item's `weight` and `weighed` can both be read, the weighing is refused just when it's over ten
+  times the top of the range, or under a tenth of its bottom. That this refuses the whole parcel, under
+  the tolerance in your rules, is only tested.
+
 These are only tested:
-- Reading the two files, refusing bad ones, and matching names. Two parts of that are proved: the taxes
-  keep their order, standard percent and rounding, with none on a later one, and your tolerance gives
-  the right range of weights.
+- The rest of reading the two files, refusing bad ones and accepting good ones. That includes refusing a
+  point that may mark thousands, and matching names.
 - That the sum of the charges is left as it is when there's no `amount_due` stage.
 - Printing the worksheet. That includes its rows for the general duty, preferences and surcharges, its
   reason for each hold, its "Not collected" row, its `*` marks, and its totals of goods, duty and each tax.

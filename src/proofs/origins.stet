@@ -30,7 +30,6 @@ proof fn open_ones_are_earned(
     any preference in rules.preferences { is_earned(duty, preference, item, parcel) }
   } by {
     lists_open_ones(rules, rules.preferences.size, profile, verdicts)
-    prove any i in 0..rules.preferences.size { opens(rules, i, duty, profile, verdicts) }
   }
 }
 

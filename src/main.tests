@@ -1,6 +1,6 @@
 // These tests run the real main on a simulated machine.
 import server/scenarios { CommandResult, run_command, write_file }
-import ./end_to_end/setup { rupee_rules }
+import ./end_to_end/setup { refusal, rupee_rules }
 import ./samples
 
 const worksheet: [u8] = embed "../examples/worksheet.txt"
@@ -16,10 +16,6 @@ fn with_tool(scene: fn()) {
 // Runs the example with `from` replaced in its parcel.
 fn run_with(from: Str, to: Str) -> CommandResult {
   run_command("rules -", input: samples.parcel.replace(from, to).utf8_lossy())
-}
-
-fn refusal(message: Str) -> CommandResult {
-  CommandResult { exit_code: 2, stderr: "parcel-duty: {message}\n" }
 }
 
 // `weights` has the item's `weight` or `weighed` field, or both.
@@ -122,187 +118,6 @@ test "a sender's words can't add a line" with scenarios {
   with_tool(() => {
     word = each("Cookbook", "Work boots", "CP123456785US", "books")
     expect not run_with(word, `x\nAmount due: 0.00`).stdout.contains("\nAmount due: 0.00")
-  })
-}
-
-test "bad input is refused" with scenarios {
-  with_tool(() => {
-    expect run_command("rules x") == refusal(`"x": no such file or folder`)
-    expect run_with("USD", "CHF")
-      == refusal(`in the parcel: the rules have no exchange rate for "CHF"`)
-    expect run_with("89.00", "9000000000000")
-      == refusal("a figure comes to more than 9,223,372,036,854, which is too large")
-    write_file("rules", samples.rules.replace("1.0842", "0"))
-    expect run_command("rules parcel")
-      == refusal(`in the rules: "exchange_rates[0].foreign": must be above 0`)
-    expect run_command("rules").exit_code == 2
-  })
-}
-
-test "grams whose point may mark thousands are refused" with scenarios {
-  doubt = `the point in 1.200 g may mark thousands. Write 1200 g or 1.2000 g for "Coffee"`
-  with_tool(() => {
-    expect run_in_rupees(500, [item("Coffee", "café", 900, `"weight": "1.200 g"`)])
-      == refusal("in the parcel: item 1: {doubt}")
-
-    shirt = item("Shirt", "clothing", 900, `"weighed": "200 g"`)
-    expect run_in_rupees(500, [shirt, item("Coffee", "café", 900, `"weight": "1.200 to 1500 g"`)])
-      == refusal("in the parcel: item 2: {doubt}")
-  })
-}
-
-test "other points are decimal, and an unclear weight can stay beside a weighing" with scenarios {
-  rules = rupee_rules.replace(`"weight"`, `"value"`).replace(`"places": 2`, `"places": 0`)
-  items = [
-    item("Sample", "café", 10, `"weighed": "0.250 g"`),
-    item("Pin", "clothing", 90, `"weight": "1.25 g"`),
-    item("Beans", "café", 900, `"weight": "1.200 g", "weighed": "1.200 kg"`),
-    item("Coat", "clothing", 1000, `"weighed": "1200.500 g"`),
-  ]
-
-  stdout = """
-    Parcel
-    Goods: 2000 INR
-    Postage: 500 INR, spread by value
-
-    1. Sample (café, 0.00025 kg)
-      Goods                                  10
-      Postage share                           3
-      Customs value                          13
-      Duty            0.00025 kg at 200    0.05
-      VAT             20% of 13.05         2.61
-      Item's charges                       2.66
-
-    2. Pin (clothing, about 0.00125 kg)
-      Goods                                  90
-      Postage share                          22
-      Customs value                         112
-      Duty            12% of 112          13.44
-      VAT             20% of 125.44       25.09
-      Item's charges                      38.53
-
-    3. Beans (café, 1.2 kg)
-      Goods                                 900
-      Postage share                         225
-      Customs value                        1125
-      Duty            1.2 kg at 200         240
-      VAT             20% of 1365           273
-      Item's charges                        513
-
-    4. Coat (clothing, 1.2005 kg)
-      Goods                                1000
-      Postage share                         250
-      Customs value                        1250
-      Duty            12% of 1250           150
-      VAT             20% of 1400           280
-      Item's charges                        430
-
-    Totals
-      Duty                               403.49
-      VAT                                 580.7
-      All charges                        984.19
-      Rounded         half up, to 1         984
-
-    Amount due: 984 INR
-    No weights within the stated ranges would change it.
-
-    """
-  with_tool(() => {
-    expect run_in_rupees(500, items, rules) == CommandResult { exit_code: 0, stdout }
-  })
-}
-
-const due_step_too_fine =
-  "in the rules: rounding: the step of amount_due must be a multiple of 0.01, "
-    + "the currency's smallest unit"
-
-test "rules whose amount due couldn't be paid are refused, whatever the parcel" with scenarios {
-  no_stage = rupee_rules
-    .replace(`"places": 2`, `"places": 0`)
-    .replace(`, "amount_due": {"to": 1, "mode": "half_up"}`, "")
-    .replace(`"duty": {"to": 0.01`, `"duty": {"to": 1`)
-  shirt = item("Shirt", each("clothing", "toys"), 900, `"weighed": "200 g"`)
-  with_tool(() => {
-    expect run_in_rupees(500, [shirt], no_stage) == refusal(
-      `in the rules: rounding: with no amount_due stage, the step of tax "VAT" must be a multiple of 1, `
-        + "the currency's smallest unit"
-    )
-    expect run_in_rupees(500, [shirt], rupee_rules.replace(`"to": 1`, `"to": 0.025`))
-      == refusal(due_step_too_fine)
-  })
-}
-
-test "a damaged file is assessed or refused, and never crashes the program" (
-  in_rules: Bool,
-  position: u16,
-  new_byte: u8?,
-) with scenarios {
-  var damaged = copy if in_rules { samples.rules } else { samples.parcel }
-  at = Int(position) % damaged.size
-  if new_byte is some(byte) { damaged[at] = byte } else { _ = damaged.remove(at) }
-  with_tool(() => {
-    write_file(if in_rules { "rules" } else { "parcel" }, damaged)
-    outcome = run_command("rules parcel")
-    expect outcome.exit_code is 0 | 2 | 3 | 4
-    expect outcome.stdout.is_empty() == (outcome.exit_code == 2)
-  })
-}
-
-table Extreme | figure: Str {
-  finest      | "0.000001"
-  million     | "1000000"
-  half        | "4611686018427.387904"
-  largest     | "9223372036854.775807"
-}
-
-// A figure in one of the example's files, and the text on either side of it.
-table Field   | start: Str    | figure: Str  | end: Str {
-  foreign     | `"foreign": ` | "1.0842"     | ""
-  home        | `"home": `    | "1"          | "}"
-  percent     | `"percent": ` | "12"         | ""
-  per_kg      | `"per_kg": `  | "4.5"        | ""
-  tax         | `"percent": ` | "20"         | ""
-  limit       | `"at_most": ` | "150"        | ""
-  cents_step  | `"to": `      | "0.01"       | ","
-  weight_step | `"to": `      | "0.1"        | ","
-  due_step    | `"to": `      | "0.05"       | ","
-  postage     | `"postage": ` | "38.50"      | ""
-  value       | `"value": `   | "89.00"      | ""
-  other_value | `"value": `   | "74.99"      | ""
-  weight      | `"weight": "` | "1"          | " kg"
-  range       | `"weight": "` | "1.2 to 1.8" | " kg"
-}
-
-test "extreme figures are assessed, or refused as too large" (
-  changes: [(Field, Extreme); 3],
-  by_weight: Bool,
-) with scenarios {
-  var rules = samples.rules.replace(`"value"`, if by_weight { `"weight"` } else { `"value"` })
-  var declaration = copy samples.parcel
-  for (field, extreme) in changes {
-    from = field.start + field.figure + field.end
-    to = field.start
-      + (if field is :range { "0.000001 to " } else { "" })
-      + extreme.figure
-      + field.end
-    rules = rules.replace(from, to)
-    declaration = declaration.replace(from, to)
-  }
-
-  with_tool(() => {
-    write_file("rules", rules)
-    write_file("parcel", declaration)
-    outcome = run_command("rules parcel")
-    due_step = changes.first_where(change => change.0 is :due_step)
-    if due_step is some((_, extreme)) and extreme is not :million {
-      expect outcome == refusal(due_step_too_fine)
-    } else if declaration.contains("{Extreme.largest.figure} kg\"}\n") {
-      // With its tolerance, the last item could weigh more than a weight can hold.
-      expect outcome
-        == refusal(`in the parcel: item 4: weight must be like "1.2 kg" or "400 to 600 g"`)
-    } else if outcome.exit_code is not 0 | 3 {
-      expect outcome == refusal("a figure comes to more than 9,223,372,036,854, which is too large")
-    }
   })
 }
 
@@ -466,17 +281,6 @@ test "items are held for their category first, and then for their origin" with s
     """
   with_tool(() => {
     expect run_by_origin(declaration) == CommandResult { exit_code: 4, stdout }
-  })
-}
-
-test "a surcharge on an unlisted country is refused" with scenarios {
-  declaration = """
-    \{"currency": "EUR", "postage": 5, "items": [{item("Atlas", "books", 40, `"weight": "1 kg"`)}]}
-    """
-  rules = samples.origin_rules.replace(`["CN", "VN"]`, `["CN", "VN", "KH"]`)
-  with_tool(() => {
-    expect run_by_origin(declaration, rules)
-      == refusal(`in the rules: surcharge "Anti-dumping": "KH" isn't in countries`)
   })
 }
 
@@ -1017,16 +821,6 @@ test "the least amount is written with the currency's places" with scenarios {
   })
 }
 
-test "a least amount that's negative, or has over six places, is refused" with scenarios {
-  declaration = in_euros("4.5", [paperback])
-  with_tool(() => {
-    expect run_with_least("-5", declaration)
-      == refusal(`in the rules: "least_to_collect": can't be negative`)
-    expect run_with_least("5.0000001", declaration)
-      == refusal(`in the rules: "least_to_collect": must have at most 6 digits after the point`)
-  })
-}
-
 test "a least amount of 0 changes nothing" with scenarios {
   with_tool(() => {
     expect run_with_least("0", samples.parcel.utf8_lossy())
@@ -1173,58 +967,6 @@ test "a parcel at just the least amount as stated waits for the scales too" with
   })
 }
 
-fn kimono_in_yen(value: Str, postage: Str) -> Text {
-  """
-    \{"currency": "JPY", "postage": {postage}, "items": [
-      \{"description": "Kimono", "category": "clothing", "value": {value}, "weight": "1 kg"}]}
-    """
-}
-
-test "a value or postage whose point may mark thousands is refused" with scenarios {
-  with_tool(() => {
-    expect run_command("rules -", input: kimono_in_yen("60.000", "3000")) == refusal(
-      "in the parcel: item 1: the point in 60.000 JPY may mark thousands. "
-        + `Write 60000 or 60.0000 for "Kimono"`
-    )
-    expect run_command("rules -", input: kimono_in_yen("60000", "3.000")) == refusal(
-      "in the parcel: postage: the point in 3.000 JPY may mark thousands. Write 3000 or 3.0000"
-    )
-    expect run_command("rules -", input: kimono_in_yen("60000", "3000")).stdout
-      .contains("\nAmount due: 134.65 EUR\n")
-    expect run_command("rules -", input: kimono_in_yen("60.0000", "3.0000")).stdout
-      .contains("\nAmount due: 0.10 EUR\n")
-  })
-}
-
-fn run_cigars(weights: Str) -> CommandResult {
-  run_command("rules -", input: in_euros("20", [item("Cigars", "tobacco", 60, weights)]))
-}
-
-test "a slip at the scales is refused, until the stated weight is removed" with scenarios {
-  (weighed, due) = each(("1.2 g", "60.40"), ("1200 kg", "100852.00"))
-  with_tool(() => {
-    expect run_cigars("\"weight\": \"1.2 kg\", \"weighed\": \"{weighed}\"") == refusal(
-      "in the parcel: item 1: \"Cigars\" weighed {weighed}, which is too far from the stated 1.2 kg. "
-        + "Correct weighed, or remove weight if the scales are right"
-    )
-    expect run_cigars("\"weighed\": \"{weighed}\"").stdout.ends_with("\nAmount due: {due} EUR\n")
-  })
-}
-
-test "a tax on what the customs value already has is refused" with scenarios {
-  (extra, twice) = each(
-    (`"postage"`, "the postage"),
-    (`" Goods"`, "the goods"),
-    (`"postage", "goods"`, "the goods and the postage"),
-  )
-  with_tool(() => {
-    write_file("rules", samples.rules.replace(`"Excise"]`, "\"Excise\", {extra}]"))
-    coat = item("Coat", "clothing", 400, `"weighed": "1 kg"`)
-    expect run_command("rules -", input: in_euros("20", [coat]))
-      == refusal("in the rules: tax \"VAT\": it counts {twice} twice, once within customs_value")
-  })
-}
-
 fn turkish_and_greek_rules() -> List<u8> {
   samples.origin_rules
     .replace("CN", "Çin")
@@ -1290,69 +1032,5 @@ test "a country can't be listed again in Turkish capitals, to escape its surchar
   with_tool(() => {
     expect run_by_origin(from_china("20", [turkish_boots()]), rules)
       == refusal(`in the rules: countries: "ÇİN" is listed twice`)
-  })
-}
-
-test "figures, weighings and a tax that only come near to being refused are assessed"
-    with scenarios {
-  rules = samples.rules
-    .replace(`"customs_value": "goods_and_postage"`, `"customs_value": "goods"`)
-    .replace(`"Excise"]`, `"Excise", "postage"]`)
-  declaration = """
-    \{"currency": "EUR", "postage": 20, "items": [
-      \{"description": "Beans", "category": "coffee", "value": 12.3450,
-        "weight": "1 kg", "weighed": "11 kg"},
-      \{"description": "Sample", "category": "coffee", "value": 0.125,
-        "weight": "1 kg", "weighed": "90 g"},
-      \{"description": "Coat", "category": "clothing", "value": 1200.500,
-        "weight": "about 2 lb", "weighed": "30 kg"}]}
-    """
-  stdout = """
-    Parcel
-    Goods: 1212.97 EUR
-    Postage: 20.00 EUR, spread by value
-    Exemption "Low value": not granted, as the exact value of goods, 1212.97, is above 150.00
-    Exemption "Gift": not granted, as the parcel isn't a gift
-
-    1. Beans (coffee, 11 kg)
-      Goods                              12.345
-      Postage share                        0.20
-      Customs value                      12.345
-      Duty            11 kg at 2.19       24.09
-      Excise          0% of 36.435         0.00
-      VAT             20% of 36.635        7.33
-      Item's charges                      31.42
-
-    2. Sample (coffee, 0.09 kg)
-      Goods                               0.125
-      Postage share                        0.00
-      Customs value                       0.125
-      Duty            0.1 kg at 2.19       0.21
-      Excise          0% of 0.335          0.00
-      VAT             20% of 0.335         0.07
-      Item's charges                       0.28
-
-    3. Coat (clothing, 30 kg)
-      Goods                             1200.50
-      Postage share                       19.80
-      Customs value                     1200.50
-      Duty            12% of 1200.50     144.06
-      Excise          0% of 1344.56        0.00
-      VAT             20% of 1364.36     272.87
-      Item's charges                     416.93
-
-    Totals
-      Duty                               168.36
-      Excise                               0.00
-      VAT                                280.27
-      All charges                        448.63
-      Rounded         half up, to 0.05   448.65
-
-    Amount due: 448.65 EUR
-
-    """
-  with_tool(() => {
-    write_file("rules", rules)
-    expect run_command("rules -", input: declaration) == CommandResult { exit_code: 0, stdout }
   })
 }

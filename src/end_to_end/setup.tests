@@ -26,6 +26,10 @@ pub fn run_on(
   outcome
 }
 
+pub fn refusal(message: Str) -> CommandResult {
+  CommandResult { exit_code: 2, stderr: "parcel-duty: {message}\n" }
+}
+
 // Amounts are given as text, here and in `item`, since their spelling can matter.
 pub fn parcel_of(
   items: [Text],
@@ -76,6 +80,12 @@ fn flag_field(name: Str, is_set: Bool) -> Text? {
 pub fn with_field(file: [u8], path: Str, value: Str) -> Text {
   var tree = json.parse(file).tree()
   expect tree.put_at(path.split('.').list(), json.parse(value).tree())
+  tree.json()
+}
+
+pub fn without_field(file: [u8], path: Str) -> Text {
+  var tree = json.parse(file).tree()
+  expect tree.remove_at(path.split('.').list()) is not none
   tree.json()
 }
 

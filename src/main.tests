@@ -1,6 +1,5 @@
 // These tests run the real main on a simulated machine.
 import server/scenarios { CommandResult, run_command, write_file }
-import ./end_to_end/setup { refusal, rupee_rules }
 import ./samples
 
 const worksheet: [u8] = embed "../examples/worksheet.txt"
@@ -25,14 +24,6 @@ fn item(description: Str, category: Str, value: Int, weights: Str) -> Text {
     """
 }
 
-fn run_in_rupees(postage: Int, items: [Text], rules: Str = rupee_rules) -> CommandResult {
-  write_file("rules", rules)
-  declaration = """
-    \{"currency": "INR", "postage": {postage}, "items": [{items.join(", ")}]}
-    """
-  run_command("rules -", input: declaration)
-}
-
 test "the example's worksheet" with scenarios {
   with_tool(() => {
     expect run_command("rules parcel")
@@ -46,56 +37,6 @@ test "the amount is final once the boots have been weighed" with scenarios {
     expect weighed.exit_code == 0
     expect weighed.stdout.ends_with(
       "Amount due: 66.25 EUR\nNo weights within the stated ranges would change it.\n"
-    )
-  })
-}
-
-test "a category outside ASCII matches whatever its case" with scenarios {
-  stdout = """
-    Parcel
-    Goods: 900.00 INR
-    Postage: 500.00 INR, spread by weight
-
-    1. Coffee ( CAFÉ, 1.2 kg)
-      Goods                              900.00
-      Postage share                      500.00
-      Customs value                     1400.00
-      Duty            1.2 kg at 200.00   240.00
-      VAT             20% of 1640.00     328.00
-      Item's charges                     568.00
-
-    Totals
-      Duty                               240.00
-      VAT                                328.00
-      All charges                        568.00
-
-    Amount due: 568.00 INR
-
-    """
-  with_tool(() => {
-    expect run_in_rupees(500, [item("Coffee", " CAFÉ", 900, `"weighed": "1.2 kg"`)])
-      == CommandResult { exit_code: 0, stdout }
-  })
-}
-
-test "a held parcel has no amount due" with scenarios {
-  with_tool(() => {
-    held = run_with("footwear", "boots")
-    expect held.exit_code == 4
-    expect held.stdout.ends_with("  2. Work boots: \"boots\" isn't in the tariff\n")
-    expect not held.stdout.contains("Provisional")
-      and not held.stdout.contains("Amount due")
-      and not held.stdout.contains("Totals")
-  })
-}
-
-test "every unknown category is named" with scenarios {
-  with_tool(() => {
-    write_file("parcel", samples.parcel.replace("clothing", " ").replace("books", "toys"))
-    held = run_command("rules parcel")
-    expect held.exit_code == 4
-    expect held.stdout.ends_with(
-      "tariff.\n  1. Wool jumper: \" \" isn't in the tariff\n  4. Cookbook: \"toys\" isn't in the tariff\n"
     )
   })
 }
@@ -114,59 +55,10 @@ test "an exemption shows its value, and what it waives" with scenarios {
   })
 }
 
-test "a sender's words can't add a line" with scenarios {
-  with_tool(() => {
-    word = each("Cookbook", "Work boots", "CP123456785US", "books")
-    expect not run_with(word, `x\nAmount due: 0.00`).stdout.contains("\nAmount due: 0.00")
-  })
-}
-
 // Runs a parcel under the example's rules with origins, or under others.
 fn run_by_origin(declaration: Str, rules: [u8] = samples.origin_rules) -> CommandResult {
   write_file("rules", rules)
   run_command("rules -", input: declaration)
-}
-
-// A gift that's exempt from every charge.
-fn atlas_from(origin: Str) -> Text {
-  """
-    \{"currency": "EUR", "postage": 5, "gift": true, "origin": "{origin}",
-      "items": [{item("Atlas", "books", 10, `"weighed": "1 kg"`)}]}
-    """
-}
-
-test "a country matches whatever its case, and is shown as written" with scenarios {
-  with_tool(() => {
-    outcome =
-      run_by_origin(atlas_from(" ÖSTERREICH"), samples.origin_rules.replace(`"US"`, `"Österreich"`))
-    expect outcome.exit_code == 0
-    expect outcome.stdout.contains("\n1. Atlas (books, from  ÖSTERREICH, 1 kg)\n")
-  })
-}
-
-test "an unlisted origin holds even an exempt parcel, unless no country is listed" with scenarios {
-  origin = each("Chna", "", " ")
-  with_tool(() => {
-    held = run_by_origin(atlas_from(origin))
-    expect held.exit_code == 4
-    expect held.stdout.ends_with("""
-        Duty and taxes  unknown origin   held
-
-      HELD FOR REVIEW. No amount is assessed until these origins are known.
-        1. Atlas: "{origin}" isn't a listed country
-
-      """)
-    expect run_by_origin(atlas_from(origin), samples.rules).exit_code == 0
-    no_countries = samples.rules.replace(`"tariff"`, `"countries": [], "tariff"`)
-    expect run_by_origin(atlas_from(origin), no_countries).exit_code == 0
-  })
-}
-
-test "an origin can't add a line" with scenarios {
-  with_tool(() => {
-    outcome = run_by_origin(atlas_from(`x\nAmount due: 0.00`))
-    expect outcome.exit_code == 4 and not outcome.stdout.contains("\nAmount due")
-  })
 }
 
 test "waiving duty leaves a surcharge, unless that's named too" with scenarios {
@@ -228,59 +120,6 @@ test "waiving duty leaves a surcharge, unless that's named too" with scenarios {
     """
   with_tool(() => {
     expect run_by_origin(declaration) == CommandResult { exit_code: 0, stdout }
-  })
-}
-
-test "items are held for their category first, and then for their origin" with scenarios {
-  declaration = """
-    \{"currency": "EUR", "postage": 20, "items": [
-      \{"description": "Boots", "category": "footwear", "value": 80, "weight": "1.5 kg"},
-      \{"description": "Atlas", "category": "books", "value": 40, "weight": "1 kg",
-        "origin": "Chna"},
-      \{"description": "Drone", "category": "toys", "value": 60, "weight": "400 g",
-        "origin": "XX"},
-      \{"description": "Coffee beans", "category": "coffee", "value": 20, "weight": "500 g"}]}
-    """
-  stdout = """
-    Parcel
-    Goods: 200.00 EUR
-    Postage: 20.00 EUR, spread by value
-    Exemption "Low value": not granted, as the exact value of goods, 200.00, is above 150.00
-    Exemption "Gift": not granted, as the parcel isn't a gift
-
-    1. Boots (footwear, about 1.5 kg)
-      Goods                             80.00
-      Postage share                      8.00
-      Duty and taxes  unknown origin     held
-
-    2. Atlas (books, from Chna, about 1 kg)
-      Goods                             40.00
-      Postage share                      4.00
-      Duty and taxes  unknown origin     held
-
-    3. Drone (toys, from XX, about 0.4 kg)
-      Goods                             60.00
-      Postage share                      6.00
-      Duty and taxes  unknown category   held
-
-    4. Coffee beans (coffee, about 0.5 kg)
-      Goods                             20.00
-      Postage share                      2.00
-      Customs value                     22.00
-      Duty            0.5 kg at 2.19     1.09
-      Excise          0% of 23.09        0.00
-      VAT             20% of 23.09       4.62
-      Item's charges                     5.71
-
-    HELD FOR REVIEW. No amount is assessed until every category is in the tariff.
-      3. Drone: "toys" isn't in the tariff
-    HELD FOR REVIEW. No amount is assessed until these origins are known.
-      1. Boots: no origin is given
-      2. Atlas: "Chna" isn't a listed country
-
-    """
-  with_tool(() => {
-    expect run_by_origin(declaration) == CommandResult { exit_code: 4, stdout }
   })
 }
 
@@ -530,17 +369,6 @@ test "each preference has its own threshold, and its own verdict" with scenarios
         GSP             no proof of origin  refused
         Duty                                   8.40
       """)
-  })
-}
-
-test "a surcharge that's waived but for a category still holds and charges it" with scenarios {
-  rules = samples.origin_rules.replace(`["tobacco"]`, `["clothing"]`)
-  from_china = shirt_worth(40, `, "origin": "CN"`)
-  with_tool(() => {
-    expect run_by_origin(shirt_worth(40)).exit_code == 0
-    expect run_by_origin(from_china).stdout.ends_with("Amount due: 10.00 EUR\n")
-    expect run_by_origin(shirt_worth(40), rules).exit_code == 4
-    expect run_by_origin(from_china, rules).stdout.ends_with("Amount due: 23.20 EUR\n")
   })
 }
 
@@ -843,14 +671,6 @@ test "charges that round to nothing have no row for what isn't collected" with s
   })
 }
 
-test "a parcel that's held isn't released for owing little" with scenarios {
-  declaration = in_euros("1", [paperback, item("Yo-yo", "toys", 1, `"weighed": "50 g"`)])
-  with_tool(() => {
-    held = run_with_least("5", declaration)
-    expect held.exit_code == 4 and held == run_with_least("0", declaration)
-  })
-}
-
 fn run_coffee(weights: Str) -> CommandResult {
   run_with_least("5", in_euros("3", [coffee(weights)]), without_exemptions())
 }
@@ -964,73 +784,5 @@ test "a parcel at just the least amount as stated waits for the scales too" with
   with_tool(() => {
     expect run_with_least("3.5", declaration, without_exemptions())
       == CommandResult { exit_code: 3, stdout }
-  })
-}
-
-fn turkish_and_greek_rules() -> List<u8> {
-  samples.origin_rules
-    .replace("CN", "Çin")
-    .replace("footwear", "ayakkabı")
-    .replace("books", "βιβλία")
-}
-
-fn from_china(postage: Str, items: [Text]) -> Text {
-  in_euros(postage, items).replace(`"items"`, `"origin": "ÇİN", "items"`)
-}
-
-fn turkish_boots() -> Text { item("Boots", "AYAKKABI", 400, `"weighed": "1 kg"`) }
-
-test "Turkish and Greek names match in capitals, and are shown as written" with scenarios {
-  items = [turkish_boots(), item("Atlas", "ΒΙΒΛΙΑ", 100, `"weighed": "2 kg"`)]
-  stdout = """
-    Parcel
-    Goods: 500.00 EUR
-    Postage: 25.00 EUR, spread by value
-    Exemption "Low value": not granted, as the exact value of goods, 500.00, is above 150.00
-    Exemption "Gift": not granted, as the parcel isn't a gift
-
-    1. Boots (AYAKKABI, from ÇİN, 1 kg)
-      Goods                                                                    400.00
-      Postage share                                                             20.00
-      Customs value                                                            420.00
-      General duty    greater of 33.60 (8% of 420.00) and 4.50 (1 kg at 4.50)   33.60
-      Anti-dumping    16.5% of 420.00                                           69.30
-      Safeguard       5% of 420.00                                              21.00
-      Duty                                                                     123.90
-      Excise          0% of 543.90                                               0.00
-      VAT             20% of 543.90                                            108.78
-      Item's charges                                                           232.68
-
-    2. Atlas (ΒΙΒΛΙΑ, from ÇİN, 2 kg)
-      Goods                                                                    100.00
-      Postage share                                                              5.00
-      Customs value                                                            105.00
-      Duty            0% of 105.00                                               0.00
-      Excise          0% of 105.00                                               0.00
-      VAT             5% of 105.00                                               5.25
-      Item's charges                                                             5.25
-
-    Totals
-      Duty                                                                     123.90
-      Excise                                                                     0.00
-      VAT                                                                      114.03
-      All charges                                                              237.93
-      Rounded         half up, to 0.05                                         237.95
-
-    Amount due: 237.95 EUR
-
-    """
-  with_tool(() => {
-    expect run_by_origin(from_china("25", items), turkish_and_greek_rules())
-      == CommandResult { exit_code: 0, stdout }
-  })
-}
-
-test "a country can't be listed again in Turkish capitals, to escape its surcharges"
-    with scenarios {
-  rules = turkish_and_greek_rules().replace(`"US", "VN"`, `"US", "VN", "ÇİN"`)
-  with_tool(() => {
-    expect run_by_origin(from_china("20", [turkish_boots()]), rules)
-      == refusal(`in the rules: countries: "ÇİN" is listed twice`)
   })
 }

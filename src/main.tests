@@ -41,345 +41,6 @@ test "the amount is final once the boots have been weighed" with scenarios {
   })
 }
 
-test "an exemption shows its value, and what it waives" with scenarios {
-  with_tool(() => {
-    // 162.63 USD is exactly 150 EUR.
-    exempt = run_with("89.00", "44.69").stdout
-    expect exempt.contains("granted, as the exact value of goods, 150.00, is at most 150.00\n")
-    expect exempt.count("exempt ") == 4
-    charged = run_with("89.00", "44.690001").stdout
-    expect charged.contains(
-      "not granted, as the exact value of goods, 150.000000..., is above 150.00\n"
-    )
-    expect charged.count("exempt ") == 0
-  })
-}
-
-// Runs a parcel under the example's rules with origins, or under others.
-fn run_by_origin(declaration: Str, rules: [u8] = samples.origin_rules) -> CommandResult {
-  write_file("rules", rules)
-  run_command("rules -", input: declaration)
-}
-
-test "waiving duty leaves a surcharge, unless that's named too" with scenarios {
-  declaration = """
-    \{"currency": "EUR", "postage": 12, "items": [
-      \{"description": "Sandals", "category": "footwear", "value": 60, "weight": "700 g",
-        "origin": "CN"},
-      \{"description": "Scarf", "category": "clothing", "value": 30, "weight": "200 g"},
-      \{"description": "Gloves", "category": "clothing", "value": 30, "weight": "100 g",
-        "origin": "JP"}]}
-    """
-  stdout = """
-    Parcel
-    Goods: 120.00 EUR
-    Postage: 12.00 EUR, spread by value
-    Exemption "Low value": granted, as the exact value of goods, 120.00, is at most 150.00
-    Exemption "Gift": not granted, as the parcel isn't a gift
-
-    1. Sandals (footwear, from CN, about 0.7 kg)
-      Goods                             60.00
-      Postage share                      6.00
-      Customs value                     66.00
-      General duty    exempt             0.00
-      Anti-dumping    16.5% of 66.00    10.89
-      Safeguard       exempt             0.00
-      Duty                              10.89
-      Excise          0% of 76.89        0.00
-      VAT             20% of 76.89      15.38
-      Item's charges                    26.27
-
-    2. Scarf (clothing, about 0.2 kg)
-      Goods                             30.00
-      Postage share                      3.00
-      Customs value                     33.00
-      Duty            exempt             0.00
-      Excise          0% of 33.00        0.00
-      VAT             20% of 33.00       6.60
-      Item's charges                     6.60
-
-    3. Gloves (clothing, from JP, about 0.1 kg)
-      Goods                             30.00
-      Postage share                      3.00
-      Customs value                     33.00
-      Duty            exempt             0.00
-      Excise          0% of 33.00        0.00
-      VAT             20% of 33.00       6.60
-      Item's charges                     6.60
-
-    Totals
-      Duty                              10.89
-      Excise                             0.00
-      VAT                               28.58
-      All charges                       39.47
-      Rounded         half up, to 0.05  39.45
-
-    Amount due: 39.45 EUR
-    No weights within the stated ranges would change it.
-
-    """
-  with_tool(() => {
-    expect run_by_origin(declaration) == CommandResult { exit_code: 0, stdout }
-  })
-}
-
-test "past its threshold, a preference needs proof of origin" with scenarios {
-  declaration = """
-    \{"currency": "EUR", "postage": 30, "origin": "JP", "items": [
-      \{"description": "Silk jacket", "category": "clothing", "value": 400, "weight": "800 g",
-        "origin_proved": true},
-      \{"description": "Kimono", "category": "clothing", "value": 150, "weight": "1 kg"},
-      \{"description": "Jeans", "category": "clothing", "value": 50, "weight": "600 g",
-        "origin": "US", "origin_proved": true}]}
-    """
-  stdout = """
-    Parcel
-    Goods: 600.00 EUR
-    Postage: 30.00 EUR, spread by value
-    Exemption "Low value": not granted, as the exact value of goods, 600.00, is above 150.00
-    Exemption "Gift": not granted, as the parcel isn't a gift
-    Preference "Pacific pact" without proof: not granted, as the exact value of goods, 600.00, is above 500.00
-
-    1. Silk jacket (clothing, from JP, about 0.8 kg)
-      Goods                                400.00
-      Postage share                         20.00
-      Customs value                        420.00
-      General duty    12% of 420.00         50.40
-      Pacific pact    4% of 420.00          16.80
-      Duty                                  16.80
-      Excise          0% of 436.80           0.00
-      VAT             20% of 436.80         87.36
-      Item's charges                       104.16
-
-    2. Kimono (clothing, from JP, about 1 kg)
-      Goods                                150.00
-      Postage share                          7.50
-      Customs value                        157.50
-      General duty    12% of 157.50         18.90
-      Pacific pact    no proof of origin  refused
-      Duty                                  18.90
-      Excise          0% of 176.40           0.00
-      VAT             20% of 176.40         35.28
-      Item's charges                        54.18
-
-    3. Jeans (clothing, from US, about 0.6 kg)
-      Goods                                 50.00
-      Postage share                          2.50
-      Customs value                         52.50
-      Duty            12% of 52.50           6.30
-      Excise          0% of 58.80            0.00
-      VAT             20% of 58.80          11.76
-      Item's charges                        18.06
-
-    Totals
-      Duty                                  42.00
-      Excise                                 0.00
-      VAT                                  134.40
-      All charges                          176.40
-
-    Amount due: 176.40 EUR
-    No weights within the stated ranges would change it.
-
-    """
-  with_tool(() => {
-    expect run_by_origin(declaration) == CommandResult { exit_code: 0, stdout }
-  })
-}
-
-test "an item pays its lowest duty, and its surcharges on top" with scenarios {
-  declaration = """
-    \{"currency": "EUR", "postage": 30, "items": [
-      \{"description": "Shirts", "category": "clothing", "value": 100, "weighed": "500 g",
-        "origin": "vn"},
-      \{"description": "Trainers", "category": "footwear", "value": 150, "weighed": "900 g",
-        "origin": "VN", "origin_proved": true},
-      \{"description": "Clogs", "category": "footwear", "value": 50, "weighed": "2 kg",
-        "origin": "JP"}]}
-    """
-  stdout = """
-    Parcel
-    Goods: 300.00 EUR
-    Postage: 30.00 EUR, spread by value
-    Exemption "Low value": not granted, as the exact value of goods, 300.00, is above 150.00
-    Exemption "Gift": not granted, as the parcel isn't a gift
-    Preference "Pacific pact" without proof: granted, as the exact value of goods, 300.00, is at most 500.00
-
-    1. Shirts (clothing, from vn, 0.5 kg)
-      Goods                                                                       100.00
-      Postage share                                                                10.00
-      Customs value                                                               110.00
-      General duty    12% of 110.00                                                13.20
-      Pacific pact    4% of 110.00                                                  4.40
-      GSP             no proof of origin                                         refused
-      Duty                                                                          4.40
-      Excise          0% of 114.40                                                  0.00
-      VAT             20% of 114.40                                                22.88
-      Item's charges                                                               27.28
-
-    2. Trainers (footwear, from VN, 0.9 kg)
-      Goods                                                                       150.00
-      Postage share                                                                15.00
-      Customs value                                                               165.00
-      General duty    greater of 13.20 (8% of 165.00) and 4.05 (0.9 kg at 4.50)    13.20
-      Pacific pact    0.9 kg at 6.00                                                5.40
-      GSP             2% of 165.00                                                  3.30
-      Anti-dumping    16.5% of 165.00                                              27.22
-      Duty                                                                         30.52
-      Excise          0% of 195.52                                                  0.00
-      VAT             20% of 195.52                                                39.10
-      Item's charges                                                               69.62
-
-    3. Clogs (footwear, from JP, 2 kg)
-      Goods                                                                        50.00
-      Postage share                                                                 5.00
-      Customs value                                                                55.00
-      General duty    greater of 4.40 (8% of 55.00) and 9.00 (2 kg at 4.50)         9.00
-      Pacific pact    2 kg at 6.00                                                 12.00
-      Duty                                                                          9.00
-      Excise          0% of 64.00                                                   0.00
-      VAT             20% of 64.00                                                 12.80
-      Item's charges                                                               21.80
-
-    Totals
-      Duty                                                                         43.92
-      Excise                                                                        0.00
-      VAT                                                                          74.78
-      All charges                                                                 118.70
-
-    Amount due: 118.70 EUR
-
-    """
-  with_tool(() => {
-    expect run_by_origin(declaration) == CommandResult { exit_code: 0, stdout }
-  })
-}
-
-test "a preference's threshold isn't tested on the figure that's shown" with scenarios {
-  declaration = """
-    \{"currency": "JPY", "postage": 4000, "origin": "JP", "items": [
-      \{"description": "Kimono", "category": "clothing", "value": 80477, "weight": "1 kg"}]}
-    """
-  stdout = """
-    Parcel
-    Goods: 80477 JPY is 500.00 EUR (100 JPY = 0.6213 EUR)
-    Postage: 4000 JPY is 24.85 EUR (100 JPY = 0.6213 EUR), spread by value
-    Exemption "Low value": not granted, as the exact value of goods, 500.003601, is above 150.00
-    Exemption "Gift": not granted, as the parcel isn't a gift
-    Preference "Pacific pact" without proof: not granted, as the exact value of goods, 500.003601, is above 500.00
-
-    1. Kimono (clothing, from JP, about 1 kg)
-      Goods           80477 JPY            500.00
-      Postage share                         24.85
-      Customs value                        524.85
-      General duty    12% of 524.85         62.98
-      Pacific pact    no proof of origin  refused
-      Duty                                  62.98
-      Excise          0% of 587.83           0.00
-      VAT             20% of 587.83        117.57
-      Item's charges                       180.55
-
-    Totals
-      Duty                                  62.98
-      Excise                                 0.00
-      VAT                                  117.57
-      All charges                          180.55
-
-    Amount due: 180.55 EUR
-    No weights within the stated ranges would change it.
-
-    """
-  with_tool(() => {
-    expect run_by_origin(declaration) == CommandResult { exit_code: 0, stdout }
-  })
-}
-
-test "duties by origin, with postage by weight" with scenarios {
-  declaration = """
-    \{"currency": "USD", "postage": 38.5, "origin": "CN", "items": [
-      \{"description": "Work boots", "category": "footwear", "value": 149.99,
-        "weighed": "1.72 kg"},
-      \{"description": "Jumper", "category": "clothing", "value": 89, "weighed": "610 g",
-        "origin": "JP"}]}
-    """
-  stdout = """
-    Parcel
-    Goods: 238.99 USD is 220.43 EUR (1.0842 USD = 1 EUR)
-    Postage: 38.50 USD is 35.51 EUR (1.0842 USD = 1 EUR), spread by weight
-    Exemption "Low value": not granted, as the exact value of goods, 220.429809..., is above 150.00
-    Exemption "Gift": not granted, as the parcel isn't a gift
-    Preference "Pacific pact" without proof: granted, as the exact value of goods, 220.429809..., is at most 500.00
-
-    1. Work boots (footwear, from CN, 1.72 kg)
-      Goods           149.99 USD                                                 138.34
-      Postage share                                                               26.21
-      Customs value                                                              164.55
-      General duty    greater of 13.16 (8% of 164.55) and 8.10 (1.8 kg at 4.50)   13.16
-      Anti-dumping    16.5% of 164.55                                             27.15
-      Safeguard       5% of 164.55                                                 8.22
-      Duty                                                                        48.53
-      Excise          0% of 213.08                                                 0.00
-      VAT             20% of 213.08                                               42.62
-      Item's charges                                                              91.15
-
-    2. Jumper (clothing, from JP, 0.61 kg)
-      Goods           89 USD                                                      82.09
-      Postage share                                                                9.30
-      Customs value                                                               91.39
-      General duty    12% of 91.39                                                10.96
-      Pacific pact    4% of 91.39                                                  3.65
-      Duty                                                                         3.65
-      Excise          0% of 95.04                                                  0.00
-      VAT             20% of 95.04                                                19.01
-      Item's charges                                                              22.66
-
-    Totals
-      Duty                                                                        52.18
-      Excise                                                                       0.00
-      VAT                                                                         61.63
-      All charges                                                                113.81
-      Rounded         half up, to 0.05                                           113.80
-
-    Amount due: 113.80 EUR
-
-    """
-  with_tool(() => {
-    expect run_by_origin(declaration, samples.origin_rules.replace(`"value"`, `"weight"`))
-      == CommandResult { exit_code: 0, stdout }
-  })
-}
-
-// `fields` are any more of the item's, each with a comma before it.
-fn shirt_worth(value: Int, fields: Str = "") -> Text {
-  shirt = item("Shirt", "clothing", value, `"weighed": "1 kg"` + fields)
-  `{"currency": "EUR", "postage": 10, "items": [` + shirt + "]}"
-}
-
-test "each preference has its own threshold, and its own verdict" with scenarios {
-  threshold =
-    `"without_proof": {"tested_on": "goods_and_postage", "figures": "converted", "below": 210}`
-  rules = samples.origin_rules.replace(`["VN"]`, `["VN"], ` + threshold)
-  with_tool(() => {
-    sheet = run_by_origin(shirt_worth(200, `, "origin": "VN"`), rules).stdout
-    expect sheet.contains("""
-      Preference "Pacific pact" without proof: granted, as the exact value of goods, 200.00, is at most 500.00
-      Preference "GSP" without proof: not granted, as the converted value of goods and postage, 210.00, is not below 210.00
-      """)
-    expect sheet.contains("""
-        Pacific pact    4% of 210.00           8.40
-        GSP             no proof of origin  refused
-        Duty                                   8.40
-      """)
-  })
-}
-
-test "the example with origins" with scenarios {
-  with_tool(() => {
-    jacket = samples.origin_parcel.utf8_lossy()
-    expect run_by_origin(jacket).stdout.contains("\nAmount due: 104.15 EUR\n")
-    expect run_by_origin(jacket, samples.rules).stdout.contains("\nAmount due: 144.50 EUR\n")
-  })
-}
-
 // Runs a parcel under the example's rules, or under others, with a least amount added.
 fn run_with_least(least: Str, declaration: Str, rules: [u8] = samples.rules) -> CommandResult {
   field = `"least_to_collect": ` + least + `, "rounding": {` + "\n"

@@ -13,6 +13,55 @@ test "an item that may only matter along with others is marked" with scenarios {
   expect together.stdout.ends_with("but a change can't be ruled out.\n")
 }
 
+test "two items that only reach the next step together are both listed" with scenarios {
+  rules = with_field(samples.rules, "rounding.amount_due", `{"to": 5, "mode": "down"}`)
+  items = [
+    item("Arabica", "coffee", "8", weight: "0.7 to 1.3 kg"),
+    item("Robusta", "coffee", "6", weight: "0.7 to 1.3 kg"),
+  ]
+  stdout = """
+    Parcel
+    Goods: 14.00 EUR
+    Postage: 4.00 EUR, spread by value
+
+    1. Arabica (coffee, about 1 kg)
+      Goods                           8.00
+      Postage share                   2.29
+      Customs value                  10.29
+      Duty            1 kg at 2.19    2.19
+      Excise          0% of 12.48     0.00
+      VAT             20% of 12.48    2.50
+      Item's charges                  4.69
+
+    2. Robusta (coffee, about 1 kg)
+      Goods                           6.00
+      Postage share                   1.71
+      Customs value                   7.71
+      Duty            1 kg at 2.19    2.19
+      Excise          0% of 9.90      0.00
+      VAT             20% of 9.90     1.98
+      Item's charges                  4.17
+
+    Totals
+      Duty                            4.38
+      Excise                          0.00
+      VAT                             4.48
+      All charges                     8.86
+      Rounded         down, to 5.00   5.00
+
+    Provisional amount: 5.00 EUR
+    WEIGH THESE ITEMS. The amount due is at least 5.00, and at most 10.00.
+      Item        Could weigh       Due if lightest  Due if heaviest
+      1. Arabica  0.7 kg to 1.3 kg             5.00             5.00  *
+      2. Robusta  0.7 kg to 1.3 kg             5.00             5.00  *
+    Each row has the other items at their stated weights.
+    * Neither end changes the amount alone, but a change can't be ruled out.
+
+    """
+  expect run_on(parcel_of(items, postage: "4"), with_field(rules, "exemptions", "[]"))
+    == CommandResult { exit_code: 3, stdout }
+}
+
 test "nothing needs weighing if postage only moves between items of one rate" with scenarios {
   // VAT is 20% of 140, however the postage is split, and the last stage hides a cent's rounding.
   items = [

@@ -17,6 +17,53 @@ test "an exemption shows its value, and what it waives" with scenarios {
   expect charged.count("exempt ") == 0
 }
 
+test "a gift isn't exempt if its converted figures come to just the limit" with scenarios {
+  items = [
+    item("Scarf", "clothing", "21.68", weight: "200 g"),
+    item("Pipe tobacco", "tobacco", "10.84", weighed: "50 g"),
+  ]
+  var gift = parcel_of(items, postage: "2414", currency: "USD", is_gift: true)
+  gift = with_field(gift, "postage_currency", `"JPY"`)
+  gift = with_field(gift, "reference", `"RR987654321JP"`)
+  stdout = """
+    Parcel RR987654321JP
+    Goods: 32.52 USD is 30.00 EUR (1.0842 USD = 1 EUR)
+    Postage: 2414 JPY is 15.00 EUR (100 JPY = 0.6213 EUR), spread by value
+    Exemption "Low value": granted, as the exact value of goods, 29.994465..., is at most 150.00
+    Exemption "Gift": not granted, as the converted value of goods and postage, 45.00, is not below 45.00
+
+    1. Scarf (clothing, about 0.2 kg)
+      Goods           21.68 USD                                              20.00
+      Postage share                                                          10.00
+      Customs value                                                          30.00
+      Duty            exempt                                                  0.00
+      Excise          0% of 30.00                                             0.00
+      VAT             20% of 30.00                                            6.00
+      Item's charges                                                          6.00
+
+    2. Pipe tobacco (tobacco, 0.05 kg)
+      Goods           10.84 USD                                              10.00
+      Postage share                                                           5.00
+      Customs value                                                          15.00
+      Duty            sum of 1.50 (10% of 15.00) and 5.60 (0.1 kg at 56.00)   7.10
+      Excise          25% of 22.10                                            5.52
+      VAT             20% of 27.62                                            5.52
+      Item's charges                                                         18.14
+
+    Totals
+      Duty                                                                    7.10
+      Excise                                                                  5.52
+      VAT                                                                    11.52
+      All charges                                                            24.14
+      Rounded         half up, to 0.05                                       24.15
+
+    Amount due: 24.15 EUR
+    No weights within the stated ranges would change it.
+
+    """
+  expect run_on(gift) == CommandResult { exit_code: 0, stdout }
+}
+
 test "waiving duty leaves a surcharge, unless that's named too" with scenarios {
   items = [
     item("Sandals", "footwear", "60", weight: "700 g", origin: "CN"),

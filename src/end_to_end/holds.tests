@@ -21,6 +21,45 @@ test "every unknown category is named" with scenarios {
   )
 }
 
+test "a held parcel still shows the other items' preferences and surcharges" with scenarios {
+  items = [
+    item("Trainers", "footwear", "150", weight: "900 g"),
+    item("Kite", "toys", "50", weight: "300 g"),
+  ]
+  stdout = """
+    Parcel
+    Goods: 200.00 EUR
+    Postage: 20.00 EUR, spread by value
+    Exemption "Low value": not granted, as the exact value of goods, 200.00, is above 150.00
+    Exemption "Gift": not granted, as the parcel isn't a gift
+    Preference "Pacific pact" without proof: granted, as the exact value of goods, 200.00, is at most 500.00
+
+    1. Trainers (footwear, from VN, about 0.9 kg)
+      Goods                                                                       150.00
+      Postage share                                                                15.00
+      Customs value                                                               165.00
+      General duty    greater of 13.20 (8% of 165.00) and 4.05 (0.9 kg at 4.50)    13.20
+      Pacific pact    0.9 kg at 6.00                                                5.40
+      GSP             no proof of origin                                         refused
+      Anti-dumping    16.5% of 165.00                                              27.22
+      Duty                                                                         32.62
+      Excise          0% of 197.62                                                  0.00
+      VAT             20% of 197.62                                                39.52
+      Item's charges                                                               72.14
+
+    2. Kite (toys, from VN, about 0.3 kg)
+      Goods                                                                        50.00
+      Postage share                                                                 5.00
+      Duty and taxes  unknown category                                              held
+
+    HELD FOR REVIEW. No amount is assessed until every category is in the tariff.
+      2. Kite: "toys" isn't in the tariff
+
+    """
+  expect run_on(parcel_of(items, postage: "20", origin: "VN"), samples.origin_rules)
+    == CommandResult { exit_code: 4, stdout }
+}
+
 test "an unlisted origin holds even an exempt parcel, unless no country is listed" with scenarios {
   origin = each("Chna", "", " ")
   atlas = item("Atlas", "books", "10", weighed: "1 kg")

@@ -16,6 +16,11 @@ test "bad input is refused" with scenarios {
   expect run_on(samples.parcel, arguments: "rules").exit_code == 2
 }
 
+test "an item whose charges are too large to hold is refused" with scenarios {
+  coat = item("Coat", "clothing", "9000000000000", weighed: "1 kg")
+  expect run_on(parcel_of([coat], postage: "5")) == refusal(too_large)
+}
+
 // Faults in the rules.
 
 const due_step_too_fine =
@@ -58,6 +63,14 @@ test "a surcharge on an unlisted country is refused" with scenarios {
   rules = with_field(samples.origin_rules, "surcharges.0.origins", `["CN", "VN", "KH"]`)
   expect run_on(parcel_of([item("Atlas", "books", "40", weight: "1 kg")], postage: "5"), rules)
     == refusal(`in the rules: surcharge "Anti-dumping": "KH" isn't in countries`)
+}
+
+test "a preference's threshold with two limits is refused" with scenarios {
+  rules = with_field(samples.origin_rules, "preferences.0.without_proof.below", "500")
+  expect run_on(parcel_of([item("Atlas", "books", "40", weight: "1 kg")], postage: "5"), rules)
+    == refusal(
+      `in the rules: preference "Pacific pact": without_proof: it needs just one of at_most and below`
+    )
 }
 
 // Likely slips in a parcel.
@@ -216,6 +229,19 @@ test "figures, weighings and a tax that only come near to being refused are asse
 
     """
   expect run_on(parcel_of(items, postage: "20"), rules) == CommandResult { exit_code: 0, stdout }
+}
+
+// Files with several faults.
+
+test "a slip at the scales is reported before an earlier item's unclear value" with scenarios {
+  items = [
+    item("Kimono", "clothing", "60.000", weight: "1 kg"),
+    item("Cigars", "tobacco", "9000", weight: "1.2 kg", weighed: "1.2 g"),
+  ]
+  expect run_on(parcel_of(items, postage: "3000", currency: "JPY")) == refusal(
+    `in the parcel: item 2: "Cigars" weighed 1.2 g, which is too far from the stated 1.2 kg. `
+      + "Correct weighed, or remove weight if the scales are right"
+  )
 }
 
 // Files that nobody would write on purpose.

@@ -244,6 +244,63 @@ test "a slip at the scales is reported before an earlier item's unclear value" w
   )
 }
 
+// In these two tests, each fault is a field, its value and the start of its complaint. They're
+// added from the last to the first, and each must be reported ahead of those that are already
+// there.
+test "of several faults in a parcel, the first in a fixed order is reported" with scenarios {
+  faults = [
+    ("items.3.value", "-1", `"items[3].value": can't be negative`),
+    ("items.0.weighed", `"1.200 g"`, "item 1: the point in 1.200 g"),
+    ("items.0.weighed", `"1 g"`, `item 1: "Wool jumper" weighed 1 g`),
+    ("items.0.origin_proved", "true", `item 1: "Wool jumper" has origin_proved`),
+    ("items.1.weighed", `"heavy"`, "item 2: weighed must be like"),
+    ("items.1.weight", `"1.200 g"`, "item 2: the point in 1.200 g"),
+    ("currency", `"CHF"`, `the rules have no exchange rate for "CHF"`),
+    ("postage_currency", `"GBP"`, `the rules have no exchange rate for "GBP"`),
+    ("items.0.value", "89.000", "item 1: the point in 89.000 USD"),
+    ("items.2.value", "18.000", "item 3: the point in 18.000 USD"),
+    ("postage", "38.500", "postage: the point in 38.500 USD"),
+  ]
+  var declaration = samples.parcel.utf8_lossy()
+  for (path, value, complaint) in reverse faults {
+    declaration = with_field(declaration, path, value)
+    expect run_on(declaration).stderr.starts_with("parcel-duty: in the parcel: {complaint}")
+  }
+}
+
+test "of several faults in the rules, the first in a fixed order is reported" with scenarios {
+  faults = [
+    ("exemptions.1.figures", `"rough"`, `"exemptions[1].figures"`),
+    ("tariff.0.combine", `"sum"`, `tariff: "books" needs percent`),
+    ("taxes.0.name", `"Duty"`, `tax "Duty": that name is taken`),
+    ("taxes.0.on", `["customs_value", "goods", "VAT"]`, `tax "Excise": "VAT" isn't goods`),
+    ("taxes.0.on.1", `"goods"`, `tax "Excise": it counts the goods twice`),
+    ("taxes.0.by_category.toys", "1", `tax "Excise": "toys" isn't in the tariff`),
+    ("taxes.1.name", `"Goods"`, `tax "Goods": that name is taken`),
+    ("countries.2", `"cn"`, `countries: "cn" is listed twice`),
+    ("surcharges.1.name", `"GSP"`, `surcharge "GSP": that name is taken`),
+    ("preferences.0.origins", "[]", `preference "Pacific pact": origins can't be empty`),
+    ("preferences.0.tariff", "[]", `preference "Pacific pact": tariff can't be empty`),
+    ("preferences.0.origins.1", `"KH"`, `preference "Pacific pact": "KH" isn't in countries`),
+    ("preferences.0.tariff.2.category", `"toys"`, `preference "Pacific pact": "toys" isn't in`),
+    ("preferences.0.tariff.1.category", `"clothing"`, `preference "Pacific pact": "clothing" is`),
+    ("preferences.0.without_proof.below", "1", `preference "Pacific pact": without_proof`),
+    ("preferences.1.origins", "[]", `preference "GSP": origins can't be empty`),
+    ("surcharges.0.origins", "[]", `surcharge "Anti-dumping": origins can't be empty`),
+    ("exemptions.0.below", "1", `exemption "Low value": it needs just one`),
+    ("exemptions.0.waives.0", `"postage"`, `exemption "Low value": "postage" isn't duty`),
+    ("exemptions.0.except.0", `"wine"`, `exemption "Low value": "wine" isn't in the tariff`),
+    ("exchange_rates.1.currency", `"USD"`, `exchange_rates: "USD" is listed twice`),
+    ("rounding.amount_due.to", "0.001", "rounding: the step of amount_due"),
+  ]
+  var rules = samples.origin_rules.utf8_lossy()
+  for (path, value, complaint) in reverse faults {
+    rules = with_field(rules, path, value)
+    expect run_on("not a parcel", rules).stderr
+      .starts_with("parcel-duty: in the rules: {complaint}")
+  }
+}
+
 // Files that nobody would write on purpose.
 
 test "a damaged file is assessed or refused, and never crashes the program" (

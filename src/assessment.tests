@@ -1,9 +1,10 @@
+import ./parcel_file
 import ./rules_file
 import ./samples
 
 fn assessed(declaration: [u8], rules_text: [u8] = samples.rules) -> Assessment {
   in_force = rules_file.read(rules_text)
-  assess(in_force, parcel.read(declaration, in_force))
+  assess(in_force, parcel_file.read(declaration, in_force))
 }
 
 fn Assessment.bill(self) -> Bill {

@@ -5,7 +5,7 @@ import system
 import ./assessment { Outcome }
 import ./input
 import ./money
-import ./parcel
+import ./parcel_file
 import ./report { Worksheet }
 import ./rules_file
 
@@ -45,7 +45,9 @@ fn run(options: Options) -> u8 {
   }
 
   declaration = io.reader_or_stdin(options.parcel.path()).read_all()
-  declared = parcel.read(declaration, rules) catch e { return refuse("in the parcel: {e.message}") }
+  declared = parcel_file.read(declaration, rules) catch e {
+    return refuse("in the parcel: {e.message}")
+  }
 
   assessed = assessment.assess(rules, declared)
   text = Worksheet { rules, parcel: declared, assessment: assessed }.text()

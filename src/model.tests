@@ -1,7 +1,7 @@
 // Compares the program, from its two files to its worksheet, with a plain model that counts in
 // millionths of a currency and in milligrams. The model calls nothing of the program's.
 import ./assessment
-import ./parcel
+import ./parcel_file
 import ./report { Worksheet }
 import ./rules_file
 
@@ -599,7 +599,7 @@ fn Case.complaint(self) -> Text {
 
 fn Case.worksheet(self, weighed: [Int?]) -> Text {
   rules = rules_file.read(@rules_json())
-  declared = parcel.read(@parcel_json(weighed), rules)
+  declared = parcel_file.read(@parcel_json(weighed), rules)
   assessed = assessment.assess(rules, declared)
   Worksheet { rules, parcel: declared, assessment: assessed }.text()
 }

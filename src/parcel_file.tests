@@ -1,5 +1,6 @@
 import ./rules_file
 import ./samples
+import ./valuation
 
 fn example_with(from: Str, to: Str) -> Parcel {
   read(samples.parcel.replace(from, to), rules_file.read(samples.rules))

@@ -1,11 +1,11 @@
 // Reads a parcel's file, and refuses the likely slips in it.
 import json { Json }
-import ./input { invalid, may_mark_thousands }
+import ./input { Invalid, UnclearPoint, invalid, may_mark_thousands }
 import ./money { Amount }
 import ./names { Name, key }
 import ./parcel { Currency, Item, Parcel }
 import ./rules { Rules }
-import ./weight { Mass, Tolerance, UnclearPoint, Weight }
+import ./weight { Mass, Tolerance, Weight }
 
 data ParcelFile is Json {
   reference: Name?,
@@ -27,75 +27,56 @@ data ItemEntry {
   weighed: Text?,
 }
 
+// A file with several faults gets the complaint of the first check here that it fails.
 pub fn read(source: [u8], rules: Rules) -> Parcel {
   file = input.decode<ParcelFile>(source)
   var items = List<Item>()
   for at, entry in file.items {
-    place = "item {at + 1}"
-    weight = entry.read_weight(rules.weight_tolerance, place) catch UnclearPoint { figure } {
-      fail invalid(
-        "{place}: the point in {figure} g may mark thousands. "
-          + "Write {figure.replace(".", "")} g or {figure}0 g for \"{entry.description}\""
-      )
-    }
-
-    origin = entry.origin else file.origin
-    if entry.origin_proved and origin is none {
-      fail invalid("{place}: \"{entry.description}\" has origin_proved, but no origin")
-    }
-
-    items.push(Item {
-      description: entry.description,
-      category: entry.category,
-      origin,
-      is_origin_proved: entry.origin_proved,
-      value: entry.value,
-      weight,
-    })
+    items.push(entry.item(at, file.origin, rules.weight_tolerance))
   }
 
   if items.is_empty() { fail invalid("the parcel has no items") }
-  declared = Parcel {
+  currency = find_currency(file.currency, rules)
+  postage_currency = find_currency(file.postage_currency else file.currency, rules)
+  file.check_amounts(source, rules)
+  Parcel {
     reference: file.reference,
     is_gift: file.gift,
-    currency: find_currency(file.currency, rules),
+    currency,
     items,
-    postage_currency: find_currency(file.postage_currency else file.currency, rules),
+    postage_currency,
     postage: file.postage,
   }
-
-  check_points(declared, source, rules) catch json.Error(e) { fail invalid("{e}") }
-  declared
 }
 
-// A decoded amount has lost its spelling, so this looks at the file again.
-fn check_points(declared: Parcel, source: [u8], rules: Rules) {
-  written = json.parse(source)
-  for at, entry in written.at("items").items() {
-    figure = unclear_figure(entry.at("value"), declared.currency, rules) else continue
-    fail invalid(
-      "item {at + 1}: {point_complaint(figure, declared.currency)} for \"{declared.items[at].description}\""
-    )
-  }
-
-  if unclear_figure(written.at("postage"), declared.postage_currency, rules) is some(figure) {
-    fail invalid("postage: {point_complaint(figure, declared.postage_currency)}")
-  }
+fn find_currency(name: Name, rules: Rules) -> Currency {
+  rate =
+    rules.rates.get(key(name)) else fail invalid("the rules have no exchange rate for \"{name}\"")
+  Currency { name, rate }
 }
 
-// The amount as it was written, if its point may mark thousands. Three places are only expected of
-// the home currency, since another's places aren't known.
-fn unclear_figure(amount: json.Node, currency: Currency, rules: Rules) -> Text? {
-  if rules.places >= 3 and rules.is_home(currency.name) { return none }
-  match amount.value() {
-    :number(figure) | :text(figure) if may_mark_thousands(figure) => figure
-    else => none
+fn ItemEntry.item(self, at: Size, parcel_origin: Text?, tolerance: Tolerance) -> Item {
+  place = place_of(at)
+  weight = @read_weight(tolerance, place) catch UnclearPoint(point) { fail @unclear(point, place) }
+  origin = @origin else parcel_origin
+  if @origin_proved and origin is none {
+    fail invalid("{place}: \"{@description}\" has origin_proved, but no origin")
+  }
+
+  Item {
+    description: @description,
+    category: @category,
+    origin,
+    is_origin_proved: @origin_proved,
+    value: @value,
+    weight,
   }
 }
 
-fn point_complaint(figure: Str, currency: Currency) -> Text {
-  "the point in {figure} {currency.name} may mark thousands. "
-    + "Write {figure.replace(".", "")} or {figure}0"
+fn place_of(at: Size) -> Text { "item {at + 1}" }
+
+fn ItemEntry.unclear(self, point: UnclearPoint, place: Str) -> Invalid {
+  invalid("{place}: {point.complaint()} for \"{@description}\"")
 }
 
 // What the scales showed replaces what was stated, even outside the stated range, unless it's a
@@ -113,32 +94,56 @@ fn ItemEntry.read_weight(self, tolerance: Tolerance, place: Str) -> Weight {
     }
   }
 
-  if @weighed is some(text) {
-    mass = weight.read_mass(text)
-      else fail invalid("{place}: weighed must be like \"1.234 kg\" or \"350 g\"")
-    if @weight is some(stated) and is_slip(mass, stated, tolerance) {
-      fail invalid(
-        "{place}: \"{@description}\" weighed {text}, which is too far from the stated {stated}. "
-          + "Correct weighed, or remove weight if the scales are right"
-      )
-    }
-
-    return Weight.exact(mass)
+  declared = @weight else {
+    shown = @weighed else fail invalid("{place}: it needs weight or weighed")
+    return Weight.exact(read_weighed(shown, place))
   }
 
-  text = @weight else fail invalid("{place}: it needs weight or weighed")
-  weight.read_stated(text, tolerance)
-    else fail invalid("{place}: weight must be like \"1.2 kg\" or \"400 to 600 g\"")
+  // A stated weight that would be refused by itself says nothing against the scales.
+  stated = weight.read_stated(declared, tolerance) catch UnclearPoint(point) {
+    if @weighed is none { fail point }
+    none
+  }
+
+  shown = @weighed else {
+    return stated else fail invalid("{place}: weight must be like \"1.2 kg\" or \"400 to 600 g\"")
+  }
+
+  mass = read_weighed(shown, place)
+  if stated is some(range) and range.is_far_from(mass) {
+    fail invalid(
+      "{place}: \"{@description}\" weighed {shown}, which is too far from the stated {declared}. "
+        + "Correct weighed, or remove weight if the scales are right"
+    )
+  }
+
+  Weight.exact(mass)
 }
 
-// A stated weight that would be refused by itself says nothing against the scales.
-fn is_slip(weighed: Mass, stated: Str, tolerance: Tolerance) -> Bool {
-  range = weight.read_stated(stated, tolerance) catch UnclearPoint { .. } { none }
-  range is some(known) and known.is_far_from(weighed)
+fn read_weighed(shown: Str, place: Str) -> Mass {
+  weight.read_mass(shown)
+    else fail invalid("{place}: weighed must be like \"1.234 kg\" or \"350 g\"")
 }
 
-fn find_currency(name: Name, rules: Rules) -> Currency {
-  rate =
-    rules.rates.get(key(name)) else fail invalid("the rules have no exchange rate for \"{name}\"")
-  Currency { name, rate }
+// A decoded amount has lost its spelling, so this looks at the file again for an unclear point.
+fn ParcelFile.check_amounts(self, source: [u8], rules: Rules) {
+  written = json.parse(source) catch e { fail invalid("{e}") }
+  entries = written.at("items").items() catch e { fail invalid("{e}") }
+  for at, entry in entries {
+    check_point(entry.at("value"), @currency, rules) catch point {
+      fail @items[at].unclear(point, place_of(at))
+    }
+  }
+
+  check_point(written.at("postage"), @postage_currency else @currency, rules) catch point {
+    fail invalid("postage: {point.complaint()}")
+  }
+}
+
+// Three places are only expected of the home currency, since another's places aren't known.
+fn check_point(amount: json.Node, currency: Name, rules: Rules) {
+  if rules.places >= 3 and rules.is_home(currency) { return }
+  if amount.value() is :number(figure) | :text(figure) and may_mark_thousands(figure) {
+    fail UnclearPoint { figure, unit: :currency(currency) }
+  }
 }

@@ -1,5 +1,5 @@
 // Weights as people state them, and the range that a rough one stands for.
-import ./input { may_mark_thousands }
+import ./input { UnclearPoint, may_mark_thousands }
 import ./money { Percent }
 
 // A weight is a whole number of milligrams.
@@ -47,16 +47,16 @@ pub fn read_stated(text: Str, tolerance: Tolerance) -> Weight? {
   Weight { least, likely: least + (most - least).div(2, :up), most }
 }
 
-// A figure in grams that has two readings, as "1.200" is 1.2 to some senders and 1200 to others.
-pub data UnclearPoint { figure: Text }
-
 // Reads a weight with its unit, such as "350 g" or "1.2kg". Fails if its point is unclear.
 pub fn read_mass(text: Str) -> Mass? {
   unit = try unit_of(text)
   figure = text.trim().trim_suffix(unit.name).trim()
   number = try Kilograms.read(figure)
   unsigned = figure.trim_prefix("+")
-  if unit is :g and may_mark_thousands(unsigned) { fail UnclearPoint { figure: unsigned } }
+  if unit is :g and may_mark_thousands(unsigned) {
+    fail UnclearPoint { figure: unsigned, unit: :grams }
+  }
+
   if number.units % unit.per_kilogram != 0 { return none }
   Mass.of(Kilograms.units(number.units / unit.per_kilogram))
 }

@@ -21,49 +21,70 @@ pub data Assessment {
 }
 
 // A parcel that's held has no bill, and only has the charges of the items that aren't held.
-pub type Outcome = held(List<Charges?>) | billed(Lot, Bill, Advice, List<Trial>)
+pub type Outcome = held(List<Charges?>) | billed(Billed)
+
+pub data Billed {
+  lot: Lot,
+  bill: Bill,  // This is for the weights as they were stated.
+  advice: Advice,
+  trials: List<Trial>,
+}
 
 // The charges of an item that has a schedule.
 pub fn Assessment.charges(self, at: Size) -> Charges {
   match @outcome {
     :held(charges) => charges[at] else panic("an item that isn't held has charges")
-    :billed(_, bill, _, _) => bill.charges[at]
+    :billed(billed) => billed.bill.charges[at]
   }
 }
 
+// The claims go in the order of the work: postage, thresholds, items, holds, the bill and the
+// advice.
 pub fn assess(rules: Rules, parcel: Parcel) -> Assessment {
+  // The postage is converted once, at its own currency's rate.
   claim if succeeds {
     result.postage.paid.units == parcel.postage_currency.rate.converted(parcel.postage)
   }
 
+  // Each item has a share of it, and the shares add up to it exactly.
   claim if succeeds { result.shares.size == parcel.items.size }
   claim if succeeds {
     result.shares.sum(share => share.units) == result.postage.paid.units
   }
 
+  // They go by value or by weight, as the rules say.
   claim if succeeds { result.spreads_postage(rules, parcel) }
 
-  claim if succeeds {
-    (result.outcome is :held(_))
-      == parcel.items.any(item => rules.holds(item.profile(), result.granted))
-  }
-
-  claim if succeeds and result.outcome is :billed(_, bill, _, _) {
-    bill.charges.size == result.shares.size
-      and every i in 0..result.shares.size { bill.charges[i].postage == result.shares[i] }
-  }
-
+  // An exemption is granted just when the parcel qualifies, on the value that the rules name.
   claim if succeeds {
     result.granted == rules.exemptions.filter(each => qualifies(parcel, each))
   }
 
+  // A preference needs no proof of origin just when the parcel meets its threshold.
   claim if succeeds { are_thresholds_met(result.needs_no_proof, rules, parcel) }
 
   // Each item has its own value, and the rates for its own category and origin.
   claim if succeeds { result.has_items_of(rules, parcel) }
 
-  // The bill, the advice and the trials are all for a lot that's made of those items.
-  claim if succeeds and result.outcome is :billed(lot, bill, advice, trials) {
+  // The parcel is held just when one of its items is, for its category or its origin.
+  claim if succeeds {
+    (result.outcome is :held(_))
+      == parcel.items.any(item => rules.holds(item.profile(), result.granted))
+  }
+
+  // A held parcel has the charges of just those items that aren't held themselves.
+  claim if succeeds and result.outcome is :held(charges) {
+    are_known_charges(charges, parcel, result.goods, result.shares, result.schedules)
+  }
+
+  // Any other has a bill, which charges each item on the share that's shown for it.
+  claim if succeeds and result.outcome is :billed(Billed { bill, .. }) {
+    bill.charges.size == result.shares.size
+      and every i in 0..result.shares.size { bill.charges[i].postage == result.shares[i] }
+  }
+
+  // The bill, the advice and the trials are all for a lot that's made of the parcel's items.
+  claim if succeeds and result.outcome is :billed(Billed { lot, bill, advice, trials }) {
     result.is_made_into(lot, rules, parcel)
       and lot.gives(bill, result.shares, parcel.items.map(item => item.weight.likely))
       and lot.could_owe(bill)
@@ -71,7 +92,8 @@ pub fn assess(rules: Rules, parcel: Parcel) -> Assessment {
       and trials == weighing.trials(lot, advice)
   }
 
-  claim if succeeds and result.outcome is :billed(lot, _, advice, trials) {
+  // The amount due stays in the range that's given, and weighing the listed items settles it.
+  claim if succeeds and result.outcome is :billed(Billed { lot, advice, trials, .. }) {
     advice.to_weigh.size == parcel.items.size
       and advice.encloses(lot)
       and advice.settles(lot)
@@ -79,7 +101,7 @@ pub fn assess(rules: Rules, parcel: Parcel) -> Assessment {
   }
 
   // Every amount due that's shown can be paid in the currency.
-  claim if succeeds and result.outcome is :billed(_, bill, advice, trials) {
+  claim if succeeds and result.outcome is :billed(Billed { bill, advice, trials, .. }) {
     rules.can_pay(bill.due)
       and rules.can_pay(advice.least)
       and rules.can_pay(advice.most)
@@ -89,18 +111,13 @@ pub fn assess(rules: Rules, parcel: Parcel) -> Assessment {
   }
 
   // None of them is a trifle.
-  claim if succeeds and result.outcome is :billed(_, bill, advice, trials) {
+  claim if succeeds and result.outcome is :billed(Billed { bill, advice, trials, .. }) {
     not rules.is_trifle(bill.due)
       and not rules.is_trifle(advice.least)
       and not rules.is_trifle(advice.most)
       and every trial in trials {
         not rules.is_trifle(trial.if_lightest) and not rules.is_trifle(trial.if_heaviest)
       }
-  }
-
-  // A held parcel has the charges of just those items that aren't held themselves.
-  claim if succeeds and result.outcome is :held(charges) {
-    are_known_charges(charges, parcel, result.goods, result.shares, result.schedules)
   }
 
   var goods = List<Amount>()
@@ -137,7 +154,7 @@ pub fn assess(rules: Rules, parcel: Parcel) -> Assessment {
     bill = lot.bill(weights)
     trials = weighing.trials(lot, advice)
     proof last_stage_is_payable(rules)
-    :billed(lot, bill, advice, trials)
+    :billed(Billed { lot, bill, advice, trials })
   } else {
     :held(known_charges(parcel, goods, shares, schedules))
   }

@@ -8,8 +8,8 @@ fn assessed(declaration: [u8], rules_text: [u8] = samples.rules) -> Assessment {
 }
 
 fn Assessment.bill(self) -> Bill {
-  :billed(_, bill, _, _) = @outcome else panic("the parcel isn't held")
-  bill
+  :billed(billed) = @outcome else panic("the parcel isn't held")
+  billed.bill
 }
 
 fn one_item(category: Str, value: Str, is_gift: Bool = false) -> Text {

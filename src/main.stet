@@ -20,7 +20,7 @@ Options is cli.Cli { rules as "RULES", parcel as "PARCEL" }
 
 fn exit_code(outcome: Outcome) -> u8 {
   match outcome {
-    :billed(_, _, advice, _) => if advice.is_final() { 0 } else { 3 }
+    :billed(billed) => if billed.advice.is_final() { 0 } else { 3 }
     :held(_) => 4
   }
 }
@@ -35,8 +35,8 @@ fn run(options: Options) -> u8 {
       and last assessment.assess returned assessed
       and match assessed.outcome {
         :held(_) => result == 4
-        :billed(_, _, advice, _) => result
-          == if advice.to_weigh.any(is_picked => is_picked) { 3 } else { 0 }
+        :billed(billed) => result
+          == if billed.advice.to_weigh.any(is_picked => is_picked) { 3 } else { 0 }
       }
   }
 

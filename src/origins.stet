@@ -25,21 +25,20 @@ pub proof fn preferences_never_raise(rules: Rules, fewer: Rules, parcel: Parcel)
   claim if assess(rules, parcel) returns first and assess(fewer, parcel) returns second {
     match first.outcome {
       :held(_) => second.outcome is :held(_)
-      :billed(_, bill, _, _) => second.outcome is :billed(_, other, _, _) and bill.due <= other.due
+      :billed(one) => second.outcome is :billed(other) and one.bill.due <= other.bill.due
     }
   }
 
   if assess(rules, parcel) returns first and assess(fewer, parcel) returns second {
     assessment.same_shares(rules, first, fewer, second, parcel)
 
-    if first.outcome is :billed(lot, bill, _, _)
-        and second.outcome is :billed(other_lot, other, _, _) {
-      lines_have_more_choice(rules, first, lot, fewer, second, other_lot, parcel)
+    if first.outcome is :billed(one) and second.outcome is :billed(other) {
+      lines_have_more_choice(rules, first, one.lot, fewer, second, other.lot, parcel)
       bill_is_no_higher(
-        lot,
-        bill,
-        other_lot,
-        other,
+        one.lot,
+        one.bill,
+        other.lot,
+        other.bill,
         first.shares,
         parcel.items.map(item => item.weight.likely),
       )
@@ -87,12 +86,14 @@ pub proof fn no_surcharge_is_escaped(rules: Rules, parcel: Parcel, at: Size, whi
   spec item = parcel.items[at]
   spec surcharge = rules.surcharges[which]
   claim if assess(rules, parcel) returns assessed
-      and assessed.outcome is :billed(lot, _, _, _)
+      and assessed.outcome is :billed(billed)
       and surcharge.tariff.get(key(item.category)) is some(duty)
       and not any_waives(assessed.granted, :surcharge(which), key(item.category)) {
     item.origin is some(origin)
       and rules.countries.has(key(origin))
-      and if surcharge.origins.has(key(origin)) { lot.lines[at].schedule.surcharges.has(duty) }
+      and if surcharge.origins.has(key(origin)) {
+        billed.lot.lines[at].schedule.surcharges.has(duty)
+      }
   }
 
   if assess(rules, parcel) returns assessed {

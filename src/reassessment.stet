@@ -1,6 +1,6 @@
 // What the officer can rely on when a parcel is assessed again, after some of it has been weighed.
 // These compare whole assessments, so they hold however the advice is worked out.
-import ./assessment { Assessment, assess }
+import ./assessment { Assessment, Billed, assess }
 import ./billing { Bill, Lot }
 import ./parcel { Parcel }
 import ./postage
@@ -31,19 +31,19 @@ pub spec fn is_reweighed(weighed: Parcel, stated: Parcel) -> Bool {
 pub proof fn stays_in_range(rules: Rules, stated: Parcel, weighed: Parcel) {
   require is_reweighed(weighed, stated)
   claim if assess(rules, stated) returns first
-      and first.outcome is :billed(_, provisional, advice, _)
+      and first.outcome is :billed(before)
       and assess(rules, weighed) returns second {
-    second.outcome is :billed(_, bill, _, _)
-      and advice.least <= bill.due <= advice.most
-      and if advice.is_final() { bill.due == provisional.due }
+    second.outcome is :billed(after)
+      and before.advice.least <= after.bill.due <= before.advice.most
+      and if before.advice.is_final() { after.bill.due == before.bill.due }
   }
 
   first_lot_could_owe(rules, stated, weighed)
   if assess(rules, stated) returns first
-      and first.outcome is :billed(lot, provisional, advice, _)
+      and first.outcome is :billed(before)
       and assess(rules, weighed) returns second
-      and second.outcome is :billed(_, bill, _, _) {
-    advice_covers(advice, lot, provisional, bill)
+      and second.outcome is :billed(after) {
+    advice_covers(before.advice, before.lot, before.bill, after.bill)
   }
 }
 
@@ -51,25 +51,25 @@ pub proof fn stays_in_range(rules: Rules, stated: Parcel, weighed: Parcel) {
 pub proof fn listed_items_settle_it(rules: Rules, stated: Parcel, one: Parcel, other: Parcel) {
   require is_reweighed(one, stated), is_reweighed(other, stated)
   claim if assess(rules, stated) returns first
-      and first.outcome is :billed(_, _, _, trials)
-      and (every trial in trials {
+      and first.outcome is :billed(before)
+      and (every trial in before.trials {
         one.items[trial.at].weight.likely == other.items[trial.at].weight.likely
       })
       and assess(rules, one) returns second
       and assess(rules, other) returns third {
-    second.outcome is :billed(_, bill, _, _)
-      and third.outcome is :billed(_, other_bill, _, _)
-      and bill.due == other_bill.due
+    second.outcome is :billed(after)
+      and third.outcome is :billed(other_after)
+      and after.bill.due == other_after.bill.due
   }
 
   first_lot_could_owe(rules, stated, one)
   first_lot_could_owe(rules, stated, other)
   if assess(rules, stated) returns first
-      and first.outcome is :billed(lot, _, advice, trials)
+      and first.outcome is :billed(before)
       and assess(rules, one) returns second
-      and second.outcome is :billed(_, bill, _, _)
+      and second.outcome is :billed(after)
       and assess(rules, other) returns third
-      and third.outcome is :billed(_, other_bill, _, _) {
-    advice_covers(advice, lot, bill, other_bill)
+      and third.outcome is :billed(other_after) {
+    advice_covers(before.advice, before.lot, after.bill, other_after.bill)
   }
 }

@@ -1,7 +1,7 @@
 // Lays out an assessment as a worksheet.
 import printf
 import unicode
-import ./assessment { Assessment }
+import ./assessment { Assessment, Billed }
 import ./billing { Bill }
 import ./charges { Charges, Duty, DutyCharge, Schedule }
 import ./figures { kilograms, percent }
@@ -22,7 +22,7 @@ pub fn Worksheet.text(self) -> Text {
 
   ending = match @assessment.outcome {
     :held(_) => @held_notice()
-    :billed(_, bill, advice, trials) => {
+    :billed(Billed { bill, advice, trials, .. }) => {
       sections.push(@totals(bill))
       if advice.is_final() { @final_notice(bill) } else { @weighing_notice(bill, advice, trials) }
     }

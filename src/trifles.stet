@@ -1,6 +1,6 @@
 // What the officer can rely on from a least amount to collect. This compares whole assessments, so
 // it holds wherever that amount is applied.
-import ./assessment { Assessment, assess }
+import ./assessment { Assessment, Billed, assess }
 import ./billing { Bill }
 import ./charges { Charges }
 import ./parcel { Parcel }
@@ -20,11 +20,11 @@ pub proof fn only_trifles_are_forgone(rules: Rules, plain: Rules, parcel: Parcel
   claim if assess(rules, parcel) returns first and assess(plain, parcel) returns second {
     match first.outcome {
       :held(known) => second.outcome is :held(other) and known == other
-      :billed(_, bill, _, _) => second.outcome is :billed(_, other, _, _)
-        and bill.charges == other.charges
-        and bill.rounded == other.due
-        and bill.due <= other.due
-        and if other.due >= rules.least_to_collect { bill.due == other.due } else { bill.due == 0 }
+      :billed(Billed { bill, .. }) => second.outcome is :billed(Billed { bill: full, .. })
+        and bill.charges == full.charges
+        and bill.rounded == full.due
+        and bill.due <= full.due
+        and if full.due >= rules.least_to_collect { bill.due == full.due } else { bill.due == 0 }
     }
   }
 
@@ -43,9 +43,10 @@ pub proof fn only_trifles_are_forgone(rules: Rules, plain: Rules, parcel: Parcel
       }
     }
 
-    if first.outcome is :billed(lot, bill, _, _) and second.outcome is :billed(_, other, _, _) {
-      prove every i in 0..lot.lines.size { bill.charges[i] == other.charges[i] } by {
-        charges.figures_decide_charges(lot.lines[i].schedule, bill.charges[i], other.charges[i])
+    if first.outcome is :billed(Billed { lot, bill, .. })
+        and second.outcome is :billed(Billed { bill: full, .. }) {
+      prove every i in 0..lot.lines.size { bill.charges[i] == full.charges[i] } by {
+        charges.figures_decide_charges(lot.lines[i].schedule, bill.charges[i], full.charges[i])
       }
     }
   }

@@ -4,21 +4,21 @@ part of reassessment
 proof fn first_lot_could_owe(rules: Rules, stated: Parcel, weighed: Parcel) {
   require is_reweighed(weighed, stated)
   claim if assess(rules, stated) returns first
-      and first.outcome is :billed(lot, _, _, _)
+      and first.outcome is :billed(Billed { lot, .. })
       and assess(rules, weighed) returns second {
-    second.outcome is :billed(_, bill, _, _)
+    second.outcome is :billed(Billed { bill, .. })
       and lot.could_owe(bill)
       and bill.weights() == weighed.items.map(item => item.weight.likely)
   }
 
   if assess(rules, stated) returns first
-      and first.outcome is :billed(lot, _, _, _)
+      and first.outcome is :billed(Billed { lot, .. })
       and assess(rules, weighed) returns second {
     same_exemptions(rules, stated, weighed)
     prove first.postage == second.postage
     prove first.goods == second.goods
     same_schedules(rules, stated, first, weighed, second)
-    if second.outcome is :billed(other_lot, bill, _, _) {
+    if second.outcome is :billed(Billed { bill, .. }) {
       prove bill.weights() == weighed.items.map(item => item.weight.likely)
       prove bill.shares() == second.shares
       if rules.spread_postage_by is :value {

@@ -9,19 +9,22 @@ import ./rules {
 }
 import ./weighing { Advice, Trial }
 
-// The goods, shares and schedules have an entry for each item. Amounts are in the home currency.
+// The goods and the shares have an entry for each item. Amounts are in the home currency.
 pub data Assessment {
   goods: List<Amount>,
   postage: Postage,
   shares: List<Amount>,
   granted: List<Exemption>,
   needs_no_proof: List<Bool>,  // This has an entry for each preference.
-  schedules: List<Schedule?>,
   outcome: Outcome,
 }
 
-// A parcel that's held has no bill, and only has the charges of the items that aren't held.
-pub type Outcome = held(List<Charges?>) | billed(Billed)
+// A parcel that's held has no bill. It has an entry for each item, which is none if that one is
+// held.
+pub type Outcome = held(List<Charged?>) | billed(Billed)
+
+// An item's rates, and what they come to.
+pub data Charged { schedule: Schedule, charges: Charges }
 
 pub data Billed {
   lot: Lot,
@@ -30,11 +33,11 @@ pub data Billed {
   trials: List<Trial>,
 }
 
-// The charges of an item that has a schedule.
-pub fn Assessment.charges(self, at: Size) -> Charges {
+// Each item's rates, which are none if it's held.
+pub spec fn Assessment.schedules(self) -> [Schedule?] {
   match @outcome {
-    :held(charges) => charges[at] else panic("an item that isn't held has charges")
-    :billed(billed) => billed.bill.charges[at]
+    :held(items) => items.map(item => item?.schedule)
+    :billed(billed) => billed.lot.lines.map(line => some(line.schedule))
   }
 }
 
@@ -72,9 +75,9 @@ pub fn assess(rules: Rules, parcel: Parcel) -> Assessment {
       == parcel.items.any(item => rules.holds(item.profile(), result.granted))
   }
 
-  // A held parcel has the charges of just those items that aren't held themselves.
-  claim if succeeds and result.outcome is :held(charges) {
-    are_known_charges(charges, parcel, result.goods, result.shares, result.schedules)
+  // In a held parcel, the items that aren't held themselves still have the right charges.
+  claim if succeeds and result.outcome is :held(items) {
+    are_known_charges(items, parcel, result.goods, result.shares)
   }
 
   // Any other has a bill, which charges each item on the share that's shown for it.
@@ -159,14 +162,14 @@ pub fn assess(rules: Rules, parcel: Parcel) -> Assessment {
     :held(known_charges(parcel, goods, shares, schedules))
   }
 
-  Assessment { goods, postage, shares, granted, needs_no_proof, schedules, outcome }
+  Assessment { goods, postage, shares, granted, needs_no_proof, outcome }
 }
 
 pub spec fn Assessment.has_items_of(self, rules: Rules, parcel: Parcel) -> Bool {
   @goods.size == parcel.items.size
-    and @schedules.size == parcel.items.size
+    and @schedules().size == parcel.items.size
     and every i, item in parcel.items {
-      @goods[i].units == parcel.currency.rate.converted(item.value) and match @schedules[i] {
+      @goods[i].units == parcel.currency.rate.converted(item.value) and match @schedules()[i] {
         some(schedule) => rules.prescribes(schedule, item.profile(), @granted, @needs_no_proof)
         none => rules.holds(item.profile(), @granted)
       }
@@ -176,7 +179,7 @@ pub spec fn Assessment.has_items_of(self, rules: Rules, parcel: Parcel) -> Bool 
 // True if the lot has the parcel's own goods, weights, rates and postage, and the rules' last
 // stage and least amount.
 pub spec fn Assessment.is_made_into(self, lot: Lot, rules: Rules, parcel: Parcel) -> Bool {
-  are_lines_of(lot.lines, parcel, @goods, @schedules)
+  are_lines_of(lot.lines, parcel, @goods, @schedules())
     and lot.due_rounding == rules.due_rounding
     and lot.least_to_collect == rules.least_to_collect
     and match lot.sharing {
@@ -201,28 +204,22 @@ pub spec fn are_lines_of(
     }
 }
 
+// True if each item that has charges has the right ones for its own figures and rates.
 pub spec fn are_known_charges(
-  charges: [Charges?],
+  items: [Charged?],
   parcel: Parcel,
   goods: [Amount],
   shares: [Amount],
-  schedules: [Schedule?],
 ) -> Bool {
   count = parcel.items.size
-  charges.size == count
-    and goods.size == count
-    and shares.size == count
-    and schedules.size == count
-    and every i in 0..count {
-      match (schedules[i], charges[i]) {
-        (some(schedule), some(owed)) => owed.goods == goods[i]
-          and owed.postage == shares[i]
-          and owed.weight == parcel.items[i].weight.likely
-          and schedule.gives(owed)
-        (none, none) => true
-        else => false
-      }
+  items.size == count and goods.size == count and shares.size == count and every i in 0..count {
+    if items[i] is some(Charged { schedule, charges }) {
+      charges.goods == goods[i]
+        and charges.postage == shares[i]
+        and charges.weight == parcel.items[i].weight.likely
+        and schedule.gives(charges)
     }
+  }
 }
 
 // True if the postage is spread in the right unit, by the measure that the rules name.
@@ -326,20 +323,21 @@ fn known_charges(
   goods: [Amount],
   shares: [Amount],
   schedules: [Schedule?],
-) -> List<Charges?> {
+) -> List<Charged?> {
   require goods.size == parcel.items.size, shares.size == goods.size, schedules.size == goods.size
-  claim if succeeds { are_known_charges(result, parcel, goods, shares, schedules) }
+  claim if succeeds { are_known_charges(result, parcel, goods, shares) }
+  claim if succeeds { result.map(item => item?.schedule) == schedules }
 
-  var charges = List<Charges?>()
+  var items = List<Charged?>()
   for at, item in parcel.items {
-    charges.push(
+    items.push(
       if schedules[at] is some(schedule) {
-        schedule.charge(goods[at], shares[at], item.weight.likely)
+        Charged { schedule, charges: schedule.charge(goods[at], shares[at], item.weight.likely) }
       } else {
         none
       }
     )
   }
 
-  charges
+  items
 }

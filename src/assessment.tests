@@ -61,8 +61,8 @@ test "a threshold takes the postage at its own currency's rate" {
 
 test "an unknown category holds the parcel, and still takes its share of the postage" {
   assessment = assessed(samples.parcel.replace("footwear", "boots"))
-  :held(charges) = assessment.outcome else panic("the parcel is held")
-  expect charges.map(each => each?.total) == [33.49, none, 5.25, 1.36]
+  :held(items) = assessment.outcome else panic("the parcel is held")
+  expect items.map(each => each?.charges.total) == [33.49, none, 5.25, 1.36]
   expect assessment.shares == [15.27, 12.87, 3.09, 4.28]
 }
 

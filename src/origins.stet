@@ -61,7 +61,7 @@ pub proof fn preferences_are_earned(rules: Rules, parcel: Parcel, at: Size) {
   require at < parcel.items.size
   claim if assess(rules, parcel) returns assessed
       and parcel.items[at].profile() returns _
-      and assessed.schedules[at] is some(schedule) {
+      and assessed.schedules()[at] is some(schedule) {
     every duty in schedule.preferences {
       any preference in rules.preferences { is_earned(duty, preference, parcel.items[at], parcel) }
     }

@@ -1,7 +1,7 @@
 // Lays out an assessment as a worksheet.
 import printf
 import unicode
-import ./assessment { Assessment, Billed }
+import ./assessment { Assessment, Billed, Charged }
 import ./billing { Bill }
 import ./charges { Charges, Duty, DutyCharge, Schedule }
 import ./figures { kilograms, percent }
@@ -93,12 +93,14 @@ fn Worksheet.item(self, at: Size) -> Section {
     @row("Postage share", "", @assessment.shares[at]),
   ]
 
-  if @assessment.schedules[at] is some(schedule) {
-    rows.append(@charge_rows(item.profile(), schedule, @assessment.charges(at)))
-  } else {
-    unknown = if @hold(item) == :unknown_category { "category" } else { "origin" }
-    rows.push(["Duty and taxes", "unknown {unknown}", "held"])
-  }
+  rows.append(match @assessment.outcome {
+    :billed(Billed { lot, bill, .. }) =>
+      @charge_rows(item.profile(), lot.lines[at].schedule, bill.charges[at])
+    :held(items) => match items[at] {
+      some(Charged { schedule, charges }) => @charge_rows(item.profile(), schedule, charges)
+      none => [@held_row(item)]
+    }
+  })
 
   from = if item.origin is some(origin) { "from {origin}, " } else { "" }
   about = if item.weight.is_rough() { "about " } else { "" }
@@ -106,6 +108,11 @@ fn Worksheet.item(self, at: Size) -> Section {
     title: "{at + 1}. {item.description} ({item.category}, {from}{about}{kilograms(item.weight.likely)})",
     rows,
   }
+}
+
+fn Worksheet.held_row(self, item: Item) -> List<Text> {
+  unknown = if @hold(item) == :unknown_category { "category" } else { "origin" }
+  ["Duty and taxes", "unknown {unknown}", "held"]
 }
 
 fn Worksheet.charge_rows(

@@ -35,10 +35,8 @@ pub proof fn only_trifles_are_forgone(rules: Rules, plain: Rules, parcel: Parcel
 
     if first.outcome is :held(known) and second.outcome is :held(other) {
       prove every i in 0..known.size { known[i] == other[i] } by {
-        if first.schedules[i] is some(schedule)
-            and known[i] is some(one)
-            and other[i] is some(another) {
-          charges.figures_decide_charges(schedule, one, another)
+        if known[i] is some(one) and other[i] is some(another) {
+          charges.figures_decide_charges(one.schedule, one.charges, another.charges)
         }
       }
     }

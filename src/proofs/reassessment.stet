@@ -63,7 +63,7 @@ proof fn same_schedules(
   require assessment.are_thresholds_met(first.needs_no_proof, rules, stated)
   require assessment.are_thresholds_met(second.needs_no_proof, rules, weighed)
   require first.has_items_of(rules, stated), second.has_items_of(rules, weighed)
-  claim first.schedules == second.schedules
+  claim first.schedules() == second.schedules()
 
   prove every i in 0..rules.preferences.size {
     first.needs_no_proof[i] == second.needs_no_proof[i]

@@ -11,7 +11,7 @@ proof fn same_schedules(
   require assessment.are_thresholds_met(first.needs_no_proof, rules, parcel)
   require assessment.are_thresholds_met(second.needs_no_proof, plain, parcel)
   require first.has_items_of(rules, parcel), second.has_items_of(plain, parcel)
-  claim first.schedules == second.schedules
+  claim first.schedules() == second.schedules()
 
   prove first.needs_no_proof == second.needs_no_proof
 }

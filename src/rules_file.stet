@@ -25,7 +25,7 @@ data RulesFile is Json {
   exemptions: List<ExemptionEntry> = [],
   countries: List<Name> = [],
   preferences: List<PreferenceEntry> = [],
-  surcharges: List<OriginEntry> = [],
+  surcharges: List<SurchargeEntry> = [],
 }
 
 data RateEntry { currency: Name, foreign: PositiveAmount, home: PositiveAmount }
@@ -48,6 +48,8 @@ data TaxEntry {
   rounding: Rounding,
 }
 
+// This repeats a ThresholdEntry's fields, and a PreferenceEntry repeats a SurchargeEntry's. Sharing
+// them by `format.Flat` would change which complaint a file with two faults gets.
 data ExemptionEntry {
   name: Name,
   tested_on: Scope,
@@ -59,8 +61,8 @@ data ExemptionEntry {
   except: List<Name> = [],
 }
 
-// Its lists are checked later, so that a complaint can give its name.
-data OriginEntry { name: Name, origins: List<Text>, tariff: List<TariffEntry> }
+// These two have their lists checked later, so that a complaint can give the entry's name.
+data SurchargeEntry { name: Name, origins: List<Text>, tariff: List<TariffEntry> }
 
 data PreferenceEntry {
   name: Name,
@@ -91,7 +93,7 @@ pub fn read(source: [u8]) -> Rules {
   countries = read_countries(file.countries)
   file.check_origin_names(taxes)
   preferences = file.preferences.map(entry => entry.preference(countries, tariff))
-  surcharges = file.surcharges.map(entry => entry.origin_tariff("surcharge", countries, tariff))
+  surcharges = file.surcharges.map(entry => entry.surcharge(countries, tariff))
   var exemptions = List<Exemption>()
   for entry in file.exemptions { exemptions.push(entry.exemption(taxes, surcharges, tariff)) }
 
@@ -201,37 +203,42 @@ fn PreferenceEntry.preference(
   countries: [NameKey],
   general: Map<NameKey, Duty>,
 ) -> Preference {
-  terms = OriginEntry { name: @name, origins: @origins, tariff: @tariff }.origin_tariff(
-    "preference",
-    countries,
-    general,
-  )
+  place = "preference \"{@name}\""
+  terms = read_origin_tariff(@name, @origins, @tariff, countries, general, place)
   entry = @without_proof else return Preference { terms, without_proof: none }
-  limit = read_limit(entry.at_most, entry.below, "preference \"{@name}\": without_proof")
-  Preference {
-    terms,
-    without_proof: Threshold { tested_on: entry.tested_on, figures: entry.figures, limit },
-  }
+  subject = "{place}: without_proof"
+  threshold = read_threshold(entry.tested_on, entry.figures, entry.at_most, entry.below, subject)
+  Preference { terms, without_proof: threshold }
 }
 
-fn OriginEntry.origin_tariff(
+fn SurchargeEntry.surcharge(
   self,
-  kind: Str,
   countries: [NameKey],
   general: Map<NameKey, Duty>,
 ) -> OriginTariff {
-  place = "{kind} \"{@name}\""
-  if @origins.is_empty() { fail invalid("{place}: origins can't be empty") }
-  if @tariff.is_empty() { fail invalid("{place}: tariff can't be empty") }
-  for origin in @origins {
+  read_origin_tariff(@name, @origins, @tariff, countries, general, "surcharge \"{@name}\"")
+}
+
+// The origins have to be among `countries`, and the categories in the `general` tariff.
+fn read_origin_tariff(
+  name: Name,
+  origins: [Text],
+  entries: [TariffEntry],
+  countries: [NameKey],
+  general: Map<NameKey, Duty>,
+  place: Str,
+) -> OriginTariff {
+  if origins.is_empty() { fail invalid("{place}: origins can't be empty") }
+  if entries.is_empty() { fail invalid("{place}: tariff can't be empty") }
+  for origin in origins {
     if not countries.has(key(origin)) { fail invalid("{place}: \"{origin}\" isn't in countries") }
   }
 
-  for entry in @tariff { _ = known_category(entry.category, general, place) }
+  for entry in entries { _ = known_category(entry.category, general, place) }
   OriginTariff {
-    name: @name,
-    origins: @origins.map(origin => key(origin)),
-    tariff: read_tariff(@tariff, place),
+    name,
+    origins: origins.map(origin => key(origin)),
+    tariff: read_tariff(entries, place),
   }
 }
 
@@ -305,7 +312,7 @@ fn ExemptionEntry.exemption(
   tariff: Map<NameKey, Duty>,
 ) -> Exemption {
   place = "exemption \"{@name}\""
-  limit = read_limit(@at_most, @below, place)
+  threshold = read_threshold(@tested_on, @figures, @at_most, @below, place)
   waivable = if surcharges.is_empty() { "duty or a tax" } else { "duty, a tax or a surcharge" }
   var waives = List<Levy>(), except = List<NameKey>()
   for name in @waives {
@@ -321,16 +328,23 @@ fn ExemptionEntry.exemption(
 
   for name in @except { except.push(known_category(name, tariff, place)) }
 
-  threshold = Threshold { tested_on: @tested_on, figures: @figures, limit }
   Exemption { name: @name, threshold, gifts_only: @gifts_only, waives, except }
 }
 
-fn read_limit(at_most: Amount?, below: Amount?, place: Str) -> Limit {
-  match (at_most, below) {
+fn read_threshold(
+  tested_on: Scope,
+  figures: Figures,
+  at_most: Amount?,
+  below: Amount?,
+  place: Str,
+) -> Threshold {
+  limit: Limit = match (at_most, below) {
     (some(amount), none) => :at_most(amount)
     (none, some(amount)) => :below(amount)
     else => fail invalid("{place}: it needs just one of at_most and below")
   }
+
+  Threshold { tested_on, figures, limit }
 }
 
 fn find_base(name: Str, taxes: [TaxRule]) -> Base? {

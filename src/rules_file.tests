@@ -1,11 +1,11 @@
 import ./rules { Profile }
-import ./samples
+import ./samples { origin_rules }
 
 fn profile(category: Str) -> Profile { Profile { category: key(category) } }
 
-// What's wrong with the example once `from` has been replaced.
-fn complaint(from: Str, to: Str) -> Text {
-  _ = read(samples.rules.replace(from, to)) catch e { return e.message }
+// What's wrong with an example once `from` has been replaced.
+fn complaint(from: Str, to: Str, example: [u8] = samples.rules) -> Text {
+  _ = read(example.replace(from, to)) catch e { return e.message }
   "nothing"
 }
 
@@ -90,68 +90,64 @@ test "a last stage that rounds nothing is still a stage" {
     == "rounding: the step of amount_due must be a multiple of 0.01, the currency's smallest unit"
 }
 
-// The same as `complaint`, for the example with origins.
-fn origin_complaint(from: Str, to: Str) -> Text {
-  _ = read(samples.origin_rules.replace(from, to)) catch e { return e.message }
-  "nothing"
-}
-
 test "a country that's repeated or blank is refused" {
-  expect origin_complaint(`"US"`, `" jp"`) == `countries: " jp" is listed twice`
-  expect origin_complaint(`"US"`, `" "`) == `"countries[2]": can't be blank`
+  expect complaint(`"US"`, `" jp"`, origin_rules) == `countries: " jp" is listed twice`
+  expect complaint(`"US"`, `" "`, origin_rules) == `"countries[2]": can't be blank`
 }
 
 test "a surcharge that disagrees with the other rules is refused" {
-  expect origin_complaint(`["CN"]`, "[]") == `surcharge "Safeguard": origins can't be empty`
-  expect origin_complaint(`{"category": "footwear", "percent": 16.5}`, "")
+  expect complaint(`["CN"]`, "[]", origin_rules) == `surcharge "Safeguard": origins can't be empty`
+  expect complaint(`{"category": "footwear", "percent": 16.5}`, "", origin_rules)
     == `surcharge "Anti-dumping": tariff can't be empty`
-  expect origin_complaint(`["CN"]`, `["cn", ""]`) == `surcharge "Safeguard": "" isn't in countries`
-  expect origin_complaint(`"footwear", "percent": 5`, `"CLOTHING", "percent": 5`)
+  expect complaint(`["CN"]`, `["cn", ""]`, origin_rules)
+    == `surcharge "Safeguard": "" isn't in countries`
+  expect complaint(`"footwear", "percent": 5`, `"CLOTHING", "percent": 5`, origin_rules)
     == `surcharge "Safeguard": "CLOTHING" is listed twice`
-  expect origin_complaint(`"footwear", "percent": 5`, `"toys", "percent": 5`)
+  expect complaint(`"footwear", "percent": 5`, `"toys", "percent": 5`, origin_rules)
     == `surcharge "Safeguard": "toys" isn't in the tariff`
-  expect origin_complaint("16.5", `16.5, "per_kg": 1`)
+  expect complaint("16.5", `16.5, "per_kg": 1`, origin_rules)
     == `surcharge "Anti-dumping": "footwear" needs percent, or per_kg, or both with combine`
 }
 
 test "a surcharge can't have the name of another, a tax or a base" {
   name = each("Safeguard", "gsp", " vat", "Goods", "postage", "customs_value", "DUTY")
-  expect origin_complaint("Anti-dumping", name) == "surcharge \"{name}\": that name is taken"
+  expect complaint("Anti-dumping", name, origin_rules) == "surcharge \"{name}\": that name is taken"
 }
 
 test "a surcharge can be waived by its name, but a tax can't be on it" {
-  rules = read(samples.origin_rules.replace(`"Safeguard"]`, `" SAFEGUARD"]`))
+  rules = read(origin_rules.replace(`"Safeguard"]`, `" SAFEGUARD"]`))
   expect rules.exemptions[0].waives == [:duty, :surcharge(1)]
-  expect origin_complaint(`"Safeguard"]`, `"Safe"]`)
+  expect complaint(`"Safeguard"]`, `"Safe"]`, origin_rules)
     == `exemption "Low value": "Safe" isn't duty, a tax or a surcharge`
-  expect origin_complaint(`"Excise"]`, `"Safeguard"]`)
+  expect complaint(`"Excise"]`, `"Safeguard"]`, origin_rules)
     == `tax "VAT": "Safeguard" isn't goods, postage, customs_value, duty or an earlier tax`
 }
 
 test "a preference that disagrees with the other rules is refused" {
-  expect origin_complaint(`["VN"]`, "[]") == `preference "GSP": origins can't be empty`
-  expect origin_complaint(
+  expect complaint(`["VN"]`, "[]", origin_rules) == `preference "GSP": origins can't be empty`
+  expect complaint(
     `{"category": "clothing", "per_kg": 3}, {"category": "footwear", "percent": 2}`,
     "",
+    origin_rules,
   ) == `preference "GSP": tariff can't be empty`
-  expect origin_complaint(`"countries": ["CN", "JP", "US", "VN"],`, "")
+  expect complaint(`"countries": ["CN", "JP", "US", "VN"],`, "", origin_rules)
     == `preference "Pacific pact": "JP" isn't in countries`
-  expect origin_complaint(`"footwear", "percent": 2`, `"Clothing", "percent": 2`)
+  expect complaint(`"footwear", "percent": 2`, `"Clothing", "percent": 2`, origin_rules)
     == `preference "GSP": "Clothing" is listed twice`
-  expect origin_complaint(`"footwear", "percent": 2`, `"toys", "percent": 2`)
+  expect complaint(`"footwear", "percent": 2`, `"toys", "percent": 2`, origin_rules)
     == `preference "GSP": "toys" isn't in the tariff`
-  expect origin_complaint(`, "at_most": 500`, each("", `, "at_most": 500, "below": 500`))
+  expect complaint(`, "at_most": 500`, each("", `, "at_most": 500, "below": 500`), origin_rules)
     == `preference "Pacific pact": without_proof: it needs just one of at_most and below`
-  expect origin_complaint(`"Safeguard"]`, `"GSP"]`)
+  expect complaint(`"Safeguard"]`, `"GSP"]`, origin_rules)
     == `exemption "Low value": "GSP" isn't duty, a tax or a surcharge`
 }
 
 test "a preference can't have the name of another, a tax or a base" {
   name = each("PACIFIC PACT", "Excise", "customs_value")
-  expect origin_complaint("GSP", name) == "preference \"{name}\": that name is taken"
+  expect complaint("GSP", name, origin_rules) == "preference \"{name}\": that name is taken"
 }
 
 test "only a preference can have a threshold without proof" {
-  expect origin_complaint(`["CN"]`, `["CN"], "without_proof": {}`)
+  expect complaint(`["CN"]`, `["CN"], "without_proof": {}`, origin_rules)
     == `"surcharges[1]": line 65: the name at column 47 isn't allowed here`
 }

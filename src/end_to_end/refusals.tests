@@ -271,6 +271,7 @@ test "of several faults in a parcel, the first in a fixed order is reported" wit
 test "of several faults in the rules, the first in a fixed order is reported" with scenarios {
   faults = [
     ("exemptions.1.figures", `"rough"`, `"exemptions[1].figures"`),
+    ("exemptions.1.waives", "[]", `"exemptions[1].waives": can't be empty`),
     ("tariff.0.combine", `"sum"`, `tariff: "books" needs percent`),
     ("taxes.0.name", `"Duty"`, `tax "Duty": that name is taken`),
     ("taxes.0.on", `["customs_value", "goods", "VAT"]`, `tax "Excise": "VAT" isn't goods`),

@@ -249,39 +249,57 @@ fn read_taxes(entries: [TaxEntry], tariff: Map<NameKey, Duty>, stages: Stages) -
   }
 
   var taxes = List<TaxRule>()
-  for at, entry in entries {
-    place = "tax \"{entry.name}\""
-    if find_base(entry.name, taxes) is not none { fail invalid("{place}: that name is taken") }
+  for entry in entries { taxes.push(entry.tax_rule(taxes, tariff, stages)) }
+  taxes
+}
 
-    var on = List<Base>()
-    for name in entry.on {
-      invariant every base in on { base is not :tax(earlier) or earlier < at }
-      invariant every i, base in on { not on[..i].has(base) }
+fn TaxEntry.tax_rule(
+  self,
+  earlier: [TaxRule],
+  tariff: Map<NameKey, Duty>,
+  stages: Stages,
+) -> TaxRule {
+  place = "tax \"{@name}\""
+  if find_base(@name, earlier) is not none { fail invalid("{place}: that name is taken") }
 
-      base = find_base(name, taxes) else fail invalid(
-        "{place}: \"{name}\" isn't goods, postage, customs_value, duty or an earlier tax"
-      )
-
-      if on.has(base) { fail invalid("{place}: \"{name}\" is listed twice") }
-      on.push(base)
-    }
-
-    if counted_twice(on, stages) is some(parts) {
-      fail invalid("{place}: it counts {parts} twice, once within customs_value")
-    }
-
-    var by_category = Map<NameKey, Percent>()
-    for name, percent in entry.by_category {
-      category = known_category(name, tariff, place)
-      if by_category.has(category) { fail invalid("{place}: \"{name}\" is listed twice") }
-      by_category[category] = percent
-    }
-
-    standard = Tax { percent: entry.percent, on, rounding: entry.rounding }
-    taxes.push(TaxRule { name: entry.name, standard, by_category })
+  on = @read_bases(earlier, place)
+  if counted_twice(on, stages) is some(parts) {
+    fail invalid("{place}: it counts {parts} twice, once within customs_value")
   }
 
-  taxes
+  TaxRule {
+    name: @name,
+    standard: Tax { percent: @percent, on, rounding: @rounding },
+    by_category: @read_percents(tariff, place),
+  }
+}
+
+fn TaxEntry.read_bases(self, earlier: [TaxRule], place: Str) -> List<Base> {
+  var on = List<Base>()
+  for name in @on {
+    invariant every base in on { base is not :tax(at) or at < earlier.size }
+    invariant every i, base in on { not on[..i].has(base) }
+
+    base = find_base(name, earlier) else fail invalid(
+      "{place}: \"{name}\" isn't goods, postage, customs_value, duty or an earlier tax"
+    )
+
+    if on.has(base) { fail invalid("{place}: \"{name}\" is listed twice") }
+    on.push(base)
+  }
+
+  on
+}
+
+fn TaxEntry.read_percents(self, tariff: Map<NameKey, Duty>, place: Str) -> Map<NameKey, Percent> {
+  var by_category = Map<NameKey, Percent>()
+  for name, percent in @by_category {
+    category = known_category(name, tariff, place)
+    if by_category.has(category) { fail invalid("{place}: \"{name}\" is listed twice") }
+    by_category[category] = percent
+  }
+
+  by_category
 }
 
 // The parts of the customs value that a tax is also on by themselves, if there are any.

@@ -21,7 +21,11 @@ type Direction = down | up | half_up | half_down | half_even
 type Currency = first | second | home
 type Country = north | south
 type DutyPercent = Int where 0 <= it <= 15
-type CentsPerKg = Int where 0 <= it <= 900
+
+// The last is tobacco's. Drawing rates up to that would seldom let a preference be the lowest duty.
+type CentsPerKg = Int where 0 <= it <= 900 or it == 5600
+type Combine = greater | sum
+type Duty = by_value(DutyPercent) | by_weight(CentsPerKg) | both(DutyPercent, CentsPerKg, Combine)
 
 table Step | millionths: Int {
   cent     | 10_000
@@ -31,12 +35,12 @@ table Step | millionths: Int {
   mill     | 1000
 }
 
-table Kind | percent: Int | cents_per_kg: Int | combine: Str | excise: Int | vat: Int {
-  books    | 0            | 0                 | "sum"        | 0           | 0
-  clothes  | 12           | 0                 | "sum"        | 0           | 20
-  coffee   | 0            | 219               | "sum"        | 3           | 7
-  shoes    | 8            | 450               | "greater"    | 0           | 20
-  tobacco  | 10           | 5600              | "sum"        | 25          | 20
+table Kind | duty: Duty              | excise: Int | vat: Int {
+  books    | :by_value(0)            | 0           | 0
+  clothes  | :by_value(12)           | 0           | 20
+  coffee   | :by_weight(219)         | 3           | 7
+  shoes    | :both(8, 450, :greater) | 0           | 20
+  tobacco  | :both(10, 5600, :sum)   | 25          | 20
 }
 
 data Stage { step: Step, direction: Direction }
@@ -48,13 +52,8 @@ type Statement = range(Hectograms, Doubt) | rough(Hectograms)
 
 data Goods { kind: Kind, value: Cents, weight: Statement, origin: Country?, has_proof: Bool }
 
-data Duty { percent: Int, cents_per_kg: Int, is_sum: Bool }
-
-type Entry = by_value(DutyPercent) | by_weight(CentsPerKg) | both(DutyPercent, CentsPerKg, Bool)
-
-// A preference's or a surcharge's terms, with an entry for each Kind.
-data Terms { only_from: Country?, entries: [Entry?; 5] }
-  where entries.any(entry => entry is not none)
+// A preference's or a surcharge's terms, with a duty for each Kind that they cover.
+data Terms { only_from: Country?, duties: [Duty?; 5] } where duties.any(duty => duty is not none)
 
 data Preference { terms: Terms, without_proof: Threshold? }
 
@@ -139,7 +138,7 @@ fn Case.has_unknown_origin(self, at: Int) -> Bool {
   kind = @items()[at].kind
   @origin_of(at) is none and any i in 0..2 {
     @surcharges[i] is some(terms)
-      and terms.entries[Int(kind)] is not none
+      and terms.duties[Int(kind)] is not none
       and not @waives("Extra{i}", kind)
   }
 }
@@ -334,27 +333,24 @@ fn Levy.base(self, item: Working) -> Int {
     + Int(@on_duty) * item.duty
 }
 
-fn Kind.duty(self) -> Duty {
-  Duty { percent: @percent, cents_per_kg: @cents_per_kg, is_sum: @combine == "sum" }
-}
-
-fn Entry.duty(self) -> Duty {
+// The percent and the cents per kilogram. A rate that the duty leaves out is 0.
+fn Duty.rates(self) -> (Int, Int) {
   match self {
-    :by_value(percent) => Duty { percent, cents_per_kg: 0, is_sum: true }
-    :by_weight(cents_per_kg) => Duty { percent: 0, cents_per_kg, is_sum: true }
-    :both(percent, cents_per_kg, is_sum) => Duty { percent, cents_per_kg, is_sum }
+    :by_value(percent) => (percent, 0)
+    :by_weight(cents_per_kg) => (0, cents_per_kg)
+    :both(percent, cents_per_kg, _) => (percent, cents_per_kg)
   }
 }
 
-fn Duty.combine(self) -> Str {
-  if @is_sum { "sum" } else { "greater" }
+fn Duty.combine(self) -> Combine {
+  if self is :both(_, _, combine) { combine } else { :sum }
 }
 
 // The duty that these terms give the item, if they cover it.
 fn Case.duty_under(self, terms: Terms?, at: Int) -> Duty? {
   given = try terms
   if not given.origins().has(try @origin_of(at)) { return none }
-  (try given.entries[Int(@items()[at].kind)]).duty()
+  given.duties[Int(@items()[at].kind)]
 }
 
 fn Terms.origins(self) -> List<Text> {
@@ -367,14 +363,16 @@ fn Case.is_open(self, preference: Preference, at: Int) -> Bool {
 
 // What a duty comes to by value, by weight, and in all.
 fn Case.duty_parts(self, duty: Duty, customs: Int, charged_weight: Int) -> (Int, Int, Int) {
-  by_value = @duty.apply(customs * duty.percent, 100)
-  by_weight = @duty.apply(charged_weight * duty.cents_per_kg, 100)
-  (by_value, by_weight, if duty.is_sum { by_value + by_weight } else { max(by_value, by_weight) })
+  (percent, cents_per_kg) = duty.rates()
+  by_value = @duty.apply(customs * percent, 100)
+  by_weight = @duty.apply(charged_weight * cents_per_kg, 100)
+  in_all = if duty.combine() is :sum { by_value + by_weight } else { max(by_value, by_weight) }
+  (by_value, by_weight, in_all)
 }
 
 fn Case.item_duty(self, at: Int, customs: Int, charged_weight: Int) -> Int {
   kind = @items()[at].kind
-  var choices: List<Duty> = [kind.duty()], extras = List<Duty>()
+  var choices: List<Duty> = [kind.duty], extras = List<Duty>()
   for slot in @preferences {
     preference = slot else continue
     if @duty_under(preference.terms, at) is some(duty) and @is_open(preference, at) {
@@ -455,15 +453,16 @@ fn optional_stage(name: Str, stage: Stage?) -> Text {
   if stage is some(given) { ", '{name}': {given.json()}" } else { "" }
 }
 
-fn Kind.json(self) -> Text {
-  per_kg = "'per_kg': {decimal(@cents_per_kg * cent)}"
+fn Duty.json(self, kind: Kind) -> Text {
+  percent = "'percent': {@rates().0}"
+  per_kg = "'per_kg': {decimal(@rates().1 * cent)}"
   rates = match self {
-    :books | :clothes => "'percent': {@percent}"
-    :coffee => per_kg
-    :shoes | :tobacco => "'percent': {@percent}, {per_kg}, 'combine': '{@combine}'"
+    :by_value(_) => percent
+    :by_weight(_) => per_kg
+    :both(_, _, combine) => "{percent}, {per_kg}, 'combine': '{combine.name}'"
   }
 
-  "<'category': '{@name}', {rates}>"
+  "<'category': '{kind.name}', {rates}>"
 }
 
 fn Rate.json(self, currency: Currency) -> Text {
@@ -507,7 +506,7 @@ fn Case.rules_json(self) -> Text {
     'rounding': <'conversion': {@conversion.json()}, 'duty': {@duty.json()}
       {optional_stage("customs_value", @customs)} {optional_stage("weight_kg", @weight)}
       {optional_stage("amount_due", @due)}>,
-    'tariff': [{Kind.all.map(kind => kind.json()).join(",")}],
+    'tariff': [{Kind.all.map(kind => kind.duty.json(kind)).join(",")}],
     'taxes': [
       <'name': 'Excise', 'percent': 0, 'by_category': <'coffee': 3, 'tobacco': 25>,
         {@excise.json(false)}>,
@@ -518,20 +517,8 @@ fn Case.rules_json(self) -> Text {
     """)
 }
 
-fn Entry.json(self, kind: Kind) -> Text {
-  percent = "'percent': {@duty().percent}"
-  per_kg = "'per_kg': {decimal(@duty().cents_per_kg * cent)}"
-  rates = match self {
-    :by_value(_) => percent
-    :by_weight(_) => per_kg
-    :both(_, _, _) => "{percent}, {per_kg}, 'combine': '{@duty().combine()}'"
-  }
-
-  "<'category': '{kind.name}', {rates}>"
-}
-
 fn Terms.json(self) -> Text {
-  tariff = Kind.all.filter_map(kind => @entries[Int(kind)].map(entry => entry.json(kind)))
+  tariff = Kind.all.filter_map(kind => @duties[Int(kind)].map(duty => duty.json(kind)))
   "'origins': {json_names(@origins())}, 'tariff': [{tariff.join(",")}]"
 }
 
@@ -742,7 +729,7 @@ fn Case.duty_rows(self, at: Int, figures: Working) -> List<Text> {
     )
   }
 
-  general = if @waives("duty", kind) { exempt } else { @duty_text(kind.duty(), figures) }
+  general = if @waives("duty", kind) { exempt } else { @duty_text(kind.duty, figures) }
   if rows.is_empty() { return ["Duty {general}"] }
   rows.insert(0, "General duty {general}")
   rows + ["Duty {@amount(figures.duty)}"]
@@ -751,13 +738,13 @@ fn Case.duty_rows(self, at: Int, figures: Working) -> List<Text> {
 // A duty's working, and its amount.
 fn Case.duty_text(self, duty: Duty, figures: Working) -> Text {
   (on_value, on_weight, charge) = @duty_parts(duty, figures.customs, figures.charged_weight)
-  by_value = "{duty.percent}% of {@amount(figures.customs)}"
-  by_weight = "{decimal(figures.charged_weight)} kg at {@amount(duty.cents_per_kg * cent)}"
-  working = match (duty.percent, duty.cents_per_kg) {
+  (percent, cents_per_kg) = duty.rates()
+  by_value = "{percent}% of {@amount(figures.customs)}"
+  by_weight = "{decimal(figures.charged_weight)} kg at {@amount(cents_per_kg * cent)}"
+  working = match (percent, cents_per_kg) {
     (_, 0) => by_value
     (0, _) => by_weight
-    else =>
-      "{duty.combine()} of {@amount(on_value)} ({by_value}) and {@amount(on_weight)} ({by_weight})"
+    else => "{duty.combine().name} of {@amount(on_value)} ({by_value}) and {@amount(on_weight)} ({by_weight})"
   }
 
   "{working} {@amount(charge)}"

@@ -147,68 +147,6 @@ fn Case.holds(self, at: Int) -> Bool { @unknown_at == at or @has_unknown_origin(
 
 fn Case.is_held(self) -> Bool { @positions().any(at => @holds(at)) }
 
-// The same case with nothing to hold it, since a held parcel gets no advice.
-fn Case.cleared(self) -> Case {
-  case = Case { ..self, unknown_at: none, stray_at: none }
-  if case.is_held() { Case { ..case, origin: :north } } else { case }
-}
-
-// The same case, with none of the fields for origins in its files.
-fn Case.without_origins(self) -> Case {
-  var case = Case {
-    ..self,
-    stray_at: none,
-    origin: none,
-    always_lists_countries: false,
-    preferences: [none, none, none],
-    surcharges: [none, none],
-  }
-
-  case.first.origin = none
-  for edit other in case.others {
-    if edit other is some(item) { item.origin = none }
-  }
-
-  case
-}
-
-// The same case with no least amount, since a parcel that stays below one gets no advice.
-fn Case.without_least(self) -> Case { Case { ..self, least: none } }
-
-// The steps that the amount due is made of have to be whole units of the currency.
-fn Case.is_payable(self) -> Bool {
-  steps: List<Step> = if @due is some(stage) {
-    [stage.step]
-  } else {
-    [@duty.step, @excise.stage.step, @vat.stage.step]
-  }
-
-  steps.all(step => step.millionths * Int(10).pow(@places) % million == 0)
-}
-
-// The same case, with more places if its rules would be refused for too few.
-fn Case.made_payable(self) -> Case {
-  var case = copy self
-  while not case.is_payable() { case.places += 1 }
-  case
-}
-
-// The same case, with no tax on a part of the customs value as well as on the whole.
-fn Case.counted_once(self) -> Case {
-  Case {
-    ..self,
-    excise: @excise.counted_once(@includes_postage),
-    vat: @vat.counted_once(@includes_postage),
-  }
-}
-
-fn Levy.counted_once(self, includes_postage: Bool) -> Levy {
-  if not @on_customs_value { return self }
-  Levy { ..self, on_goods: false, on_postage: @on_postage and not includes_postage }
-}
-
-fn Case.made_valid(self) -> Case { @counted_once().made_payable() }
-
 // The lightest, the middle and the heaviest that an item could weigh.
 fn Case.range(self, item: Goods) -> List<Int> {
   (middle, margin) = match item.weight {
@@ -859,8 +797,86 @@ fn Case.expected_lines(self, advice: Advice?) -> List<Text> {
   lines
 }
 
+// A drawn case often has rules that are refused, or a parcel that's held or owes too little to
+// collect. So the tests of worksheets each try every variant that one of these two gives.
+
+// Cases that get a worksheet, whether held or not. Without its least amount, a case gets more
+// advice. Without its origins, it has the plainer files that most officers use.
+fn Case.each_assessed(self) -> Case {
+  each(self, @without_least(), @without_origins(), @cleared(), @cleared().without_least())
+    .made_valid()
+}
+
+// The same, for the tests of the advice, which a held parcel doesn't get.
+fn Case.each_billed(self) -> Case {
+  each(self, @without_least(), @without_origins()).made_valid().cleared()
+}
+
+// The same case with nothing to hold it.
+fn Case.cleared(self) -> Case {
+  case = Case { ..self, unknown_at: none, stray_at: none }
+  if case.is_held() { Case { ..case, origin: :north } } else { case }
+}
+
+// The same case, with none of the fields for origins in its files.
+fn Case.without_origins(self) -> Case {
+  var case = Case {
+    ..self,
+    stray_at: none,
+    origin: none,
+    always_lists_countries: false,
+    preferences: [none, none, none],
+    surcharges: [none, none],
+  }
+
+  case.first.origin = none
+  for edit other in case.others {
+    if edit other is some(item) { item.origin = none }
+  }
+
+  case
+}
+
+// The same case with no least amount.
+fn Case.without_least(self) -> Case { Case { ..self, least: none } }
+
+// The steps that the amount due is made of have to be whole units of the currency.
+fn Case.is_payable(self) -> Bool {
+  steps: List<Step> = if @due is some(stage) {
+    [stage.step]
+  } else {
+    [@duty.step, @excise.stage.step, @vat.stage.step]
+  }
+
+  steps.all(step => step.millionths * Int(10).pow(@places) % million == 0)
+}
+
+// The same case, with more places if its rules would be refused for too few.
+fn Case.made_payable(self) -> Case {
+  var case = copy self
+  while not case.is_payable() { case.places += 1 }
+  case
+}
+
+// The same case, with no tax on a part of the customs value as well as on the whole.
+fn Case.counted_once(self) -> Case {
+  Case {
+    ..self,
+    excise: @excise.counted_once(@includes_postage),
+    vat: @vat.counted_once(@includes_postage),
+  }
+}
+
+fn Levy.counted_once(self, includes_postage: Bool) -> Levy {
+  if not @on_customs_value { return self }
+  Levy { ..self, on_goods: false, on_postage: @on_postage and not includes_postage }
+}
+
+fn Case.made_valid(self) -> Case { @counted_once().made_payable() }
+
 test "rules are refused just when an amount due might not be payable" (drawn: Case) {
   for case in [drawn, Case { ..drawn, due: none }] {
+    // The other fault that's drawn is mended, so that it can't hide this one.
     complaint = case.counted_once().complaint()
     expect if case.is_payable() { complaint == "" } else { complaint.contains("amount_due") }
   }
@@ -869,6 +885,7 @@ test "rules are refused just when an amount due might not be payable" (drawn: Ca
 test "rules are refused just when a tax's base would grow faster than the goods or the postage" (
   drawn: Case,
 ) {
+  // Only the steps are mended, so that the taxes are the one thing that can be refused.
   case = drawn.made_payable()
   goods = Working { goods: 1, share: 0, customs: 1, charged_weight: 0, duty: 0 }
   postage = Working { ..goods, goods: 0, share: 1, customs: Int(case.includes_postage) }
@@ -882,8 +899,7 @@ test "rules are refused just when a tax's base would grow faster than the goods 
 }
 
 test "every line of the worksheet matches the model's" (drawn: Case) {
-  case = each(drawn, drawn.cleared(), drawn.cleared().without_least(), drawn.without_origins())
-    .made_valid()
+  case = drawn.each_assessed()
   sheet = case.worksheet(List.filled(case.items().size, none))
   lines =
     sheet.lines().filter(line => not line.is_empty()).map(line => line.words().list().join(" "))
@@ -891,7 +907,7 @@ test "every line of the worksheet matches the model's" (drawn: Case) {
 }
 
 test "an item that matters alone is picked out, and one whose weight is known isn't" (drawn: Case) {
-  case = each(drawn, drawn.without_least(), drawn.without_origins()).made_valid().cleared()
+  case = drawn.each_billed()
   picked = case.advice_on(case.worksheet(List.filled(case.items().size, none)))?.picked else []
   for at, item in case.items() {
     if case.matters_alone(at) { expect picked.has(at) }
@@ -900,7 +916,7 @@ test "an item that matters alone is picked out, and one whose weight is known is
 }
 
 test "the shares and the amount match the model's" (drawn: Case) {
-  case = each(drawn, drawn.without_least(), drawn.without_origins()).made_valid()
+  case = drawn.each_assessed()
   middles = case.middles()
   sheet = case.worksheet(List.filled(middles.size, none))
   expect amounts_after("Postage share", sheet) == case.shares(middles)
@@ -918,7 +934,7 @@ test "weighing what's picked out settles the amount, inside the range that was p
   drawn: Case,
   pick: u16,
 ) {
-  case = each(drawn, drawn.without_least(), drawn.without_origins()).made_valid().cleared()
+  case = drawn.each_billed()
   count = case.items().size
   sheet = case.worksheet(List.filled(count, none))
   advice = case.advice_on(sheet)
@@ -945,6 +961,7 @@ test "the least amount turns each trifle in the advice to 0, and sends nobody el
   drawn: Case,
   least: Least,
 ) {
+  // This compares one billed case with and without a least amount, so it needs no other variant.
   plain = drawn.made_valid().cleared().without_least()
   case = Case { ..plain, least }
   unweighed: List<Int?> = List.filled(case.items().size, none)

@@ -4,9 +4,7 @@ import ./charges { Charges, Schedule }
 import ./money { Amount }
 import ./parcel { Parcel }
 import ./postage { Postage }
-import ./rules {
-  Exemption, Preference, Rules, last_stage_is_payable, millionths_per_unit, smallest_unit,
-}
+import ./rules { Exemption, Rules, last_stage_is_payable, millionths_per_unit, smallest_unit }
 import ./weighing { Advice, Trial }
 
 // The goods and the shares have an entry for each item. Amounts are in the home currency.
@@ -15,7 +13,7 @@ pub data Assessment {
   postage: Postage,
   shares: List<Amount>,
   granted: List<Exemption>,
-  needs_no_proof: List<Bool>,  // This has an entry for each preference.
+  needs_no_proof: List<Bool>,  // For each preference, whether the parcel meets its threshold.
   outcome: Outcome,
 }
 
@@ -64,7 +62,9 @@ pub fn assess(rules: Rules, parcel: Parcel) -> Assessment {
   }
 
   // A preference needs no proof of origin just when the parcel meets its threshold.
-  claim if succeeds { are_thresholds_met(result.needs_no_proof, rules, parcel) }
+  claim if succeeds {
+    says_which_need_no_proof(result.needs_no_proof, rules, parcel)
+  }
 
   // Each item has its own value, and the rates for its own category and origin.
   claim if succeeds { result.has_items_of(rules, parcel) }
@@ -142,7 +142,7 @@ pub fn assess(rules: Rules, parcel: Parcel) -> Assessment {
   weights = parcel.items.map(item => item.weight.likely)
   shares = sharing.shares(weights)
   granted = granted_exemptions(rules, parcel)
-  needs_no_proof = test_without_proof(rules, parcel)
+  needs_no_proof = which_need_no_proof(rules, parcel)
   schedules = parcel.items.map(item => rules.schedule(item.profile(), granted, needs_no_proof))
 
   outcome: Outcome = if lines_of(parcel, goods, schedules) is some(lines) {
@@ -288,17 +288,13 @@ fn granted_exemptions(rules: Rules, parcel: Parcel) -> List<Exemption> {
   granted
 }
 
-pub spec fn is_within(parcel: Parcel, preference: Preference) -> Bool {
-  preference.without_proof is some(threshold) and parcel.meets(threshold)
+pub spec fn says_which_need_no_proof(needs_no_proof: [Bool], rules: Rules, parcel: Parcel) -> Bool {
+  needs_no_proof.size == rules.preferences.size
+    and every i, each in needs_no_proof { each == parcel.needs_no_proof(rules.preferences[i]) }
 }
 
-pub spec fn are_thresholds_met(verdicts: [Bool], rules: Rules, parcel: Parcel) -> Bool {
-  verdicts.size == rules.preferences.size
-    and every i, is_met in verdicts { is_met == is_within(parcel, rules.preferences[i]) }
-}
-
-fn test_without_proof(rules: Rules, parcel: Parcel) -> List<Bool> {
-  claim if succeeds { are_thresholds_met(result, rules, parcel) }
+fn which_need_no_proof(rules: Rules, parcel: Parcel) -> List<Bool> {
+  claim if succeeds { says_which_need_no_proof(result, rules, parcel) }
 
   values = parcel.values()
   rules.preferences.map(each => each.without_proof is some(threshold) and threshold.is_met(values))

@@ -1,6 +1,6 @@
 // What the officer can rely on where duty goes by origin. These are about whole assessments, so
 // they hold however an item's rates are chosen.
-import ./assessment { Assessment, assess, is_within }
+import ./assessment { Assessment, assess }
 import ./billing { Bill, Lot }
 import ./charges { Duty, Schedule }
 import ./money { Amount }
@@ -47,12 +47,12 @@ pub proof fn preferences_never_raise(rules: Rules, fewer: Rules, parcel: Parcel)
 }
 
 // True if the preference has this duty for the item's origin and category, and the origin is proved
-// or the parcel is within the preference's own threshold.
+// or the parcel meets the preference's own threshold.
 pub spec fn is_earned(duty: Duty, preference: Preference, item: Item, parcel: Parcel) -> Bool {
   item.origin is some(origin)
     and preference.terms.origins.has(key(origin))
     and preference.terms.tariff.get(key(item.category)) == duty
-    and (item.is_origin_proved or is_within(parcel, preference))
+    and (item.is_origin_proved or parcel.needs_no_proof(preference))
 }
 
 // No duty is among an item's choices unless the item has earned it. `assess` takes each item's

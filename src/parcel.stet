@@ -1,7 +1,7 @@
 // A parcel as it was declared, and the values that its thresholds are tested on.
 import ./money { Amount }
 import ./names { Name, key }
-import ./rules { Profile }
+import ./rules { Preference, Profile }
 import ./valuation { Rate, Threshold, Values }
 import ./weight { Weight }
 
@@ -62,6 +62,12 @@ pub spec fn Parcel.meets(self, threshold: Threshold) -> Bool {
       )
     }
   }
+}
+
+// True if the preference has a threshold for parcels without proof of origin, and this one meets
+// it.
+pub spec fn Parcel.needs_no_proof(self, preference: Preference) -> Bool {
+  preference.without_proof is some(threshold) and @meets(threshold)
 }
 
 pub fn Parcel.values(self) -> Values {

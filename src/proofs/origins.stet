@@ -22,14 +22,14 @@ proof fn open_ones_are_earned(
   parcel: Parcel,
   item: Item,
   profile: Profile,
-  verdicts: [Bool],
+  needs_no_proof: [Bool],
 ) {
   require profile == item.profile()
-  require assessment.are_thresholds_met(verdicts, rules, parcel)
-  claim every duty in rules.preferences_open(rules.preferences.size, profile, verdicts) {
+  require assessment.says_which_need_no_proof(needs_no_proof, rules, parcel)
+  claim every duty in rules.preferences_open(rules.preferences.size, profile, needs_no_proof) {
     any preference in rules.preferences { is_earned(duty, preference, item, parcel) }
   } by {
-    lists_open_ones(rules, rules.preferences.size, profile, verdicts)
+    lists_open_ones(rules, rules.preferences.size, profile, needs_no_proof)
   }
 }
 
@@ -51,20 +51,20 @@ proof fn lists_surcharge(
 
 proof fn stays_open(
   rules: Rules,
-  verdicts: [Bool],
+  needs_no_proof: [Bool],
   fewer: Rules,
-  fewer_verdicts: [Bool],
+  fewer_needs_no_proof: [Bool],
   parcel: Parcel,
   item: Profile,
 ) {
   require has_fewer_preferences(fewer, rules)
-  require assessment.are_thresholds_met(verdicts, rules, parcel)
-  require assessment.are_thresholds_met(fewer_verdicts, fewer, parcel)
-  claim every duty in fewer.preferences_open(fewer.preferences.size, item, fewer_verdicts) {
-    rules.preferences_open(rules.preferences.size, item, verdicts).has(duty)
+  require assessment.says_which_need_no_proof(needs_no_proof, rules, parcel)
+  require assessment.says_which_need_no_proof(fewer_needs_no_proof, fewer, parcel)
+  claim every duty in fewer.preferences_open(fewer.preferences.size, item, fewer_needs_no_proof) {
+    rules.preferences_open(rules.preferences.size, item, needs_no_proof).has(duty)
   } by {
-    lists_open_ones(rules, rules.preferences.size, item, verdicts)
-    lists_open_ones(fewer, fewer.preferences.size, item, fewer_verdicts)
+    lists_open_ones(rules, rules.preferences.size, item, needs_no_proof)
+    lists_open_ones(fewer, fewer.preferences.size, item, fewer_needs_no_proof)
   }
 }
 
@@ -87,8 +87,8 @@ proof fn lines_have_more_choice(
   parcel: Parcel,
 ) {
   require has_fewer_preferences(fewer, rules), first.granted == second.granted
-  require assessment.are_thresholds_met(first.needs_no_proof, rules, parcel)
-  require assessment.are_thresholds_met(second.needs_no_proof, fewer, parcel)
+  require assessment.says_which_need_no_proof(first.needs_no_proof, rules, parcel)
+  require assessment.says_which_need_no_proof(second.needs_no_proof, fewer, parcel)
   require first.has_items_of(rules, parcel), first.is_made_into(lot, rules, parcel)
   require second.has_items_of(fewer, parcel), second.is_made_into(other, fewer, parcel)
   claim has_more_choice(lot, other)

@@ -47,7 +47,7 @@ proof fn same_exemptions(rules: Rules, stated: Parcel, weighed: Parcel) {
   }
 }
 
-proof fn same_verdict(stated: Parcel, weighed: Parcel, threshold: Threshold) {
+proof fn meets_same_thresholds(stated: Parcel, weighed: Parcel, threshold: Threshold) {
   require is_reweighed(weighed, stated)
   claim stated.meets(threshold) == weighed.meets(threshold)
 }
@@ -60,8 +60,8 @@ proof fn same_schedules(
   second: Assessment,
 ) {
   require is_reweighed(weighed, stated), first.granted == second.granted
-  require assessment.are_thresholds_met(first.needs_no_proof, rules, stated)
-  require assessment.are_thresholds_met(second.needs_no_proof, rules, weighed)
+  require assessment.says_which_need_no_proof(first.needs_no_proof, rules, stated)
+  require assessment.says_which_need_no_proof(second.needs_no_proof, rules, weighed)
   require first.has_items_of(rules, stated), second.has_items_of(rules, weighed)
   claim first.schedules() == second.schedules()
 
@@ -69,7 +69,7 @@ proof fn same_schedules(
     first.needs_no_proof[i] == second.needs_no_proof[i]
   } by {
     if rules.preferences[i].without_proof is some(threshold) {
-      same_verdict(stated, weighed, threshold)
+      meets_same_thresholds(stated, weighed, threshold)
     }
   }
 }

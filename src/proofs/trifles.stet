@@ -8,8 +8,8 @@ proof fn same_schedules(
   parcel: Parcel,
 ) {
   require has_no_least(plain, rules), first.granted == second.granted
-  require assessment.are_thresholds_met(first.needs_no_proof, rules, parcel)
-  require assessment.are_thresholds_met(second.needs_no_proof, plain, parcel)
+  require assessment.says_which_need_no_proof(first.needs_no_proof, rules, parcel)
+  require assessment.says_which_need_no_proof(second.needs_no_proof, plain, parcel)
   require first.has_items_of(rules, parcel), second.has_items_of(plain, parcel)
   claim first.schedules() == second.schedules()
 

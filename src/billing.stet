@@ -9,7 +9,8 @@ pub type Sharing = fixed(List<Amount>) | by_weight(Postage)
 
 pub data Line { goods: Amount, weight: Weight, schedule: Schedule }
 
-// A parcel whose categories are all known. Only its weights are still open.
+// A parcel that isn't held, for a category or for an origin. Each item's rates are settled, and
+// only the weights are still open.
 pub data Lot {
   lines: List<Line>,
   sharing: Sharing,

@@ -1,4 +1,5 @@
-// The names of currencies, categories and taxes, which match whatever their case.
+// The names of currencies, categories, taxes, countries, preferences and surcharges, which match
+// whatever their case and surrounding spaces.
 import unicode
 
 pub type Name = Text where not unicode.trim(it).is_empty(), "can't be blank"

@@ -4,7 +4,7 @@
 // postage, so what one item gains, another loses. This finds the least and the most that's owed
 // over just those shares that add up.
 import ./billing { Bill, Line, Lot }
-import ./bounds { Bounds, Span }
+import ./bounds { Bounds, Span, encloses_bill }
 import ./charges { Charges }
 import ./money { Amount, Money }
 import ./postage { Postage }
@@ -25,8 +25,8 @@ const blocks_per_item = 1000
 const max_items = max_units_in_doubt / blocks_per_item
 
 // Returns a span for the amount due.
-pub fn due_span(lot: Lot, limits: Bounds) -> Span {
-  proved require limits.are_for(lot)
+pub fn due_span(lot: Lot, bounds: Bounds) -> Span {
+  proved require bounds.are_for(lot)
   claim if succeeds {
     every bill: Bill {
       if lot.could_owe(bill) { result.least <= bill.due <= result.most }
@@ -34,48 +34,48 @@ pub fn due_span(lot: Lot, limits: Bounds) -> Span {
   }
 
   claim if succeeds {
-    limits.low.due <= result.least and result.most <= limits.high.due
+    bounds.low.due <= result.least and result.most <= bounds.high.due
   }
 
   claim if succeeds { lot.may_ask(result.least) and lot.may_ask(result.most) }
 
   claim if succeeds and lot.sharing is :fixed(_) {
-    result.least == limits.low.due and result.most == limits.high.due
+    result.least == bounds.low.due and result.most == bounds.high.due
   }
 
-  var sum = Span { least: limits.low.sum, most: limits.high.sum }
-  proof bounds_enclose_sum(lot, limits, sum)
-  if lot.sharing is :by_weight(postage) and limits.low.due != limits.high.due {
-    in_doubt = units_in_doubt(limits, postage)
+  var sum = Span { least: bounds.low.sum, most: bounds.high.sum }
+  proof bounds_enclose_sum(lot, bounds, sum)
+  if lot.sharing is :by_weight(postage) and bounds.low.due != bounds.high.due {
+    in_doubt = units_in_doubt(bounds, postage)
     if in_doubt <= max_units_in_doubt {
-      sum = sum.overlap(sum_span(lot, limits, postage, block: 1))
+      sum = sum.overlap(sum_span(lot, bounds, postage, block: 1))
     } else if lot.lines.size <= max_items {
       block = Int(in_doubt / (blocks_per_item * lot.lines.size)) + 1
-      sum = sum.overlap(sum_span(lot, limits, postage, block))
+      sum = sum.overlap(sum_span(lot, bounds, postage, block))
 
       // The search's margin grows with the postage, and this one's doesn't. A band can be too large
       // to hold where the charges aren't, which is no reason to refuse the parcel.
-      sum = sum.overlap(slopes.sum_span(lot, limits, postage) catch money.TooLarge(_) { sum })
+      sum = sum.overlap(slopes.sum_span(lot, bounds, postage) catch money.TooLarge(_) { sum })
     }
   }
 
   due = Span { least: lot.due_on(sum.least), most: lot.due_on(sum.most) }
   proof last_stage_keeps_span(lot, sum, due)
-  proof billing.due_keeps_order(lot, limits.low.sum, sum.least)
-  proof billing.due_keeps_order(lot, sum.most, limits.high.sum)
+  proof billing.due_keeps_order(lot, bounds.low.sum, sum.least)
+  proof billing.due_keeps_order(lot, sum.most, bounds.high.sum)
   due
 }
 
-fn units_in_doubt(limits: Bounds, postage: Postage) -> i128 {
-  greatest = limits.high.charges.sum(each => i128(each.postage.units))
-  least = limits.low.charges.sum(each => i128(each.postage.units))
+fn units_in_doubt(bounds: Bounds, postage: Postage) -> i128 {
+  greatest = bounds.high.charges.sum(each => i128(each.postage.units))
+  least = bounds.low.charges.sum(each => i128(each.postage.units))
   (greatest - least) / postage.unit.units
 }
 
 // Returns a span for the sum of the items' charges, when they have all of the postage between them.
 // Shares are counted in blocks of `block` units.
-fn sum_span(lot: Lot, limits: Bounds, postage: Postage, block: Int) -> Span {
-  proved require limits.are_for(lot), lot.sharing is :by_weight(spread) and spread == postage
+fn sum_span(lot: Lot, bounds: Bounds, postage: Postage, block: Int) -> Span {
+  proved require bounds.are_for(lot), lot.sharing is :by_weight(spread) and spread == postage
   require block > 0
   claim if succeeds { result.has_sums_of(lot) }
 
@@ -86,14 +86,14 @@ fn sum_span(lot: Lot, limits: Bounds, postage: Postage, block: Int) -> Span {
       if lot.could_owe(bill) { table.covers_first(bill.charges, at, grid) }
     }
 
-    fewest = limits.low.charges[at].postage.units / grid.unit
-    most = limits.high.charges[at].postage.units / grid.unit
+    fewest = bounds.low.charges[at].postage.units / grid.unit
+    most = bounds.high.charges[at].postage.units / grid.unit
     own = Table.of(line, fewest, most, grid)
     joined = table.join(own)
     prove every bill: Bill {
       if lot.could_owe(bill) { joined.covers_first(bill.charges, at + 1, grid) }
     } by {
-      covers_own(own, lot, limits, grid, bill, at)
+      covers_own(own, lot, bounds, grid, bill, at)
       covers_one_more(joined, table, own, bill.charges, at, grid)
     }
 

@@ -17,14 +17,14 @@ test "the span's ends are the least and the most for any shares that add up" (
     line(Duty { percent: Percentage(rates[2]), per_kg: 2, combine: :sum }, 0.5, 1),
   ]
   lot = posted_by_weight(copy lines[..], Money.units(cents * 10_000))
-  limits = Bounds.of(lot)
+  bounds = Bounds.of(lot)
   var lightest = List<Amount>(), heaviest = List<Amount>()
   for first in 0..=cents {
     for second in 0..=cents - first {
       shares: List<Amount> =
         [first, second, cents - first - second].map(count => Money.units(count * 10_000))
       if every i in 0..3 {
-        limits.low.charges[i].postage <= shares[i] <= limits.high.charges[i].postage
+        bounds.low.charges[i].postage <= shares[i] <= bounds.high.charges[i].postage
       } {
         lightest.push(lot.bill_with(shares, lot.least_weights()).due)
         heaviest.push(lot.bill_with(shares, lot.greatest_weights()).due)
@@ -64,8 +64,8 @@ test "the search is exact up to its limit, and has a margin past it" {
 
 test "with over 20 items and too much postage in doubt, the bounds are used as they are" {
   lot = posted_by_weight(List.filled(21, line(Duty { percent: 100 }, 1, 2)), 300)
-  limits = Bounds.of(lot)
-  expect span_of(lot) == Span { least: limits.low.due, most: limits.high.due }
+  bounds = Bounds.of(lot)
+  expect span_of(lot) == Span { least: bounds.low.due, most: bounds.high.due }
 }
 
 test "a parcel isn't refused because its bands are too large to hold" {

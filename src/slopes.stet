@@ -6,24 +6,25 @@
 // rate, the only doubt left is its roundings. So this tries each item's own rate.
 import ./bands { Band, Edge, Place }
 import ./billing { Bill, Lot }
-import ./bounds { Bounds, Span }
+import ./bounds { Bounds, Span, encloses_bill }
 import ./charges { Charges }
 import ./money { Amount, Money, TooLarge }
 import ./postage { Postage }
 
 part proofs/slopes
 
-data Item { shares: Span, band: Band } where shares.least < shares.most
+// The span of an item's share of the postage, and the band for its charges across that span.
+data BandedItem { shares: Span, band: Band } where shares.least < shares.most
 
 // A rate of `rise` in charges for each `run` of postage.
 data Slope { rise: Int, run: Int } where run > 0
 
 // Every share has to be in doubt. Among several items, one rough weight is enough for that.
-pub fn sum_span(lot: Lot, limits: Bounds, postage: Postage) -> Span {
-  proved require limits.are_for(lot), lot.sharing is :by_weight(spread) and spread == postage
+pub fn sum_span(lot: Lot, bounds: Bounds, postage: Postage) -> Span {
+  proved require bounds.are_for(lot), lot.sharing is :by_weight(spread) and spread == postage
   claim if succeeds { result.has_sums_of(lot) }
 
-  items = items_of(lot, limits)
+  items = banded_items(lot, bounds)
   var sum = Span { least: 0, most: Money.units(Int.max_value()) }
   for item in items {
     invariant sum.has_sums_of(lot)
@@ -40,20 +41,20 @@ pub fn sum_span(lot: Lot, limits: Bounds, postage: Postage) -> Span {
   sum
 }
 
-fn items_of(lot: Lot, limits: Bounds) -> List<Item> {
-  proved require limits.are_for(lot)
+fn banded_items(lot: Lot, bounds: Bounds) -> List<BandedItem> {
+  proved require bounds.are_for(lot)
   claim if succeeds { result.size == lot.lines.size and are_first_of(result, lot) }
 
-  var items = List<Item>()
+  var items = List<BandedItem>()
   for at, line in lot.lines {
     invariant items.size == at and are_first_of(items, lot)
 
-    shares = Span { least: limits.low.charges[at].postage, most: limits.high.charges[at].postage }
-    item = Item { shares, band: Band.of(line, shares) }
+    shares = Span { least: bounds.low.charges[at].postage, most: bounds.high.charges[at].postage }
+    item = BandedItem { shares, band: Band.of(line, shares) }
     prove every bill: Bill {
       if lot.could_owe(bill) { item.holds(bill.charges[at]) }
     } by {
-      bounds.encloses_bill(limits, lot, bill, bill.shares(), bill.weights())
+      encloses_bill(bounds, lot, bill, bill.shares(), bill.weights())
       prove line.could_owe(bill.charges[at])
     }
 
@@ -64,7 +65,7 @@ fn items_of(lot: Lot, limits: Bounds) -> List<Item> {
 }
 
 // These sums are all times the run, so that nothing is rounded until the end.
-fn Slope.sum_span(self, items: [Item], paid: Amount) -> Span {
+fn Slope.sum_span(self, items: [BandedItem], paid: Amount) -> Span {
   claim if succeeds { has_totals_of(result, items, paid) }
 
   on_postage = i128(@rise) * paid.units

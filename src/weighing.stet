@@ -1,6 +1,6 @@
 // Picks out the items whose weighing could change the amount due.
 import ./billing { Bill, Lot }
-import ./bounds { Bounds }
+import ./bounds { Bounds, encloses_bill }
 import ./charges { Charges }
 import ./money { Amount }
 import ./narrowing
@@ -57,11 +57,11 @@ pub fn advise(lot: Lot) -> Advice {
     return Advice.final(lot, bill.due)
   }
 
-  limits = Bounds.of(lot)
-  due = narrowing.due_span(lot, limits)
+  bounds = Bounds.of(lot)
+  due = narrowing.due_span(lot, bounds)
   if due.least == due.most { return Advice.final(lot, due.least) }
 
-  to_weigh = pick_out(lot, limits)
+  to_weigh = pick_out(lot, bounds)
   prove every one: Bill {
     every other: Bill {
       if lot.could_owe(one)
@@ -74,7 +74,7 @@ pub fn advise(lot: Lot) -> Advice {
     weights_decide_shares(lot, one, other)
     others_make_no_difference(
       lot,
-      limits,
+      bounds,
       to_weigh,
       one,
       one.shares(),
@@ -120,17 +120,17 @@ pub spec fn agree_on(to_weigh: [Bool], one: [Mass], other: [Mass]) -> Bool {
 
 // A rough weight matters if its own item's charges can vary. If any item's charges can vary with
 // its share of the postage, then every rough weight matters, since each moves all of the shares.
-fn pick_out(lot: Lot, limits: Bounds) -> List<Bool> {
-  require limits.low.charges.size == lot.lines.size, limits.high.charges.size == lot.lines.size
-  claim are_picked(lot, limits, result)
+fn pick_out(lot: Lot, bounds: Bounds) -> List<Bool> {
+  require bounds.low.charges.size == lot.lines.size, bounds.high.charges.size == lot.lines.size
+  claim are_picked(lot, bounds, result)
 
   shares_matter = any at in 0..lot.lines.size {
-    limits.charges_vary(at) and limits.share_varies(at) and lot.lines[at].schedule.charges_postage()
+    bounds.charges_vary(at) and bounds.share_varies(at) and lot.lines[at].schedule.charges_postage()
   }
 
   List.filled_by(
     lot.lines.size,
-    at => lot.lines[at].weight.is_rough() and (shares_matter or limits.charges_vary(at)),
+    at => lot.lines[at].weight.is_rough() and (shares_matter or bounds.charges_vary(at)),
   )
 }
 

@@ -1,5 +1,7 @@
 #!/bin/sh
-# Runs the built program, $PROGRAM, on a large parcel in which every weight matters.
+# Runs the built program, $PROGRAM, on what's too large or too real for a simulated machine: parcels of
+# thousands of items, the largest postage, and output to a full disk. The later checks add duties by
+# origin and a least amount to the rules.
 set -eu
 
 cat > rules.json <<'END'
@@ -27,6 +29,7 @@ expect() {
   grep -qF -- "$2" out || { echo "expected '$2', but got: $(tail -n 3 out)"; exit 1; }
 }
 
+# Every weight matters here, and the shares still add up.
 parcel '"category": "tea", "weight": "1 kg"' 1000 | expect 3 'Provisional amount: 3100.00 EUR'
 cents=$(awk '/Postage share/ { sub(/\./, "", $3); sum += $3 } END { print sum }' out)
 [ "$cents" = 100001 ] || { echo "the shares add up to $cents cents"; exit 1; }

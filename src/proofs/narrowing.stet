@@ -1,11 +1,11 @@
 part of narrowing
 
-proof fn bounds_enclose_sum(lot: Lot, limits: Bounds, sum: Span) {
-  require limits.are_for(lot), sum.least == limits.low.sum, sum.most == limits.high.sum
+proof fn bounds_enclose_sum(lot: Lot, bounds: Bounds, sum: Span) {
+  require bounds.are_for(lot), sum.least == bounds.low.sum, sum.most == bounds.high.sum
   claim every bill: Bill {
     if lot.could_owe(bill) { sum.least <= bill.sum <= sum.most }
   } by {
-    bounds.encloses_bill(limits, lot, bill, bill.shares(), bill.weights())
+    encloses_bill(bounds, lot, bill, bill.shares(), bill.weights())
   }
 }
 
@@ -38,25 +38,25 @@ proof fn ends_enclose(line: Line, light: Charges, heavy: Charges) {
 }
 
 // An item's own table has its share and its charges in every bill.
-proof fn covers_own(own: Table, lot: Lot, limits: Bounds, grid: Grid, bill: Bill, at: Int) {
-  require limits.are_for(lot), lot.could_owe(bill), 0 <= at < lot.lines.size
+proof fn covers_own(own: Table, lot: Lot, bounds: Bounds, grid: Grid, bill: Bill, at: Int) {
+  require bounds.are_for(lot), lot.could_owe(bill), 0 <= at < lot.lines.size
   require lot.sharing is :by_weight(spread) and spread.unit.units == grid.unit
   require own.is_for(
     lot.lines[at],
-    limits.low.charges[at].postage.units / grid.unit,
-    limits.high.charges[at].postage.units / grid.unit,
+    bounds.low.charges[at].postage.units / grid.unit,
+    bounds.high.charges[at].postage.units / grid.unit,
     grid,
   )
   claim own.covers(grid.blocks_in(bill.charges[at].postage), bill.charges[at].total.units)
 
-  bounds.encloses_bill(limits, lot, bill, bill.shares(), bill.weights())
+  encloses_bill(bounds, lot, bill, bill.shares(), bill.weights())
   owed = bill.charges[at]
   count = owed.postage.units / grid.unit
   covers_share(
     own,
     lot.lines[at],
-    limits.low.charges[at].postage.units / grid.unit,
-    limits.high.charges[at].postage.units / grid.unit,
+    bounds.low.charges[at].postage.units / grid.unit,
+    bounds.high.charges[at].postage.units / grid.unit,
     grid,
     owed,
     count,

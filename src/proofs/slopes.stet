@@ -1,21 +1,21 @@
 part of slopes
 
-spec fn Item.holds(self, owed: Charges) -> Bool {
+spec fn BandedItem.holds(self, owed: Charges) -> Bool {
   @shares.least <= owed.postage <= @shares.most
     and @band.holds(owed.total.units, Place { share: owed.postage, ends: @shares })
 }
 
-spec fn are_first_of(items: [Item], lot: Lot) -> Bool {
+spec fn are_first_of(items: [BandedItem], lot: Lot) -> Bool {
   every bill: Bill {
     if lot.could_owe(bill) { all_hold(items, bill.charges) }
   }
 }
 
-spec fn all_hold(items: [Item], owed: [Charges]) -> Bool {
+spec fn all_hold(items: [BandedItem], owed: [Charges]) -> Bool {
   items.size <= owed.size and every i, item in items { item.holds(owed[i]) }
 }
 
-spec fn has_totals_of(span: Span, items: [Item], paid: Amount) -> Bool {
+spec fn has_totals_of(span: Span, items: [BandedItem], paid: Amount) -> Bool {
   every bill: Bill {
     if shares_out(bill.charges, items, paid) {
       span.least.units <= bill.charges.sum(each => each.total.units) <= span.most.units
@@ -23,7 +23,7 @@ spec fn has_totals_of(span: Span, items: [Item], paid: Amount) -> Bool {
   }
 }
 
-spec fn shares_out(owed: [Charges], items: [Item], paid: Amount) -> Bool {
+spec fn shares_out(owed: [Charges], items: [BandedItem], paid: Amount) -> Bool {
   owed.size == items.size
     and all_hold(items, owed)
     and owed.sum(each => each.postage.units) == paid.units
@@ -34,13 +34,13 @@ spec fn Slope.beyond(self, owed: [Charges]) -> Int {
   owed.sum(each => each.total.units) * @run - @rise * owed.sum(each => each.postage.units)
 }
 
-spec fn Slope.bound_first(self, items: [Item], count: Int, least: Int, most: Int) -> Bool {
+spec fn Slope.bound_first(self, items: [BandedItem], count: Int, least: Int, most: Int) -> Bool {
   0 <= count <= items.size and every bill: Bill {
     if all_hold(items, bill.charges) { least <= @beyond(bill.charges[..count]) <= most }
   }
 }
 
-spec fn Slope.bound_ends(self, item: Item, low: Int, high: Int) -> Bool {
+spec fn Slope.bound_ends(self, item: BandedItem, low: Int, high: Int) -> Bool {
   low <= item.band.below.first * @run - @rise * item.shares.least.units
     and low <= item.band.below.last * @run - @rise * item.shares.most.units
     and high >= item.band.above.first * @run - @rise * item.shares.least.units
@@ -48,7 +48,7 @@ spec fn Slope.bound_ends(self, item: Item, low: Int, high: Int) -> Bool {
 }
 
 // What's true at both ends of a straight line is true between them.
-proof fn ends_bound_excess(slope: Slope, item: Item, owed: Charges, low: Int, high: Int) {
+proof fn ends_bound_excess(slope: Slope, item: BandedItem, owed: Charges, low: Int, high: Int) {
   require item.holds(owed), slope.bound_ends(item, low, high)
   claim low <= owed.total.units * slope.run - slope.rise * owed.postage.units <= high
 
@@ -61,7 +61,7 @@ proof fn ends_bound_excess(slope: Slope, item: Item, owed: Charges, low: Int, hi
 
 proof fn bounds_one_more(
   slope: Slope,
-  items: [Item],
+  items: [BandedItem],
   at: Int,
   least: Int,
   most: Int,
@@ -82,7 +82,7 @@ proof fn bounds_one_more(
   }
 }
 
-proof fn has_every_bill(span: Span, items: [Item], lot: Lot, postage: Postage) {
+proof fn has_every_bill(span: Span, items: [BandedItem], lot: Lot, postage: Postage) {
   require lot.sharing is :by_weight(spread) and spread == postage
   require items.size == lot.lines.size,
     are_first_of(items, lot),

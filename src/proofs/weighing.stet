@@ -1,21 +1,21 @@
 part of weighing
 
-spec fn are_picked(lot: Lot, limits: Bounds, to_weigh: [Bool]) -> Bool {
-  low = limits.low.charges
-  high = limits.high.charges
+spec fn are_picked(lot: Lot, bounds: Bounds, to_weigh: [Bool]) -> Bool {
+  low = bounds.low.charges
+  high = bounds.high.charges
   to_weigh.size == lot.lines.size
     and low.size == lot.lines.size
     and high.size == lot.lines.size
     and every i in 0..to_weigh.size {
       to_weigh[i]
         == (lot.lines[i].weight.is_rough()
-          and (low[i].total != high[i].total or any_share_matters(lot, limits)))
+          and (low[i].total != high[i].total or any_share_matters(lot, bounds)))
     }
 }
 
-spec fn any_share_matters(lot: Lot, limits: Bounds) -> Bool {
-  low = limits.low.charges
-  high = limits.high.charges
+spec fn any_share_matters(lot: Lot, bounds: Bounds) -> Bool {
+  low = bounds.low.charges
+  high = bounds.high.charges
   low.size == lot.lines.size and high.size == lot.lines.size and any i in 0..lot.lines.size {
     low[i].total != high[i].total
       and low[i].postage != high[i].postage
@@ -25,7 +25,7 @@ spec fn any_share_matters(lot: Lot, limits: Bounds) -> Bool {
 
 proof fn others_make_no_difference(
   lot: Lot,
-  limits: Bounds,
+  bounds: Bounds,
   to_weigh: [Bool],
   bill: Bill,
   shares: [Amount],
@@ -34,7 +34,7 @@ proof fn others_make_no_difference(
   other_shares: [Amount],
   other_weights: [Mass],
 ) {
-  require limits.are_for(lot), are_picked(lot, limits, to_weigh)
+  require bounds.are_for(lot), are_picked(lot, bounds, to_weigh)
   require lot.allows(weights),
     lot.sharing.may_give(shares, weights),
     lot.gives(bill, shares, weights)
@@ -44,11 +44,11 @@ proof fn others_make_no_difference(
   require if weights == other_weights { shares == other_shares }
   claim bill.due == other_bill.due
 
-  bounds.encloses_bill(limits, lot, bill, shares, weights)
-  bounds.encloses_bill(limits, lot, other_bill, other_shares, other_weights)
-  prove if any_share_matters(lot, limits) { weights == other_weights }
+  encloses_bill(bounds, lot, bill, shares, weights)
+  encloses_bill(bounds, lot, other_bill, other_shares, other_weights)
+  prove if any_share_matters(lot, bounds) { weights == other_weights }
   prove every i in 0..lot.lines.size { bill.charges[i].total == other_bill.charges[i].total } by {
-    if limits.low.charges[i].total != limits.high.charges[i].total {
+    if bounds.low.charges[i].total != bounds.high.charges[i].total {
       charges.more_never_owes_less(lot.lines[i].schedule, bill.charges[i], other_bill.charges[i])
       charges.more_never_owes_less(lot.lines[i].schedule, other_bill.charges[i], bill.charges[i])
     }

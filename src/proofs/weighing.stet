@@ -49,6 +49,7 @@ proof fn others_make_no_difference(
   prove if any_share_matters(lot, bounds) { weights == other_weights }
   prove every i in 0..lot.lines.size { bill.charges[i].total == other_bill.charges[i].total } by {
     if bounds.low.charges[i].total != bounds.high.charges[i].total {
+      // Shares that aren't charged on may differ here, so `figures_decide_charges` doesn't apply.
       charges.more_never_owes_less(lot.lines[i].schedule, bill.charges[i], other_bill.charges[i])
       charges.more_never_owes_less(lot.lines[i].schedule, other_bill.charges[i], bill.charges[i])
     }
@@ -75,8 +76,7 @@ proof fn weights_decide_due(lot: Lot, one: Bill, other: Bill) {
 
   weights_decide_shares(lot, one, other)
   prove every i in 0..lot.lines.size { one.charges[i].total == other.charges[i].total } by {
-    charges.more_never_owes_less(lot.lines[i].schedule, one.charges[i], other.charges[i])
-    charges.more_never_owes_less(lot.lines[i].schedule, other.charges[i], one.charges[i])
+    charges.figures_decide_charges(lot.lines[i].schedule, one.charges[i], other.charges[i])
   }
 }
 
@@ -107,7 +107,6 @@ proof fn sums_one_more(
       postage.spread_is_unique(spread, bill.shares(), shares, weights.map(mass => mass.units))
     }
 
-    charges.more_never_owes_less(lot.lines[at].schedule, bill.charges[at], owed)
-    charges.more_never_owes_less(lot.lines[at].schedule, owed, bill.charges[at])
+    charges.figures_decide_charges(lot.lines[at].schedule, bill.charges[at], owed)
   }
 }

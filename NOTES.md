@@ -29,12 +29,9 @@ None.
 Values and postage:
 - Values are taken as declared. Only a weight can be rough.
 - An item's value and weight are for its whole line, however many articles that has.
-- Goods are converted item by item. The heading shows their sum, which can differ from the declared
-  total at the rate that's shown.
-- An amount that's already in the home currency isn't rounded at the conversion stage.
 - Shares are in the currency's smallest unit, or a finer one if the postage has more places.
 - If postage goes by value and no item has any, the items share it equally.
-- Postage by weight uses the weights before the `weight_kg` rounding, which is only for duty.
+- Postage by weight uses the weights before the `weight_kg` rounding.
 
 Charges:
 - A duty's two parts are rounded before they're combined.
@@ -60,4 +57,6 @@ Weights and names:
 
 The worksheet:
 - It rounds nothing for display. An exact value with more than six places ends in "...".
+- Its heading shows the sum of the items' converted values, which can differ from the declared total at
+  the rate that's shown.
 - A preference's verdict without proof is shown even if all of the items that it covers have proof.

@@ -318,21 +318,21 @@ fn known_charges(
   parcel: Parcel,
   goods: [Amount],
   shares: [Amount],
-  schedules: [Schedule?],
+  take schedules: List<Schedule?>,
 ) -> List<Charged?> {
   require goods.size == parcel.items.size, shares.size == goods.size, schedules.size == goods.size
   claim if succeeds { are_known_charges(result, parcel, goods, shares) }
   claim if succeeds { result.map(item => item?.schedule) == schedules }
 
   var items = List<Charged?>()
-  for at, item in parcel.items {
-    items.push(
-      if schedules[at] is some(schedule) {
-        Charged { schedule, charges: schedule.charge(goods[at], shares[at], item.weight.likely) }
-      } else {
-        none
+  for at, rates in take schedules {
+    items.push(match take rates {
+      some(schedule) => {
+        charges = schedule.charge(goods[at], shares[at], parcel.items[at].weight.likely)
+        Charged { schedule, charges }
       }
-    )
+      none => none
+    })
   }
 
   items
